@@ -1,0 +1,95 @@
+// The notebook keeps every law that could still be the true one, so it draws every conclusion that
+// the observations allow, and no others. It's never told the truth.
+import ./law { Effect, Law, Observation, all_laws }
+import ./potion { Ingredient, Potion, potions_of }
+
+pub type Guess = ingredient_has(Ingredient, Effect) | potion_gives(Potion, Effect)
+
+pub type Verdict = certain | possible | ruled_out
+
+pub fn Guess.is_true_in(self, law: Law) -> Bool {
+  match self {
+    :ingredient_has(ingredient, effect) => law.effect_of(ingredient) == effect
+    :potion_gives(potion, effect) => law.gives(potion, effect)
+  }
+}
+
+pub type Notebook {
+  pub readonly observations: List<Observation>,
+  // This is shared, since the screen copies the whole game at each key.
+  theories: Frozen<List<Law>>,
+  // Weighing a guess reads every theory, so that's done once for each observation.
+  verdicts: Map<Guess, Verdict>,
+}
+  // A theory is dropped if, and only if, an observation contradicts it.
+  claim every law: Law { @theories.has(law) == fits(law, @observations) }
+  claim every guess, verdict in @verdicts { verdict == weigh(@theories.value, guess) }
+
+pub spec fn fits(law: Law, observations: [Observation]) -> Bool {
+  every observation in observations { law.explains(observation) }
+}
+
+pub fn Notebook.new() -> Notebook {
+  claim result.observations.is_empty()
+
+  theories = all_laws()
+  Notebook { observations: [], verdicts: weigh_all(theories), theories: Frozen.of(theories) }
+}
+
+pub fn Notebook.record(edit self, observation: Observation) {
+  claim @observations == old @observations + [observation]
+
+  theories = @theories.filter(law => law.explains(observation))
+  @verdicts = weigh_all(theories)
+  @theories = Frozen.of(theories)
+  @observations.push(observation)
+}
+
+pub fn Notebook.theory_count(self) -> Size { @theories.size }
+
+pub fn Notebook.verdict(self, guess: Guess) -> Verdict {
+  // A guess is ruled out just when every law that would make it true has been contradicted.
+  claim (result == :ruled_out) == every law: Law {
+    if guess.is_true_in(law) { not fits(law, @observations) }
+  }
+
+  // It's certain just when it isn't ruled out, and every law that would make it false has been.
+  claim (result == :certain)
+    == (result != :ruled_out and every law: Law {
+      if fits(law, @observations) { guess.is_true_in(law) }
+    })
+
+  @verdicts.get(guess) else panic("every guess has been weighed")
+}
+
+pub fn Notebook.known_effect(self, ingredient: Ingredient) -> Effect? {
+  Effect.all.first_where(effect => @verdict(:ingredient_has(ingredient, effect)) == :certain)
+}
+
+// Lists the effects that have this verdict for a potion.
+pub fn Notebook.forecast(self, potion: Potion, verdict: Verdict) -> List<Effect> {
+  Effect.all.filter(effect => @verdict(:potion_gives(potion, effect)) == verdict)
+}
+
+fn weigh(theories: [Law], guess: Guess) -> Verdict {
+  if not theories.any(law => guess.is_true_in(law)) { return :ruled_out }
+  if theories.all(law => guess.is_true_in(law)) { :certain } else { :possible }
+}
+
+fn weigh_all(theories: [Law]) -> Map<Guess, Verdict> {
+  claim every guess, verdict in result { verdict == weigh(theories, guess) }
+
+  var verdicts = Map<Guess, Verdict>()
+  for guess in all_guesses() { verdicts[guess] = weigh(theories, guess) }
+  verdicts
+}
+
+fn all_guesses() -> List<Guess> {
+  var guesses = List<Guess>()
+  for effect in Effect.all {
+    for ingredient in Ingredient.all { guesses.push(:ingredient_has(ingredient, effect)) }
+    for potion in potions_of(Ingredient.all) { guesses.push(:potion_gives(potion, effect)) }
+  }
+
+  guesses
+}
