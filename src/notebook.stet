@@ -23,7 +23,7 @@ pub type Notebook {
 }
   // A theory is dropped if, and only if, an observation contradicts it.
   claim every law: Law { @theories.has(law) == fits(law, @observations) }
-  claim every guess, verdict in @verdicts { verdict == weigh(@theories.value, guess) }
+  claim every guess: Guess { @verdicts.get(guess) == some(weigh(@theories.value, guess)) }
 
 pub spec fn fits(law: Law, observations: [Observation]) -> Bool {
   every observation in observations { law.explains(observation) }
@@ -59,7 +59,9 @@ pub fn Notebook.verdict(self, guess: Guess) -> Verdict {
       if fits(law, @observations) { guess.is_true_in(law) }
     })
 
-  @verdicts.get(guess) else panic("every guess has been weighed")
+  claim never panics
+
+  @verdicts[guess]
 }
 
 pub fn Notebook.known_effect(self, ingredient: Ingredient) -> Effect? {
@@ -77,7 +79,7 @@ fn weigh(theories: [Law], guess: Guess) -> Verdict {
 }
 
 fn weigh_all(theories: [Law]) -> Map<Guess, Verdict> {
-  claim every guess, verdict in result { verdict == weigh(theories, guess) }
+  claim every guess: Guess { result.get(guess) == some(weigh(theories, guess)) }
 
   var verdicts = Map<Guess, Verdict>()
   for guess in all_guesses() { verdicts[guess] = weigh(theories, guess) }
@@ -85,11 +87,30 @@ fn weigh_all(theories: [Law]) -> Map<Guess, Verdict> {
 }
 
 fn all_guesses() -> List<Guess> {
-  var guesses = List<Guess>()
-  for effect in Effect.all {
-    for ingredient in Ingredient.all { guesses.push(:ingredient_has(ingredient, effect)) }
-    for potion in potions_of(Ingredient.all) { guesses.push(:potion_gives(potion, effect)) }
+  claim every guess: Guess { result.has(guess) }
+
+  prove every guess: Guess { guesses_about(guess.effect()).has(guess) }
+  Effect.all.flat_map(effect => guesses_about(effect))
+}
+
+fn guesses_about(effect: Effect) -> List<Guess> {
+  claim every guess: Guess {
+    if guess.effect() == effect { result.has(guess) }
   }
 
-  guesses
+  of_ingredients = Ingredient.all.map(ingredient => Guess.ingredient_has(ingredient, effect))
+  of_potions = potions_of(Ingredient.all).map(potion => Guess.potion_gives(potion, effect))
+  prove every ingredient: Ingredient {
+    Ingredient.all.has(ingredient) and of_ingredients.has(:ingredient_has(ingredient, effect))
+  }
+
+  prove every potion: Potion { potions_of(Ingredient.all).has(potion) }
+  prove every potion: Potion { of_potions.has(:potion_gives(potion, effect)) }
+  of_ingredients + of_potions
+}
+
+spec fn Guess.effect(self) -> Effect {
+  match self {
+    :ingredient_has(_, effect) | :potion_gives(_, effect) => effect
+  }
 }

@@ -49,6 +49,10 @@ pub fn Potion.of(a: Ingredient, b: Ingredient) -> Potion {
 
 // Lists each potion that can be made of these ingredients, once.
 pub fn potions_of(ingredients: [Ingredient]) -> List<Potion> {
+  claim every potion: Potion {
+    result.has(potion) == (ingredients.has(potion.first) and ingredients.has(potion.second))
+  }
+
   var potions = List<Potion>()
   for first in ingredients {
     for second in ingredients {

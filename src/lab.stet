@@ -1,0 +1,43 @@
+// The one place where a potion takes effect. The rest of the game reacts to the Observation that
+// comes out, so the player sees what the notebook was told.
+import ./law { Law, Observation, Trait }
+import ./notebook { Guess, Notebook, fits }
+import ./potion { Potion }
+import ./satchel { Satchel }
+
+pub type Lab { pub readonly law: Law, pub readonly notebook: Notebook }
+  // Every observation in the notebook came from the one law, which never changes.
+  claim fits(@law, @notebook.observations)
+  claim every method { @law == old @law }
+
+pub fn Lab.new(take law: Law) -> Lab {
+  claim result.law == law and result.notebook.observations.is_empty()
+
+  Lab { law, notebook: Notebook.new() }
+}
+
+// Uses a dose on something that shows changes to the `watched` traits, and notes what happened.
+pub fn Lab.try_dose(
+  edit self,
+  edit satchel: Satchel,
+  potion: Potion,
+  watched: [Trait],
+) -> Observation {
+  require satchel.doses_of(potion) > 0
+
+  claim result == @law.observe(potion, watched)
+  claim @notebook.observations == old @notebook.observations + [result]
+  claim satchel.doses_of(potion) == (old satchel).doses_of(potion) - 1
+  claim satchel.doses_used == old satchel.doses_used + 1
+  claim satchel.doses_found == old satchel.doses_found
+
+  satchel.use_dose(potion)
+  observation = @law.observe(potion, watched)
+  @notebook.record(observation)
+  observation
+}
+
+pub proof fn the_notebook_never_misleads(lab: Lab, guess: Guess) {
+  claim if guess.is_true_in(lab.law) { lab.notebook.verdict(guess) != :ruled_out }
+  claim if lab.notebook.verdict(guess) == :certain { guess.is_true_in(lab.law) }
+}
