@@ -1,0 +1,136 @@
+// The rules of an expedition. This module knows nothing about the screen or the keys.
+import random { Rng }
+import ./apprentice { Apprentice }
+import ./cellar { Cellar }
+import ./lab { Lab }
+import ./law { Effect, Law, Observation, Trait }
+import ./plan { Direction, Point, Tile }
+import ./potion { Pairing, Potion }
+import ./puzzle { draw_puzzles }
+import ./satchel { Bottle, Satchel }
+
+const hearts_from_stairs = 2
+
+pub type Action = walk(Direction) | wait | sip(Potion)
+
+pub type Refusal = expedition_over | blocked(Tile) | no_dose | inside_barrier
+
+pub type Subject = apprentice
+
+pub data Trial { subject: Subject, observation: Observation }
+
+pub type Event = refused(Refusal) | arrived(depth: Size) | found(Bottle) | tried(Trial) | wore_off
+
+pub type Ending = won | lost
+
+pub type Game {
+  pub readonly lab: Lab,
+  pub readonly satchel: Satchel,
+  pub readonly apprentice: Apprentice,
+  // Every cellar as it was generated, and the one that she's in as it is now.
+  pub readonly cellars: Frozen<List<Cellar>>,
+  pub readonly cellar: Cellar,
+  pub readonly depth: Size = 0,
+  pub readonly turn: Size = 0,
+  pub readonly ending: Ending? = none,
+  // What the latest action led to.
+  pub readonly news: List<Event> = [],
+}
+
+pub fn Game.new(seed: u64) -> Game {
+  var rng = random.new(seed)
+  law = Law.draw(edit rng)
+  cellars = draw_puzzles(edit rng, law).map(puzzle => Cellar.generate(edit rng, puzzle))
+  var game = Game {
+    lab: Lab.new(law),
+    satchel: Satchel.new(),
+    apprentice: Apprentice { at: cellars[0].entrance },
+    cellar: cellars[0],
+    cellars: Frozen.of(cellars),
+  }
+
+  game.enter_cellar()
+  game.look_around()
+  game
+}
+
+pub fn Game.in_sight(self) -> Set<Point> {
+  @cellar.plan.in_sight(@apprentice.at, @apprentice.sight_radius())
+}
+
+fn Game.is_in_barrier(self) -> Bool { @cellar.plan.tile(@apprentice.at).needs is not none }
+
+pub fn Game.refusal(self, action: Action) -> Refusal? {
+  if @ending is not none { return :expedition_over }
+  match action {
+    :wait => none
+    :walk(direction) => {
+      tile = @cellar.plan.tile(@apprentice.at.toward(direction))
+      if tile.admits(@apprentice.effects) { none } else { :blocked(tile) }
+    }
+    :sip(potion) if @satchel.doses_of(potion) == 0 => :no_dose
+    :sip(_) => if @is_in_barrier() { :inside_barrier } else { none }
+  }
+}
+
+// An action that's refused takes no time.
+pub fn Game.act(edit self, action: Action) {
+  @news.clear()
+  if @refusal(action) is some(reason) { return @news.push(:refused(reason)) }
+
+  match action {
+    :wait => {}
+    :walk(direction) => @walk_to(@apprentice.at.toward(direction))
+    :sip(potion) => @sip(potion)
+  }
+
+  @end_turn()
+}
+
+fn Game.walk_to(edit self, point: Point) {
+  @apprentice.at = point
+  if @cellar.bottles.swap_remove(point) is some(bottle) {
+    @satchel.pick_up(bottle)
+    @news.push(:found(bottle))
+  }
+
+  if point == @cellar.stairs { @take_stairs() }
+}
+
+fn Game.take_stairs(edit self) {
+  if @depth + 1 == @cellars.size {
+    @ending = :won
+    return
+  }
+
+  @depth += 1
+  @apprentice.heal(hearts_from_stairs)
+  @enter_cellar()
+}
+
+fn Game.enter_cellar(edit self) {
+  @cellar = @cellars[@depth]
+  @apprentice = Apprentice { at: @cellar.entrance, hearts: @apprentice.hearts }
+  @news.push(:arrived(@depth))
+}
+
+// Uses a dose on the subject, and returns the effects that showed.
+fn Game.try_on(edit self, subject: Subject, potion: Potion) -> List<Effect> {
+  observation = @lab.try_dose(edit @satchel, potion, Trait.all)
+  @news.push(:tried(Trial { subject, observation }))
+  observation.seen
+}
+
+fn Game.sip(edit self, potion: Potion) {
+  effects = @try_on(:apprentice, potion)
+  @apprentice.drink(effects)
+}
+
+fn Game.end_turn(edit self) {
+  @turn += 1
+  if @apprentice.pass_turn(@is_in_barrier()) { @news.push(:wore_off) }
+  if @apprentice.hearts == 0 { @ending = :lost }
+  @look_around()
+}
+
+fn Game.look_around(edit self) { @cellar.explored.add_all(@in_sight()) }

@@ -1,0 +1,95 @@
+import ./apprentice { max_hearts, sip_turns }
+import ./plan { Plan, points_in }
+
+// A game in a bare room from x = 1 to 12. She stands at x = 2 on the middle row, and `row` lists
+// the bands that lie east of her. The stairs come right after those.
+fn in_room(row: [Tile] = [:floor, :floor, :floor, :floor, :floor, :floor, :floor, :floor]) -> Game {
+  var game = Game.new(1), plan = Plan.solid()
+  for point in points_in(1, 1, 12, 5) { plan.set(point, row.get(point.x - 3) else :floor) }
+  game.cellar = Cellar { plan, needs: [], entrance: at(2), stairs: at(3 + row.size) }
+  game.apprentice.at = at(2)
+  game
+}
+
+fn at(x: Int) -> Point { Point { x, y: 3 } }
+
+// Puts three doses in the satchel of the potion whose ingredients have these effects.
+fn Game.give(edit self, a: Effect, b: Effect) -> Potion {
+  potion = Potion.of(@lab.law.ingredient_with(a), @lab.law.ingredient_with(b))
+  @satchel.pick_up(Bottle { potion, doses: 3 })
+  potion
+}
+
+fn Game.sip_new(edit self, a: Effect, b: Effect) {
+  potion = @give(a, b)
+  @act(:sip(potion))
+}
+
+fn Game.repeat(edit self, times: Int, action: Action) {
+  for _ in 0..times { @act(action) }
+}
+
+test "she picks up a bottle that she steps on" {
+  var game = in_room()
+  bottle = Bottle { potion: Potion.of(:mint, :clove), doses: 2 }
+  game.cellar.bottles[at(3)] = bottle
+  game.act(:walk(:east))
+  expect game.satchel.bottles() == [bottle] and game.cellar.bottles.is_empty()
+}
+
+test "a refusal takes no time" {
+  var game = in_room([:chasm])
+  game.act(:walk(:east))
+  expect game.news == [:refused(:blocked(:chasm))]
+  game.act(:sip(Potion.of(:mint, :clove)))
+  expect game.news == [:refused(:no_dose)] and game.turn == 0 and game.apprentice.at == at(2)
+}
+
+test "a sip wears off" {
+  var game = in_room()
+  game.sip_new(:floating, :gloom)
+  game.repeat(sip_turns - 2, :wait)
+  expect game.apprentice.effects == [:floating, :gloom]
+  game.act(:wait)
+  expect game.apprentice.effects.is_empty() and game.news == [:wore_off]
+}
+
+test "a sip doesn't wear off over a chasm" {
+  var game = in_room([:chasm, :floor])
+  game.sip_new(:floating, :gloom)
+  game.act(:walk(:east))
+  game.repeat(2 * sip_turns, :wait)
+  expect game.apprentice.is_under(:floating)
+  game.act(:walk(:east))
+  expect game.apprentice.effects.is_empty()
+}
+
+test "two barriers need both effects from one bottle" {
+  var game = in_room([:chasm, :crack])
+  game.sip_new(:shrinking, :gloom)
+  game.sip_new(:floating, :gloom)
+  game.repeat(2, :walk(:east))
+  expect game.news == [:refused(:blocked(:crack))]
+  game.sip_new(:shrinking, :gloom)
+  expect game.news == [:refused(:inside_barrier)]
+
+  game.act(:walk(:west))
+  game.sip_new(:floating, :shrinking)
+  game.repeat(3, :walk(:east))
+  expect game.depth == 1 and game.apprentice.at == game.cellars[1].entrance
+}
+
+test "heat and frost each cost a heart, unless they cancel" {
+  var game = in_room()
+  game.sip_new(:heat, :frost)
+  expect game.apprentice.hearts == max_hearts
+  game.sip_new(each(:heat, :frost), :growth)
+  expect game.apprentice.hearts == max_hearts - 1
+}
+
+test "the stairs give back two hearts" {
+  var game = in_room([])
+  game.apprentice.hearts = 1
+  game.act(:walk(:east))
+  expect game.apprentice.hearts == 3
+}
