@@ -1,0 +1,56 @@
+// Draws the cellar as the apprentice sees and remembers it.
+import extra/tui { Frame, Style }
+import ./game { Game }
+import ./plan { Point, Tile }
+import ./styles { bold_ink, ink, remembered }
+
+// Each cellar's stone has its own color.
+const wall_inks: [u8; 5] = [137, 107, 103, 132, 131]
+
+pub table tile_glyph(tile: Tile) -> Str {
+  :wall     => "▒"
+  :floor    => "·"
+  :stairs   => ">"
+  :chasm    => ":"
+  :crack    => "="
+  :darkness => "%"
+}
+
+pub fn tile_style(tile: Tile, depth: Size) -> Style {
+  match tile {
+    :wall => ink(wall_inks[depth])
+    :floor => ink(245)
+    :stairs => bold_ink(231)
+    :chasm => Style { color: :numbered(33), background: :numbered(17) }
+    :crack => bold_ink(214)
+    :darkness => Style { color: :numbered(55), background: :numbered(16) }
+  }
+}
+
+pub fn draw(edit frame: Frame, game: Game) {
+  (cellar, sight) = (game.cellar, game.in_sight())
+  for point in cellar.explored {
+    tile = cellar.plan.tile(point)
+    fades = tile is :wall | :floor and not sight.has(point)
+    put(
+      edit frame,
+      point,
+      tile_glyph(tile),
+      if fades { remembered } else { tile_style(tile, game.depth) },
+    )
+  }
+
+  for point, bottle in cellar.bottles {
+    if cellar.explored.has(point) {
+      put(edit frame, point, "!", styles.of_color(bottle.potion.color()))
+    }
+  }
+
+  her = game.apprentice
+  her_ink: u8 = if her.is_under(:glowing) { 226 } else if her.is_under(:gloom) { 243 } else { 231 }
+  put(edit frame, her.at, if her.is_under(:shrinking) { "a" } else { "@" }, bold_ink(her_ink))
+}
+
+fn put(edit frame: Frame, point: Point, glyph: Str, style: Style) {
+  frame.put(point.x, point.y, glyph, style)
+}

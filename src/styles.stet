@@ -1,0 +1,33 @@
+// The screen's colors, from the 256 that most terminals have. Nothing is told by color alone.
+import extra/tui { Style }
+import ./potion { Color }
+
+pub fn ink(number: u8) -> Style { Style { color: :numbered(number) } }
+
+pub fn bold_ink(number: u8) -> Style { Style { color: :numbered(number), bold: true } }
+
+// The program paints its own dark background, so these suit a light terminal too.
+pub const page = Style { color: :numbered(252), background: :numbered(233) }
+
+pub const plain = ink(252)
+pub const faint = ink(244)
+pub const remembered = ink(238)
+pub const heading = bold_ink(180)
+pub const good = ink(114)
+pub const bad = ink(203)
+pub const insight = bold_ink(222)
+
+table shade(color: Color) -> u8 {
+  :crimson => 196
+  :gold    => 220
+  :indigo  => 63
+  :milky   => 231
+  :orange  => 208
+  :violet  => 135
+  :green   => 77
+  :pink    => 218
+  :cream   => 229
+  :azure   => 117
+}
+
+pub fn of_color(color: Color) -> Style { bold_ink(shade(color)) }
