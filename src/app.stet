@@ -3,11 +3,15 @@ import extra/tui { Key, Run }
 import ./game { Action, Game }
 import ./narration
 import ./plan { Direction }
+import ./potion { Potion }
 
 // No screen shows more than this.
 const paragraphs_kept = 20
 
-pub type Mode = exploring | confirming_quit | done
+// A list of bottles to choose from, named for what the choice is for.
+pub type Menu = satchel | sip
+
+pub type Mode = exploring | choosing(Menu, selected: Size) | confirming_quit | done
 
 pub type App {
   pub readonly seed: u64,
@@ -33,6 +37,7 @@ table direction_of(key: Key) -> Direction? {
 pub fn App.press(edit self, key: Key) {
   match @mode {
     :exploring => @explore(key)
+    :choosing(menu, selected) => @choose(menu, selected, key)
     :confirming_quit => @mode = if key == :char('y') { :done } else { :exploring }
     :done => {}
   }
@@ -42,8 +47,41 @@ fn App.explore(edit self, key: Key) {
   if direction_of(key) is some(direction) { return @act(:walk(direction)) }
   match key {
     :char('.') => @act(:wait)
+    :char('i') => @open(:satchel)
+    :char('s') => @open(:sip)
     :char('q') => @mode = :confirming_quit
     else => {}
+  }
+}
+
+// The newest bottle comes first.
+pub fn App.choices(self, _menu: Menu) -> List<Potion> {
+  @game.satchel.bottles().map(bottle => bottle.potion).reversed()
+}
+
+fn App.open(edit self, menu: Menu) {
+  if @choices(menu).is_empty() { return @write_log(narration.aside("Your satchel is empty.")) }
+  @mode = :choosing(menu, 0)
+}
+
+fn App.choose(edit self, menu: Menu, selected: Size, key: Key) {
+  count = @choices(menu).size
+  match key {
+    :up | :char('k') => @mode = :choosing(menu, (selected - 1).floor_mod(count))
+    :down | :char('j') => @mode = :choosing(menu, (selected + 1) % count)
+    :enter => @pick(menu, selected)
+    :escape | :char('q') => @mode = :exploring
+    :char(char) if char.to_digit(10) is some(number) and 1 <= number <= count =>
+      @pick(menu, number - 1)
+    else => {}
+  }
+}
+
+fn App.pick(edit self, menu: Menu, index: Size) {
+  potion = @choices(menu)[index]
+  match menu {
+    :satchel => @mode = :exploring
+    :sip => @act(:sip(potion))
   }
 }
 

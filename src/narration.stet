@@ -36,6 +36,8 @@ fn potion_name(potion: Potion) -> Run {
 
 fn say(text: Str) -> Run { Run { text, style: plain } }
 
+pub fn aside(text: Str) -> List<Run> { [Run { text, style: plain }] }
+
 // Tells what the latest action led to, as one paragraph.
 pub fn tell_news(game: Game) -> List<Run> { game.news.flat_map(event => tell(event) + [say(" ")]) }
 
@@ -43,7 +45,7 @@ fn tell(event: Event) -> List<Run> {
   match event {
     // Saying so at each bump into a wall would push the useful lines off the screen.
     :refused(:blocked(:wall)) => []
-    :refused(reason) => [Run { text: excuse(reason), style: faint }]
+    :refused(reason) => aside(excuse(reason))
     :arrived(depth) => [Run { text: arrivals[depth], style: heading }]
     :found(bottle) => [
       say("You find {bottle.doses.with_noun("dose", "doses")} of something "),

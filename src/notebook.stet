@@ -64,6 +64,11 @@ pub fn Notebook.verdict(self, guess: Guess) -> Verdict {
   @verdicts[guess]
 }
 
+// Lists the effects that the ingredient could still have.
+pub fn Notebook.candidates(self, ingredient: Ingredient) -> List<Effect> {
+  Effect.all.filter(effect => @verdict(:ingredient_has(ingredient, effect)) != :ruled_out)
+}
+
 pub fn Notebook.known_effect(self, ingredient: Ingredient) -> Effect? {
   Effect.all.first_where(effect => @verdict(:ingredient_has(ingredient, effect)) == :certain)
 }

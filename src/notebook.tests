@@ -5,10 +5,6 @@ fn Notebook.sip(edit self, a: Ingredient, b: Ingredient, seen: [Effect]) {
   @record(Observation { potion: Potion.of(a, b), watched: Trait.all, seen })
 }
 
-fn Notebook.candidates(self, ingredient: Ingredient) -> List<Effect> {
-  Effect.all.filter(effect => @verdict(:ingredient_has(ingredient, effect)) != :ruled_out)
-}
-
 test "a new notebook allows everything" {
   notebook = Notebook.new()
   expect all_guesses().size == (8 + 28) * 8

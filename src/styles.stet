@@ -1,6 +1,6 @@
 // The screen's colors, from the 256 that most terminals have. Nothing is told by color alone.
 import extra/tui { Style }
-import ./potion { Color }
+import ./potion { Color, Pigment }
 
 pub fn ink(number: u8) -> Style { Style { color: :numbered(number) } }
 
@@ -31,3 +31,12 @@ table shade(color: Color) -> u8 {
 }
 
 pub fn of_color(color: Color) -> Style { bold_ink(shade(color)) }
+
+pub fn of_pigment(pigment: Pigment) -> Style {
+  ink(match pigment {
+    :red => 210
+    :yellow => 221
+    :blue => 111
+    :white => 255
+  })
+}

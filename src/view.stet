@@ -6,11 +6,14 @@ import ./apprentice { max_hearts }
 import ./game { Game }
 import ./map_view
 import ./narration { cellar_names, effect_list }
+import ./notebook_view
 import ./plan
+import ./satchel_view
 import ./styles { bad, faint, good, heading, insight, plain }
 
 const min_columns = 80
 const min_rows = 24
+const satchel_rows = 7
 
 pub fn show(edit app: App) {
   ui.intercept_keys(event => {
@@ -34,8 +37,18 @@ fn screen(app: App) {
   status_line(app.game)
   ui.row(height: :fixed(plan.height + 2), gap: 1, () => {
     ui.column(width: :fixed(plan.width), () => {
-      ui.canvas(height: :fixed(plan.height), (edit frame) => map_view.draw(edit frame, app.game))
+      if app.mode is :choosing(menu, selected) {
+        satchel_view.menu(app, menu, selected)
+      } else {
+        ui.canvas(height: :fixed(plan.height), (edit frame) => map_view.draw(edit frame, app.game))
+      }
+
       goal_line(app.game)
+    })
+
+    ui.column(width: :fill, () => {
+      notebook_view.summary(app.game.lab.notebook)
+      satchel_view.summary(app, satchel_rows)
     })
   })
 
@@ -79,7 +92,8 @@ fn log(app: App) {
 
 fn key_line(app: App) {
   match app.mode {
-    :exploring | :done => keys([("arrows", "walk"), (".", "wait"), ("q", "quit")])
+    :exploring | :done => keys([("arrows", "walk"), ("s", "sip"), (".", "wait"), ("q", "quit")])
+    :choosing(_, _) => keys([("↑↓", "select"), ("Enter or 1-9", "choose"), ("Esc", "go back")])
     :confirming_quit => keys([("y", "abandon the expedition"), ("n", "keep going")])
   }
 }

@@ -33,3 +33,22 @@ test "quitting asks first" {
 test "a small terminal is told what size it needs" {
   expect screen_after("", each((79, 24), (80, 23))).contains("needs a terminal of 80 by 24")
 }
+
+// In expedition 1, these keys pick up the bottle in the first room.
+const first_bottle = "llljj"
+
+test "a sip is chosen from a menu, and narrows the notebook" {
+  var app = App.new(1)
+  expect app.screen_after("s").contains("Your satchel is empty.")
+  expect app.screen_after(first_bottle).contains("2 left, 0 used")
+  expect app.screen_after("s").contains("It could do anything.")
+
+  text = app.screen_after(each("\r", "1", "jk\r"))
+  expect text.contains(each("You sip the", "1,440 theories", "1 left, 1 used"))
+}
+
+test "leaving a menu, or a number that isn't on it, uses nothing" {
+  var app = App.new(1)
+  _ = app.screen_after("{first_bottle}s20q")
+  expect app.mode == :exploring and app.game.satchel.doses_used == 0
+}

@@ -1,0 +1,82 @@
+// Shows what the notebook knows. Nothing here looks at the true law.
+import extra/term_ui as ui
+import extra/tui { Run }
+import ./law { Effect }
+import ./notebook { Notebook, Verdict }
+import ./potion { Ingredient, Potion }
+import ./styles { faint, heading, insight, plain, remembered }
+
+// Each effect has a name of two letters and one of a short word, for where its own won't fit.
+table short_names(effect: Effect) -> (Str, Str) {
+  :floating  => ("Fl", "float")
+  :heaviness => ("Hv", "heavy")
+  :shrinking => ("Sh", "shrink")
+  :growth    => ("Gr", "grow")
+  :glowing   => ("Gl", "glow")
+  :gloom     => ("Gm", "gloom")
+  :heat      => ("Ht", "heat")
+  :frost     => ("Fr", "frost")
+}
+
+fn ingredient_name(ingredient: Ingredient) -> Run {
+  Run { text: ingredient.name.pad_end(8), style: styles.of_pigment(ingredient.pigment) }
+}
+
+fn title(notebook: Notebook) {
+  count = notebook.theory_count()
+  ui.styled_text([
+    Run { text: "Notebook  ", style: heading },
+    Run {
+      text: if count == 1 { "solved!" } else { "{count.with_commas()} theories" },
+      style: faint,
+    },
+  ])
+}
+
+// A row for each ingredient, which is spelled out once only a few effects are left.
+pub fn summary(notebook: Notebook) {
+  title(notebook)
+  for ingredient in Ingredient.all {
+    left = notebook.candidates(ingredient)
+    cells = match left {
+      [known] => [Run { text: known.name, style: insight }]
+      [a, b] => [Run { text: "{a.name} or {b.name}", style: plain }]
+      else => Effect.all.map(effect => {
+        if left.has(effect) {
+          Run { text: "{short_names(effect).0} ", style: faint }
+        } else {
+          Run { text: "·  ", style: remembered }
+        }
+      })
+    }
+
+    ui.styled_text([ingredient_name(ingredient)] + cells, wraps: false)
+  }
+}
+
+// Sums up what a potion does, as in "float+glow", "float+?", "?" or "dud".
+pub fn short_forecast(notebook: Notebook, potion: Potion) -> Run {
+  var words = notebook.forecast(potion, :certain).map(effect => short_names(effect).1)
+  is_settled = notebook.forecast(potion, :possible).is_empty()
+  if is_settled and words.is_empty() { return Run { text: "dud", style: faint } }
+  if not is_settled { words.push("?") }
+  Run { text: words.join("+"), style: if is_settled { insight } else { plain } }
+}
+
+pub fn long_forecast(notebook: Notebook, potion: Potion) -> Text {
+  (certain, possible) = (notebook.forecast(potion, :certain), notebook.forecast(potion, :possible))
+  if certain.is_empty() and possible.is_empty() {
+    return "Its ingredients cancel, but mixing would part them."
+  }
+
+  if possible.size == Effect.all.size { return "It could do anything." }
+
+  var text = ""
+  for (label, effects) in [("Surely", certain), ("Maybe", possible)] {
+    if not effects.is_empty() {
+      text.add("{label}: {effects.map(effect => effect.name).join(", ")}. ")
+    }
+  }
+
+  text
+}

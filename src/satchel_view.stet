@@ -1,0 +1,69 @@
+// Shows the bottles that she carries, beside the map and as a menu in place of it.
+import extra/term_ui as ui
+import extra/tui { Run, Style }
+import ./app { App, Menu }
+import ./game { Game }
+import ./notebook_view { long_forecast, short_forecast }
+import ./potion { Potion }
+import ./styles { faint, heading, plain }
+
+const menu_rows = 10
+
+fn bottle_row(game: Game, potion: Potion) -> List<Run> {
+  [
+    Run {
+      text: "{potion.first.name}+{potion.second.name}".pad_end(14),
+      style: styles.of_color(potion.color()),
+    },
+    Run { text: "×{game.satchel.doses_of(potion)}".pad_end(4), style: plain },
+    short_forecast(game.lab.notebook, potion),
+  ]
+}
+
+pub fn summary(app: App, rows: Size) {
+  satchel = app.game.satchel
+  carried = satchel.bottles().sum(bottle => bottle.doses)
+  ui.styled_text([
+    Run { text: "Satchel   ", style: heading },
+    Run { text: "{carried} left, {satchel.doses_used} used", style: faint },
+  ])
+
+  potions = app.choices(:satchel)
+  shown = if potions.size > rows { potions.first_items(max(rows - 1, 0)) } else { potions[..] }
+  for potion in shown { ui.styled_text(bottle_row(app.game, potion), wraps: false) }
+  if shown.size < potions.size {
+    ui.label("and {potions.size - shown.size} more (press i)", style: faint)
+  }
+}
+
+fn title(menu: Menu) -> Text {
+  match menu {
+    :satchel => "Your satchel"
+    :sip => "Sip which?"
+  }
+}
+
+pub fn menu(app: App, open: Menu, selected: Size) {
+  potions = app.choices(open)
+  ui.panel(title(open), height: :fill, border_style: heading, () => {
+    first = max(selected + 1 - menu_rows, 0)
+    for index in first..min(first + menu_rows, potions.size) {
+      potion = potions[index]
+      color = Run { text: potion.color().name.pad_end(8), style: styles.of_color(potion.color()) }
+      ui.styled_text([marker(index, selected), color] + bottle_row(app.game, potion), wraps: false)
+    }
+
+    ui.spacer()
+    ui.text(long_forecast(app.game.lab.notebook, potions[selected]))
+  })
+}
+
+// The first nine choices can be picked by their number.
+fn marker(index: Size, selected: Size) -> Run {
+  number = if index < 9 { "{index + 1}" } else { " " }
+  if index == selected {
+    Run { text: "{number} > ", style: Style { ..heading, reverse: true } }
+  } else {
+    Run { text: "{number}   ", style: faint }
+  }
+}
