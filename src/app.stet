@@ -11,7 +11,12 @@ const paragraphs_kept = 20
 // A list of bottles to choose from, named for what the choice is for.
 pub type Menu = satchel | sip
 
-pub type Mode = exploring | choosing(Menu, selected: Size) | confirming_quit | done
+pub type Mode =
+  | exploring
+  | choosing(Menu, selected: Size)
+  | reading_notebook(scrolled: Size)
+  | confirming_quit
+  | done
 
 pub type App {
   pub readonly seed: u64,
@@ -38,6 +43,7 @@ pub fn App.press(edit self, key: Key) {
   match @mode {
     :exploring => @explore(key)
     :choosing(menu, selected) => @choose(menu, selected, key)
+    :reading_notebook(scrolled) => @read_notebook(scrolled, key)
     :confirming_quit => @mode = if key == :char('y') { :done } else { :exploring }
     :done => {}
   }
@@ -49,8 +55,17 @@ fn App.explore(edit self, key: Key) {
     :char('.') => @act(:wait)
     :char('i') => @open(:satchel)
     :char('s') => @open(:sip)
+    :char('n') => @mode = :reading_notebook(0)
     :char('q') => @mode = :confirming_quit
     else => {}
+  }
+}
+
+fn App.read_notebook(edit self, scrolled: Size, key: Key) {
+  match direction_of(key) {
+    some(:north) => if scrolled > 0 { @mode = :reading_notebook(scrolled - 1) }
+    some(:south) => if scrolled + 1 < @game.trials.size { @mode = :reading_notebook(scrolled + 1) }
+    else => @mode = :exploring
   }
 }
 

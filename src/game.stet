@@ -4,6 +4,7 @@ import ./apprentice { Apprentice }
 import ./cellar { Cellar }
 import ./lab { Lab }
 import ./law { Effect, Law, Observation, Trait }
+import ./notebook { Lesson }
 import ./plan { Direction, Point, Tile }
 import ./potion { Pairing, Potion }
 import ./puzzle { draw_puzzles }
@@ -17,7 +18,7 @@ pub type Refusal = expedition_over | blocked(Tile) | no_dose | inside_barrier
 
 pub type Subject = apprentice
 
-pub data Trial { subject: Subject, observation: Observation }
+pub data Trial { subject: Subject, observation: Observation, lesson: Lesson }
 
 pub type Event = refused(Refusal) | arrived(depth: Size) | found(Bottle) | tried(Trial) | wore_off
 
@@ -33,6 +34,7 @@ pub type Game {
   pub readonly depth: Size = 0,
   pub readonly turn: Size = 0,
   pub readonly ending: Ending? = none,
+  pub readonly trials: List<Trial> = [],
   // What the latest action led to.
   pub readonly news: List<Event> = [],
 }
@@ -116,8 +118,12 @@ fn Game.enter_cellar(edit self) {
 
 // Uses a dose on the subject, and returns the effects that showed.
 fn Game.try_on(edit self, subject: Subject, potion: Potion) -> List<Effect> {
+  earlier = @lab.notebook
   observation = @lab.try_dose(edit @satchel, potion, Trait.all)
-  @news.push(:tried(Trial { subject, observation }))
+  others = @satchel.bottles().map(bottle => bottle.potion).filter(other => other != potion)
+  trial = Trial { subject, observation, lesson: @lab.notebook.lesson_since(earlier, others) }
+  @trials.push(trial)
+  @news.push(:tried(trial))
   observation.seen
 }
 

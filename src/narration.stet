@@ -2,9 +2,10 @@
 import extra/tui { Run }
 import ./game { Event, Game, Refusal, Trial }
 import ./law { Effect }
+import ./notebook { Lesson }
 import ./plan { Tile }
 import ./potion { Potion }
-import ./styles { bad, faint, heading, plain }
+import ./styles { bad, faint, heading, insight, plain }
 
 pub const cellar_names = [
   "The Root Cellar",
@@ -52,7 +53,8 @@ fn tell(event: Event) -> List<Run> {
       Run { text: bottle.potion.color().name, style: styles.of_color(bottle.potion.color()) },
       say(" that smells of {bottle.potion.smell()}."),
     ]
-    :tried(trial) => tell_trial(trial)
+    :tried(trial) =>
+      tell_trial(trial) + [Run { text: " {tell_lesson(trial.lesson)}", style: insight }]
     :wore_off => [say("The potion wears off.")]
   }
 }
@@ -87,4 +89,23 @@ fn tell_trial(trial: Trial) -> List<Run> {
   }
 
   [say("You sip the "), potion_name(trial.observation.potion), say(". {outcome}")]
+}
+
+fn tell_lesson(lesson: Lesson) -> Text {
+  dropped = lesson.theories_before - lesson.theories_after
+  if dropped == 0 { return "You knew that already." }
+
+  var text = if lesson.identified.is_empty() {
+    "You cross out {dropped.with_commas()} {if dropped == 1 { "theory" } else { "theories" }}."
+  } else {
+    "So {listed(lesson.identified.map(((ingredient, effect)) => "{ingredient.name} is {effect.name}"))}!"
+  }
+
+  if not lesson.clearer.is_empty() {
+    text.add(
+      " That tells you about {lesson.clearer.size.with_noun("other bottle", "other bottles")}."
+    )
+  }
+
+  text
 }

@@ -78,6 +78,27 @@ pub fn Notebook.forecast(self, potion: Potion, verdict: Verdict) -> List<Effect>
   Effect.all.filter(effect => @verdict(:potion_gives(potion, effect)) == verdict)
 }
 
+// What one observation added. `clearer` lists the potions whose forecast it sharpened.
+pub data Lesson {
+  theories_before: Size,
+  theories_after: Size,
+  identified: List<(Ingredient, Effect)>,
+  clearer: List<Potion>,
+}
+
+pub fn Notebook.lesson_since(self, earlier: Notebook, potions: [Potion]) -> Lesson {
+  Lesson {
+    theories_before: earlier.theory_count(),
+    theories_after: @theory_count(),
+    identified: Ingredient.all
+      .filter(ingredient => earlier.known_effect(ingredient) is none)
+      .filter_map(ingredient => (ingredient, try @known_effect(ingredient))),
+    clearer: potions.filter(
+      potion => @forecast(potion, :possible) != earlier.forecast(potion, :possible)
+    ),
+  }
+}
+
 fn weigh(theories: [Law], guess: Guess) -> Verdict {
   if not theories.any(law => guess.is_true_in(law)) { return :ruled_out }
   if theories.all(law => guess.is_true_in(law)) { :certain } else { :possible }

@@ -61,3 +61,20 @@ test "trying everything leaves just the truth, which is never doubted on the way
 
   expect notebook.theories.value == [law]
 }
+
+test "a lesson lists only what's new" {
+  var notebook = Notebook.new()
+  notebook.sip(:clove, :mint, [:floating, :heat])
+  earlier = notebook
+  notebook.sip(:clove, :honey, [:floating, :gloom])
+
+  expect notebook.lesson_since(earlier, [Potion.of(:clove, :mint), Potion.of(:mint, :anise)])
+    == Lesson {
+      theories_before: 1440,
+      theories_after: 120,
+      identified: [(:clove, :floating), (:honey, :gloom), (:mint, :heat)],
+      clearer: [Potion.of(:mint, :anise)],
+    }
+
+  expect notebook.lesson_since(notebook, []).identified.is_empty()
+}

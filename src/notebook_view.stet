@@ -1,7 +1,9 @@
 // Shows what the notebook knows. Nothing here looks at the true law.
 import extra/term_ui as ui
 import extra/tui { Run }
+import ./game { Game, Trial }
 import ./law { Effect }
+import ./narration { effect_list }
 import ./notebook { Notebook, Verdict }
 import ./potion { Ingredient, Potion }
 import ./styles { faint, heading, insight, plain, remembered }
@@ -52,6 +54,53 @@ pub fn summary(notebook: Notebook) {
 
     ui.styled_text([ingredient_name(ingredient)] + cells, wraps: false)
   }
+}
+
+// The whole grid, and then the trials from the newest to the oldest, less the first `scrolled`.
+pub fn page(game: Game, scrolled: Size) {
+  notebook = game.lab.notebook
+  ui.column(height: :fill, padding: (0, 1), () => {
+    title(notebook)
+    ui.label(" ".repeat(8) + Effect.all.map(effect => effect.name).join("  "), style: plain)
+    for ingredient in Ingredient.all {
+      cells = Effect.all.map(effect => grid_cell(notebook, ingredient, effect))
+      ui.styled_text([ingredient_name(ingredient)] + cells, wraps: false)
+    }
+
+    ui.separator()
+    if game.trials.is_empty() { ui.label("You haven't tried anything yet.", style: faint) }
+    ui.canvas((edit frame) => {
+      for y, trial in game.trials.reversed()[scrolled..].first_items(frame.rows) {
+        frame.put_row(0, y, trial_row(trial, game.trials.size - scrolled - y))
+      }
+    })
+  })
+}
+
+fn grid_cell(notebook: Notebook, ingredient: Ingredient, effect: Effect) -> Run {
+  (mark, style) = match notebook.verdict(:ingredient_has(ingredient, effect)) {
+    :certain => ("YES", insight)
+    :possible => (" ?", plain)
+    :ruled_out => (" ·", remembered)
+  }
+
+  indent = " ".repeat((effect.name.size - 3) / 2)
+  Run { text: "{indent}{mark}".pad_end(effect.name.size + 2), style }
+}
+
+fn trial_row(trial: Trial, number: Int) -> List<Run> {
+  (potion, seen) = (trial.observation.potion, trial.observation.seen)
+  [
+    Run { text: "{number}. ".pad_start(4), style: faint },
+    potion_label(potion),
+    Run { text: "sipped".pad_end(34), style: faint },
+    Run { text: if seen.is_empty() { "no change" } else { effect_list(seen) }, style: plain },
+  ]
+}
+
+pub fn potion_label(potion: Potion) -> Run {
+  text = "{potion.first.name}+{potion.second.name}".pad_end(14)
+  Run { text, style: styles.of_color(potion.color()) }
 }
 
 // Sums up what a potion does, as in "float+glow", "float+?", "?" or "dud".

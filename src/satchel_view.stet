@@ -3,7 +3,7 @@ import extra/term_ui as ui
 import extra/tui { Run, Style }
 import ./app { App, Menu }
 import ./game { Game }
-import ./notebook_view { long_forecast, short_forecast }
+import ./notebook_view { long_forecast, potion_label, short_forecast }
 import ./potion { Potion }
 import ./styles { faint, heading, plain }
 
@@ -11,10 +11,7 @@ const menu_rows = 10
 
 fn bottle_row(game: Game, potion: Potion) -> List<Run> {
   [
-    Run {
-      text: "{potion.first.name}+{potion.second.name}".pad_end(14),
-      style: styles.of_color(potion.color()),
-    },
+    potion_label(potion),
     Run { text: "×{game.satchel.doses_of(potion)}".pad_end(4), style: plain },
     short_forecast(game.lab.notebook, potion),
   ]

@@ -35,6 +35,15 @@ pub fn show(edit app: App) {
 
 fn screen(app: App) {
   status_line(app.game)
+  match app.mode {
+    :reading_notebook(scrolled) => notebook_view.page(app.game, scrolled)
+    else => expedition(app)
+  }
+
+  key_line(app)
+}
+
+fn expedition(app: App) {
   ui.row(height: :fixed(plan.height + 2), gap: 1, () => {
     ui.column(width: :fixed(plan.width), () => {
       if app.mode is :choosing(menu, selected) {
@@ -53,7 +62,6 @@ fn screen(app: App) {
   })
 
   log(app)
-  key_line(app)
 }
 
 fn status_line(game: Game) {
@@ -92,8 +100,10 @@ fn log(app: App) {
 
 fn key_line(app: App) {
   match app.mode {
-    :exploring | :done => keys([("arrows", "walk"), ("s", "sip"), (".", "wait"), ("q", "quit")])
+    :exploring | :done =>
+      keys([("arrows", "walk"), ("s", "sip"), ("n", "notebook"), (".", "wait"), ("q", "quit")])
     :choosing(_, _) => keys([("↑↓", "select"), ("Enter or 1-9", "choose"), ("Esc", "go back")])
+    :reading_notebook(_) => keys([("↑↓", "scroll"), ("Esc", "go back")])
     :confirming_quit => keys([("y", "abandon the expedition"), ("n", "keep going")])
   }
 }

@@ -52,3 +52,14 @@ test "leaving a menu, or a number that isn't on it, uses nothing" {
   _ = app.screen_after("{first_bottle}s20q")
   expect app.mode == :exploring and app.game.satchel.doses_used == 0
 }
+
+test "the notebook's page lists the trials, and scrolls" {
+  var app = App.new(1)
+  expect app.screen_after("n").contains("You haven't tried anything yet.")
+  expect app.screen_after("n{first_bottle}s1").contains("You cross out 38,880 theories.")
+  expect app.screen_after("s1").contains("You knew that already.")
+  expect app.screen_after("n").contains("2. lemon+anise")
+
+  text = app.screen_after("jjj")
+  expect text.contains("1. lemon+anise") and not text.contains("2. lemon+anise")
+}
