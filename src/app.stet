@@ -3,13 +3,13 @@ import extra/tui { Key, Run }
 import ./game { Action, Game }
 import ./narration
 import ./plan { Direction }
-import ./potion { Potion }
+import ./potion { Pairing, Potion, mix }
 
 // No screen shows more than this.
 const paragraphs_kept = 20
 
 // A list of bottles to choose from, named for what the choice is for.
-pub type Menu = satchel | sip
+pub type Menu = satchel | sip | mix_first | mix_second(Potion) | mix_result(Potion, Potion)
 
 pub type Mode =
   | exploring
@@ -55,6 +55,7 @@ fn App.explore(edit self, key: Key) {
     :char('.') => @act(:wait)
     :char('i') => @open(:satchel)
     :char('s') => @open(:sip)
+    :char('m') => @open(:mix_first)
     :char('n') => @mode = :reading_notebook(0)
     :char('q') => @mode = :confirming_quit
     else => {}
@@ -70,13 +71,40 @@ fn App.read_notebook(edit self, scrolled: Size, key: Key) {
 }
 
 // The newest bottle comes first.
-pub fn App.choices(self, _menu: Menu) -> List<Potion> {
-  @game.satchel.bottles().map(bottle => bottle.potion).reversed()
+pub fn App.choices(self, menu: Menu) -> List<Potion> {
+  carried = @game.satchel.bottles().map(bottle => bottle.potion).reversed()
+  match menu {
+    :satchel | :sip => carried
+    :mix_first => carried.filter(first => carried.any(second => first.can_mix_with(second)))
+    :mix_second(first) => carried.filter(second => first.can_mix_with(second))
+    :mix_result(a, b) =>
+      Pairing.all.flat_map(pairing => [mix(a, b, pairing).0, mix(a, b, pairing).1])
+  }
+}
+
+// Returns how to mix two potions so as to get the `wanted` one, and what the rest becomes.
+pub fn way_to_make(wanted: Potion, a: Potion, b: Potion) -> (Pairing, Potion) {
+  for pairing in Pairing.all {
+    (first, second) = mix(a, b, pairing)
+    if first == wanted { return (pairing, second) }
+    if second == wanted { return (pairing, first) }
+  }
+
+  panic("the menu lists only what these two can make")
 }
 
 fn App.open(edit self, menu: Menu) {
-  if @choices(menu).is_empty() { return @write_log(narration.aside("Your satchel is empty.")) }
+  if @why_not_open(menu) is some(reason) { return @write_log(narration.aside(reason)) }
   @mode = :choosing(menu, 0)
+}
+
+fn App.why_not_open(self, menu: Menu) -> Text? {
+  if @choices(:satchel).is_empty() { return "Your satchel is empty." }
+  if @choices(menu).is_empty() {
+    return "To mix, you need two bottles with no ingredient in common."
+  }
+
+  none
 }
 
 fn App.choose(edit self, menu: Menu, selected: Size, key: Key) {
@@ -97,6 +125,9 @@ fn App.pick(edit self, menu: Menu, index: Size) {
   match menu {
     :satchel => @mode = :exploring
     :sip => @act(:sip(potion))
+    :mix_first => @open(:mix_second(potion))
+    :mix_second(first) => @open(:mix_result(first, potion))
+    :mix_result(a, b) => @act(:mix(a, b, way_to_make(potion, a, b).0))
   }
 }
 

@@ -12,15 +12,21 @@ import ./satchel { Bottle, Satchel }
 
 const hearts_from_stairs = 2
 
-pub type Action = walk(Direction) | wait | sip(Potion)
+pub type Action = walk(Direction) | wait | sip(Potion) | mix(Potion, Potion, Pairing)
 
-pub type Refusal = expedition_over | blocked(Tile) | no_dose | inside_barrier
+pub type Refusal = expedition_over | blocked(Tile) | no_dose | inside_barrier | too_alike
 
 pub type Subject = apprentice
 
 pub data Trial { subject: Subject, observation: Observation, lesson: Lesson }
 
-pub type Event = refused(Refusal) | arrived(depth: Size) | found(Bottle) | tried(Trial) | wore_off
+pub type Event =
+  | refused(Refusal)
+  | arrived(depth: Size)
+  | found(Bottle)
+  | tried(Trial)
+  | mixed(Potion, Potion)
+  | wore_off
 
 pub type Ending = won | lost
 
@@ -72,6 +78,8 @@ pub fn Game.refusal(self, action: Action) -> Refusal? {
     }
     :sip(potion) if @satchel.doses_of(potion) == 0 => :no_dose
     :sip(_) => if @is_in_barrier() { :inside_barrier } else { none }
+    :mix(a, b, _) if @satchel.doses_of(a) == 0 or @satchel.doses_of(b) == 0 => :no_dose
+    :mix(a, b, _) => if a.can_mix_with(b) { none } else { :too_alike }
   }
 }
 
@@ -84,6 +92,7 @@ pub fn Game.act(edit self, action: Action) {
     :wait => {}
     :walk(direction) => @walk_to(@apprentice.at.toward(direction))
     :sip(potion) => @sip(potion)
+    :mix(a, b, pairing) => @mix(a, b, pairing)
   }
 
   @end_turn()
@@ -130,6 +139,11 @@ fn Game.try_on(edit self, subject: Subject, potion: Potion) -> List<Effect> {
 fn Game.sip(edit self, potion: Potion) {
   effects = @try_on(:apprentice, potion)
   @apprentice.drink(effects)
+}
+
+fn Game.mix(edit self, a: Potion, b: Potion, pairing: Pairing) {
+  (first, second) = @satchel.mix(a, b, pairing)
+  @news.push(:mixed(first, second))
 }
 
 fn Game.end_turn(edit self) {

@@ -93,3 +93,24 @@ test "the stairs give back two hearts" {
   game.act(:walk(:east))
   expect game.apprentice.hearts == 3
 }
+
+test "mixing frees an ingredient that was canceled" {
+  var game = in_room([:chasm])
+  (dud, other) = (game.give(:floating, :heaviness), game.give(:growth, :gloom))
+  game.act(:mix(dud, other, each(Pairing.all)))
+  [:mixed(first, second)] = game.news else panic("nothing was mixed")
+  expect game.lab.notebook.observations.is_empty()
+
+  game.act(:sip(if first.has(game.lab.law.ingredient_with(:floating)) { first } else { second }))
+  game.repeat(2, :walk(:east))
+  expect game.depth == 1
+}
+
+test "a mix needs two potions that she has, with nothing in common" {
+  var game = in_room()
+  (a, b) = (game.give(:floating, :heat), game.give(:glowing, :heat))
+  expect game.refusal(:mix(a, each(a, b), :straight)) == :too_alike
+
+  missing = Potion.of(game.lab.law.ingredient_with(:growth), game.lab.law.ingredient_with(:gloom))
+  expect game.refusal(each(:mix(a, missing, :straight), :mix(missing, a, :straight))) == :no_dose
+}

@@ -32,7 +32,7 @@ pub fn listed(words: [Text]) -> Text {
 pub fn effect_list(effects: [Effect]) -> Text { listed(effects.map(effect => "{effect.name}")) }
 
 fn potion_name(potion: Potion) -> Run {
-  Run { text: "{potion.color().name} {potion.smell()}", style: styles.of_color(potion.color()) }
+  Run { text: "{potion.color().name} {potion.recipe()}", style: styles.of_color(potion.color()) }
 }
 
 fn say(text: Str) -> Run { Run { text, style: plain } }
@@ -55,6 +55,13 @@ fn tell(event: Event) -> List<Run> {
     ]
     :tried(trial) =>
       tell_trial(trial) + [Run { text: " {tell_lesson(trial.lesson)}", style: insight }]
+    :mixed(first, second) => [
+      say("You swirl two doses together, and they part as one of "),
+      potion_name(first),
+      say(" and one of "),
+      potion_name(second),
+      say("."),
+    ]
     :wore_off => [say("The potion wears off.")]
   }
 }
@@ -65,6 +72,7 @@ pub table excuse(reason: Refusal) -> Str {
   :blocked(:crack)    => "A mouse could get through. You'd have to shrink."
   :blocked(:darkness) => "This darkness eats candle flames. You'd have to be glowing."
   :blocked(_)         => "That's solid stone."
+  :too_alike          => "Potions that share an ingredient won't mix."
   :no_dose            => "You have none of that."
   :inside_barrier     => "This is no place to change what you are. Get to ordinary floor first."
 }

@@ -99,8 +99,7 @@ fn trial_row(trial: Trial, number: Int) -> List<Run> {
 }
 
 pub fn potion_label(potion: Potion) -> Run {
-  text = "{potion.first.name}+{potion.second.name}".pad_end(14)
-  Run { text, style: styles.of_color(potion.color()) }
+  Run { text: potion.recipe().pad_end(14), style: styles.of_color(potion.color()) }
 }
 
 // Sums up what a potion does, as in "float+glow", "float+?", "?" or "dud".

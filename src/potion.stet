@@ -71,6 +71,8 @@ pub fn Potion.color(self) -> Color { blend(@first.pigment, @second.pigment) }
 
 pub fn Potion.smell(self) -> Text { "{@first.name} and {@second.name}" }
 
+pub fn Potion.recipe(self) -> Text { "{@first.name}+{@second.name}" }
+
 pub fn Potion.can_mix_with(self, other: Potion) -> Bool {
   not other.has(@first) and not other.has(@second)
 }

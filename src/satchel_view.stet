@@ -1,7 +1,7 @@
 // Shows the bottles that she carries, beside the map and as a menu in place of it.
 import extra/term_ui as ui
 import extra/tui { Run, Style }
-import ./app { App, Menu }
+import ./app { App, Menu, way_to_make }
 import ./game { Game }
 import ./notebook_view { long_forecast, potion_label, short_forecast }
 import ./potion { Potion }
@@ -37,6 +37,9 @@ fn title(menu: Menu) -> Text {
   match menu {
     :satchel => "Your satchel"
     :sip => "Sip which?"
+    :mix_first => "Mix which?"
+    :mix_second(first) => "Mix {first.recipe()} with which?"
+    :mix_result(_, _) => "To make what?"
   }
 }
 
@@ -51,6 +54,14 @@ pub fn menu(app: App, open: Menu, selected: Size) {
     }
 
     ui.spacer()
+    if open is :mix_result(a, b) {
+      rest = way_to_make(potions[selected], a, b).1
+      ui.text(
+        "A dose each of {a.recipe()} and {b.recipe()} makes one of this, and one of {rest.recipe()}.",
+        style: faint,
+      )
+    }
+
     ui.text(long_forecast(app.game.lab.notebook, potions[selected]))
   })
 }

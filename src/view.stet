@@ -100,8 +100,14 @@ fn log(app: App) {
 
 fn key_line(app: App) {
   match app.mode {
-    :exploring | :done =>
-      keys([("arrows", "walk"), ("s", "sip"), ("n", "notebook"), (".", "wait"), ("q", "quit")])
+    :exploring | :done => keys([
+      ("arrows", "walk"),
+      ("s", "sip"),
+      ("m", "mix"),
+      ("n", "notebook"),
+      (".", "wait"),
+      ("q", "quit"),
+    ])
     :choosing(_, _) => keys([("↑↓", "select"), ("Enter or 1-9", "choose"), ("Esc", "go back")])
     :reading_notebook(_) => keys([("↑↓", "scroll"), ("Esc", "go back")])
     :confirming_quit => keys([("y", "abandon the expedition"), ("n", "keep going")])

@@ -1,4 +1,5 @@
 // A Session runs the view with no terminal.
+import ./player
 
 fn App.screen_after(edit self, keys: Str, size: (Int, Int) = (80, 24)) -> Text {
   var session = ui.Session.new(size)
@@ -62,4 +63,21 @@ test "the notebook's page lists the trials, and scrolls" {
 
   text = app.screen_after("jjj")
   expect text.contains("1. lemon+anise") and not text.contains("2. lemon+anise")
+}
+
+test "mixing asks for two bottles, and then what to make of them" {
+  var app = App.new(1)
+  expect app.screen_after("{first_bottle}m").contains("you need two bottles")
+  player.collect_bottles(edit app)
+
+  expect app.screen_after("m").contains("Mix which?")
+  expect app.screen_after("1").contains("with which?")
+  expect app.screen_after("1").contains("To make what?")
+  :choosing(menu, _) = app.mode else panic("no menu is open")
+  number = each(1..=4)
+  wanted = app.choices(menu)[number - 1]
+  before = app.game.satchel.doses_of(wanted)
+
+  expect app.screen_after("{number}").contains("9 left, 0 used")
+  expect app.game.satchel.doses_of(wanted) == before + 1
 }
