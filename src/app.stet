@@ -9,7 +9,7 @@ import ./potion { Pairing, Potion, mix }
 const paragraphs_kept = 20
 
 // A list of bottles to choose from, named for what the choice is for.
-pub type Menu = satchel | sip | mix_first | mix_second(Potion) | mix_result(Potion, Potion)
+pub type Menu = satchel | sip | pour | mix_first | mix_second(Potion) | mix_result(Potion, Potion)
 
 pub type Mode =
   | exploring
@@ -23,6 +23,7 @@ pub type App {
   pub readonly game: Game,
   pub readonly mode: Mode = :exploring,
   pub readonly log: List<List<Run>> = [],
+  logged_turn: Size = 0,
 }
 
 pub fn App.new(seed: u64) -> App {
@@ -55,6 +56,7 @@ fn App.explore(edit self, key: Key) {
     :char('.') => @act(:wait)
     :char('i') => @open(:satchel)
     :char('s') => @open(:sip)
+    :char('p') => @open(:pour)
     :char('m') => @open(:mix_first)
     :char('n') => @mode = :reading_notebook(0)
     :char('q') => @mode = :confirming_quit
@@ -74,7 +76,7 @@ fn App.read_notebook(edit self, scrolled: Size, key: Key) {
 pub fn App.choices(self, menu: Menu) -> List<Potion> {
   carried = @game.satchel.bottles().map(bottle => bottle.potion).reversed()
   match menu {
-    :satchel | :sip => carried
+    :satchel | :sip | :pour => carried
     :mix_first => carried.filter(first => carried.any(second => first.can_mix_with(second)))
     :mix_second(first) => carried.filter(second => first.can_mix_with(second))
     :mix_result(a, b) =>
@@ -99,12 +101,21 @@ fn App.open(edit self, menu: Menu) {
 }
 
 fn App.why_not_open(self, menu: Menu) -> Text? {
-  if @choices(:satchel).is_empty() { return "Your satchel is empty." }
+  any_potion = @choices(:satchel).first() else return "Your satchel is empty."
   if @choices(menu).is_empty() {
     return "To mix, you need two bottles with no ingredient in common."
   }
 
-  none
+  narration.excuse(try @game.refusal(try action_for(menu, any_potion)))
+}
+
+// Returns the action that a choice from this menu leads to, if it's a way to try a potion.
+fn action_for(menu: Menu, potion: Potion) -> Action? {
+  match menu {
+    :sip => :sip(potion)
+    :pour => :pour(potion)
+    :satchel | :mix_first | :mix_second(_) | :mix_result(_, _) => none
+  }
 }
 
 fn App.choose(edit self, menu: Menu, selected: Size, key: Key) {
@@ -125,6 +136,7 @@ fn App.pick(edit self, menu: Menu, index: Size) {
   match menu {
     :satchel => @mode = :exploring
     :sip => @act(:sip(potion))
+    :pour => @act(:pour(potion))
     :mix_first => @open(:mix_second(potion))
     :mix_second(first) => @open(:mix_result(first, potion))
     :mix_result(a, b) => @act(:mix(a, b, way_to_make(potion, a, b).0))
@@ -138,7 +150,9 @@ fn App.act(edit self, action: Action) {
 }
 
 fn App.write_log(edit self, take paragraph: List<Run>) {
-  if paragraph.all(run => run.text.is_blank()) { return }
+  is_repeat = @game.turn == @logged_turn and @log.last() == paragraph
+  if is_repeat or paragraph.all(run => run.text.is_blank()) { return }
+  @logged_turn = @game.turn
   @log.push(paragraph)
   if @log.size > paragraphs_kept { _ = @log.remove(0) }
 }

@@ -1,10 +1,13 @@
 // One level of the dungeon, and everything that's in it.
 import random { Rng }
+import ./fixture { Fixture, FixtureKind }
 import ./law { Effect }
 import ./layout { dig }
-import ./plan { Plan, Point, Tile }
+import ./plan { Plan, Point, Tile, all_points }
 import ./puzzle { Puzzle }
 import ./satchel { Bottle }
+
+const prize_doses = 2
 
 pub data Cellar {
   plan: Plan,
@@ -12,6 +15,7 @@ pub data Cellar {
   entrance: Point,
   stairs: Point,
   bottles: Map<Point, Bottle> = Map(),
+  fixtures: Map<Point, Fixture> = Map(),
   explored: Set<Point> = Set(),
 }
 
@@ -29,6 +33,13 @@ pub fn Cellar.generate(edit rng: Rng, puzzle: Puzzle) -> Cellar {
     cellar.bottles[at] = bottle
   }
 
+  // A strongbox holds more of a potion that's needed.
+  prize = Bottle { potion: puzzle.bottles[0].potion, doses: prize_doses }
+  for index, room in rng.sample(rooms, FixtureKind.all.size) {
+    at = cellar.draw_free_point(edit rng, room.inner_points())
+    cellar.fixtures[at] = Fixture.new(FixtureKind.all[index], prize)
+  }
+
   cellar
 }
 
@@ -37,6 +48,15 @@ pub fn barrier_for(effect: Effect) -> Tile {
 }
 
 fn Cellar.draw_free_point(self, edit rng: Rng, points: [Point]) -> Point {
-  free = points.filter(point => point != @entrance and not @bottles.has(point))
+  free = points.filter(
+    point => point != @entrance and not @bottles.has(point) and not @fixtures.has(point)
+  )
   rng.choice(free) else panic("a room has more squares than things")
+}
+
+// Lighting the lantern shows every open square and the walls around it.
+pub fn Cellar.reveal_all(edit self) {
+  for point in all_points() {
+    if @plan.tile(point) != :wall { @explored.extend(point.surroundings()) }
+  }
 }

@@ -2,6 +2,7 @@
 import random { Rng }
 import ./apprentice { Apprentice }
 import ./cellar { Cellar }
+import ./fixture { Fixture, FixtureKind, Reward }
 import ./lab { Lab }
 import ./law { Effect, Law, Observation, Trait }
 import ./notebook { Lesson }
@@ -11,12 +12,28 @@ import ./puzzle { draw_puzzles }
 import ./satchel { Bottle, Satchel }
 
 const hearts_from_stairs = 2
+const hearts_from_meal = 3
 
-pub type Action = walk(Direction) | wait | sip(Potion) | mix(Potion, Potion, Pairing)
+pub type Action = walk(Direction) | wait | sip(Potion) | pour(Potion) | mix(Potion, Potion, Pairing)
 
-pub type Refusal = expedition_over | blocked(Tile) | no_dose | inside_barrier | too_alike
+pub type Refusal =
+  | expedition_over
+  | blocked(Tile)
+  | in_the_way(Fixture)
+  | no_dose
+  | nothing_to_pour_on
+  | inside_barrier
+  | too_alike
 
-pub type Subject = apprentice
+pub type Subject = apprentice | fixture(FixtureKind)
+
+// The traits in which a change would show.
+pub fn Subject.watched(self) -> List<Trait> {
+  match self {
+    :apprentice => Trait.all
+    :fixture(kind) => copy kind.watched
+  }
+}
 
 pub data Trial { subject: Subject, observation: Observation, lesson: Lesson }
 
@@ -26,6 +43,7 @@ pub type Event =
   | found(Bottle)
   | tried(Trial)
   | mixed(Potion, Potion)
+  | rewarded(Reward)
   | wore_off
 
 pub type Ending = won | lost
@@ -68,16 +86,23 @@ pub fn Game.in_sight(self) -> Set<Point> {
 
 fn Game.is_in_barrier(self) -> Bool { @cellar.plan.tile(@apprentice.at).needs is not none }
 
+pub fn Game.fixture_in_reach(self) -> Point? {
+  @apprentice.at.surroundings().first_where(point => @cellar.fixtures.has(point))
+}
+
 pub fn Game.refusal(self, action: Action) -> Refusal? {
   if @ending is not none { return :expedition_over }
   match action {
     :wait => none
     :walk(direction) => {
-      tile = @cellar.plan.tile(@apprentice.at.toward(direction))
+      next = @apprentice.at.toward(direction)
+      if @cellar.fixtures.get(next) is some(fixture) { return :in_the_way(fixture) }
+      tile = @cellar.plan.tile(next)
       if tile.admits(@apprentice.effects) { none } else { :blocked(tile) }
     }
-    :sip(potion) if @satchel.doses_of(potion) == 0 => :no_dose
+    :sip(potion) | :pour(potion) if @satchel.doses_of(potion) == 0 => :no_dose
     :sip(_) => if @is_in_barrier() { :inside_barrier } else { none }
+    :pour(_) => if @fixture_in_reach() is none { :nothing_to_pour_on } else { none }
     :mix(a, b, _) if @satchel.doses_of(a) == 0 or @satchel.doses_of(b) == 0 => :no_dose
     :mix(a, b, _) => if a.can_mix_with(b) { none } else { :too_alike }
   }
@@ -92,6 +117,7 @@ pub fn Game.act(edit self, action: Action) {
     :wait => {}
     :walk(direction) => @walk_to(@apprentice.at.toward(direction))
     :sip(potion) => @sip(potion)
+    :pour(potion) => @pour(potion)
     :mix(a, b, pairing) => @mix(a, b, pairing)
   }
 
@@ -100,12 +126,13 @@ pub fn Game.act(edit self, action: Action) {
 
 fn Game.walk_to(edit self, point: Point) {
   @apprentice.at = point
-  if @cellar.bottles.swap_remove(point) is some(bottle) {
-    @satchel.pick_up(bottle)
-    @news.push(:found(bottle))
-  }
-
+  if @cellar.bottles.swap_remove(point) is some(bottle) { @pick_up(bottle) }
   if point == @cellar.stairs { @take_stairs() }
+}
+
+fn Game.pick_up(edit self, bottle: Bottle) {
+  @satchel.pick_up(bottle)
+  @news.push(:found(bottle))
 }
 
 fn Game.take_stairs(edit self) {
@@ -128,7 +155,7 @@ fn Game.enter_cellar(edit self) {
 // Uses a dose on the subject, and returns the effects that showed.
 fn Game.try_on(edit self, subject: Subject, potion: Potion) -> List<Effect> {
   earlier = @lab.notebook
-  observation = @lab.try_dose(edit @satchel, potion, Trait.all)
+  observation = @lab.try_dose(edit @satchel, potion, subject.watched())
   others = @satchel.bottles().map(bottle => bottle.potion).filter(other => other != potion)
   trial = Trial { subject, observation, lesson: @lab.notebook.lesson_since(earlier, others) }
   @trials.push(trial)
@@ -139,6 +166,18 @@ fn Game.try_on(edit self, subject: Subject, potion: Potion) -> List<Effect> {
 fn Game.sip(edit self, potion: Potion) {
   effects = @try_on(:apprentice, potion)
   @apprentice.drink(effects)
+}
+
+fn Game.pour(edit self, potion: Potion) {
+  at = @fixture_in_reach() else panic("a pour on nothing is refused")
+  effects = @try_on(:fixture(@cellar.fixtures[at].kind), potion)
+  reward = @cellar.fixtures[at].undergo(effects) else return
+  @news.push(:rewarded(reward))
+  match reward {
+    :meal => @apprentice.heal(hearts_from_meal)
+    :light => @cellar.reveal_all()
+    :bottle(bottle) => @pick_up(bottle)
+  }
 }
 
 fn Game.mix(edit self, a: Potion, b: Potion, pairing: Pairing) {

@@ -114,3 +114,47 @@ test "a mix needs two potions that she has, with nothing in common" {
   missing = Potion.of(game.lab.law.ingredient_with(:growth), game.lab.law.ingredient_with(:gloom))
   expect game.refusal(each(:mix(a, missing, :straight), :mix(missing, a, :straight))) == :no_dose
 }
+
+const prize = Bottle { potion: Potion.of(:mint, :clove), doses: 2 }
+
+fn beside(kind: FixtureKind) -> Game {
+  var game = in_room()
+  game.cellar.fixtures[at(3)] = Fixture.new(kind, prize)
+  game
+}
+
+fn Game.pour_new(edit self, a: Effect, b: Effect) {
+  potion = @give(a, b)
+  @act(:pour(potion))
+}
+
+test "a pour needs an object, and shows only that object's traits" {
+  var game = beside(:lantern)
+  game.pour_new(:floating, :frost)
+  expect game.trials[0].observation.seen == [:frost] and game.apprentice.hearts == max_hearts
+
+  game.act(:walk(:west))
+  game.pour_new(:floating, :frost)
+  expect game.news == [:refused(:nothing_to_pour_on)] and game.satchel.doses_used == 1
+}
+
+test "heat warms the stew, once" {
+  var game = beside(:cauldron)
+  game.apprentice.hearts = 1
+  game.pour_new(:heat, :frost)
+  expect game.apprentice.hearts == 1
+  for _ in 0..2 { game.pour_new(:heat, :gloom) }
+  expect game.apprentice.hearts == 4
+}
+
+test "a lit lantern shows what she can't see from here" {
+  var game = beside(:lantern)
+  game.pour_new(each(:heat, :glowing), :growth)
+  expect game.cellar.explored.has(at(12))
+}
+
+test "a change of size opens the strongbox, once" {
+  var game = beside(:strongbox)
+  for _ in 0..2 { game.pour_new(:growth, :gloom) }
+  expect game.satchel.doses_found == 3 + 3 + prize.doses
+}

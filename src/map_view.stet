@@ -1,5 +1,6 @@
 // Draws the cellar as the apprentice sees and remembers it.
 import extra/tui { Frame, Style }
+import ./fixture { FixtureKind }
 import ./game { Game }
 import ./plan { Point, Tile }
 import ./styles { bold_ink, ink, remembered }
@@ -27,6 +28,14 @@ pub fn tile_style(tile: Tile, depth: Size) -> Style {
   }
 }
 
+pub table fixture_glyph(kind: FixtureKind) -> Str {
+  :cauldron  => "U"
+  :lantern   => "Ω"
+  :strongbox => "$"
+}
+
+pub const fixture_style = bold_ink(44)
+
 pub fn draw(edit frame: Frame, game: Game) {
   (cellar, sight) = (game.cellar, game.in_sight())
   for point in cellar.explored {
@@ -44,6 +53,11 @@ pub fn draw(edit frame: Frame, game: Game) {
     if cellar.explored.has(point) {
       put(edit frame, point, "!", styles.of_color(bottle.potion.color()))
     }
+  }
+
+  for point, fixture in cellar.fixtures {
+    style = if fixture.reward is none { ink(66) } else { fixture_style }
+    if cellar.explored.has(point) { put(edit frame, point, fixture_glyph(fixture.kind), style) }
   }
 
   her = game.apprentice

@@ -1,11 +1,12 @@
 // Puts the game's events into words.
 import extra/tui { Run }
-import ./game { Event, Game, Refusal, Trial }
+import ./fixture { Fixture, FixtureKind, Reward }
+import ./game { Event, Game, Refusal, Subject, Trial }
 import ./law { Effect }
 import ./notebook { Lesson }
 import ./plan { Tile }
 import ./potion { Potion }
-import ./styles { bad, faint, heading, insight, plain }
+import ./styles { bad, faint, good, heading, insight, plain }
 
 pub const cellar_names = [
   "The Root Cellar",
@@ -62,19 +63,65 @@ fn tell(event: Event) -> List<Run> {
       potion_name(second),
       say("."),
     ]
+    :rewarded(reward) => [Run { text: cheer(reward), style: good }]
     :wore_off => [say("The potion wears off.")]
   }
 }
 
-pub table excuse(reason: Refusal) -> Str {
-  :expedition_over    => "The expedition is over."
-  :blocked(:chasm)    => "You can't see the bottom. You'd have to be floating."
-  :blocked(:crack)    => "A mouse could get through. You'd have to shrink."
-  :blocked(:darkness) => "This darkness eats candle flames. You'd have to be glowing."
-  :blocked(_)         => "That's solid stone."
-  :too_alike          => "Potions that share an ingredient won't mix."
-  :no_dose            => "You have none of that."
-  :inside_barrier     => "This is no place to change what you are. Get to ordinary floor first."
+pub fn excuse(reason: Refusal) -> Text {
+  match reason {
+    :expedition_over => "The expedition is over."
+    :blocked(:chasm) => "You can't see the bottom. You'd have to be floating."
+    :blocked(:crack) => "A mouse could get through. You'd have to shrink."
+    :blocked(:darkness) => "This darkness eats candle flames. You'd have to be glowing."
+    :blocked(_) => "That's solid stone."
+    :in_the_way(fixture) => "{describe(fixture)} Press p to pour something on it."
+    :too_alike => "Potions that share an ingredient won't mix."
+    :no_dose => "You have none of that."
+    :nothing_to_pour_on => "Stand next to a cauldron, a lantern or a strongbox to pour on it."
+    :inside_barrier => "This is no place to change what you are. Get to ordinary floor first."
+  }
+}
+
+fn describe(fixture: Fixture) -> Str {
+  if fixture.reward is none {
+    return "It has nothing more to give, but it's still good for tests."
+  }
+
+  match fixture.kind {
+    :cauldron => "A cauldron of cold stew, which would do you good if it were hot."
+    :lantern => "An unlit lantern, big enough to light the whole cellar."
+    :strongbox => "A strongbox that clinks. Its lock only fits because it's exactly this size."
+  }
+}
+
+table cheer(reward: Reward) -> Str {
+  :meal      => "You eat the hot stew, and feel better."
+  :light     => "Its light creeps through the whole cellar."
+  :bottle(_) => "The lock drops off."
+}
+
+pub fn subject_name(subject: Subject) -> Text {
+  match subject {
+    :apprentice => "yourself"
+    :fixture(kind) => "the {kind.name}"
+  }
+}
+
+// Lists the effects that would show on a subject.
+pub fn visible_effects(subject: Subject) -> Text {
+  effect_list(Effect.all.filter(effect => subject.watched().has(effect.changes)))
+}
+
+table change_in_object(effect: Effect) -> Str {
+  :floating  => "It hovers for a moment"
+  :heaviness => "The flagstone cracks under it"
+  :shrinking => "It dwindles with a squeak"
+  :growth    => "It swells and creaks"
+  :glowing   => "It lights up"
+  :gloom     => "It goes black as soot"
+  :heat      => "It sizzles"
+  :frost     => "It sprouts icicles"
 }
 
 table feeling(effect: Effect) -> Str {
@@ -88,15 +135,30 @@ table feeling(effect: Effect) -> Str {
   :frost     => "It freezes your teeth"
 }
 
+fn reaction(subject: Subject, effect: Effect) -> Str {
+  match subject {
+    :apprentice => feeling(effect)
+    :fixture(_) => change_in_object(effect)
+  }
+}
+
 fn tell_trial(trial: Trial) -> List<Run> {
-  seen = trial.observation.seen
-  outcome = if seen.is_empty() {
-    "Nothing at all: its ingredients must cancel."
-  } else {
-    seen.map(effect => "{feeling(effect)} ({effect.name}).").join(" ")
+  (subject, seen) = (trial.subject, trial.observation.seen)
+  opening = match subject {
+    :apprentice => "You sip the "
+    :fixture(_) => "You pour the "
   }
 
-  [say("You sip the "), potion_name(trial.observation.potion), say(". {outcome}")]
+  target = if subject is :apprentice { "" } else { " on {subject_name(subject)}" }
+  outcome = if not seen.is_empty() {
+    seen.map(effect => "{reaction(subject, effect)} ({effect.name}).").join(" ")
+  } else if subject is :apprentice {
+    "Nothing at all: its ingredients must cancel."
+  } else {
+    "No change in its {subject.watched().map(watched => watched.name).join(" or ")}."
+  }
+
+  [say(opening), potion_name(trial.observation.potion), say("{target}. {outcome}")]
 }
 
 fn tell_lesson(lesson: Lesson) -> Text {

@@ -3,7 +3,7 @@ import extra/term_ui as ui
 import extra/tui { Run }
 import ./game { Game, Trial }
 import ./law { Effect }
-import ./narration { effect_list }
+import ./narration { effect_list, subject_name }
 import ./notebook { Notebook, Verdict }
 import ./potion { Ingredient, Potion }
 import ./styles { faint, heading, insight, plain, remembered }
@@ -90,10 +90,12 @@ fn grid_cell(notebook: Notebook, ingredient: Ingredient, effect: Effect) -> Run 
 
 fn trial_row(trial: Trial, number: Int) -> List<Run> {
   (potion, seen) = (trial.observation.potion, trial.observation.seen)
+  watched = trial.observation.watched.map(watched => watched.name).join(", ")
+  scope = if trial.subject is :apprentice { "" } else { " ({watched})" }
   [
     Run { text: "{number}. ".pad_start(4), style: faint },
     potion_label(potion),
-    Run { text: "sipped".pad_end(34), style: faint },
+    Run { text: "on {subject_name(trial.subject)}{scope}".pad_end(38), style: faint },
     Run { text: if seen.is_empty() { "no change" } else { effect_list(seen) }, style: plain },
   ]
 }

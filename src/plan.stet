@@ -18,7 +18,8 @@ pub fn Point.toward(self, direction: Direction) -> Point {
   Point { x: @x + direction.dx, y: @y + direction.dy }
 }
 
-pub fn Point.neighbors(self) -> List<Point> { Direction.all.map(direction => @toward(direction)) }
+// The point itself and the eight that touch it.
+pub fn Point.surroundings(self) -> List<Point> { points_in(@x - 1, @y - 1, 3, 3) }
 
 pub fn Point.steps_to(self, other: Point) -> Int { (@x - other.x).abs() + (@y - other.y).abs() }
 
@@ -108,7 +109,7 @@ pub fn Plan.in_sight(self, eye: Point, radius: Int) -> Set<Point> {
     is_near = (point.x - eye.x).pow(2) + 2 * (point.y - eye.y).pow(2) <= radius.pow(2)
     if not is_near or @tile(point) == :wall or not @has_clear_line(eye, point) { continue }
     sight.add(point)
-    sight.extend(points_in(point.x - 1, point.y - 1, 3, 3).filter(near => @tile(near) == :wall))
+    sight.extend(point.surroundings().filter(near => @tile(near) == :wall))
   }
 
   sight

@@ -15,7 +15,10 @@ pub fn walk_to(edit app: App, goal: Point) {
   depth = app.game.depth
   while app.game.apprentice.at != goal and app.game.depth == depth and app.game.ending is none {
     (cellar, her) = (app.game.cellar, app.game.apprentice)
-    steps = distances(goal, point => cellar.plan.tile(point).admits(her.effects))
+    steps = distances(
+      goal,
+      point => cellar.plan.tile(point).admits(her.effects) and not cellar.fixtures.has(point),
+    )
     left = steps.get(her.at) else return
     direction =
       Direction.all.first_where(way => steps.get(her.at.toward(way)) == left - 1) else return

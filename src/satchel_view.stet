@@ -2,12 +2,13 @@
 import extra/term_ui as ui
 import extra/tui { Run, Style }
 import ./app { App, Menu, way_to_make }
-import ./game { Game }
+import ./game { Game, Subject }
+import ./narration { subject_name, visible_effects }
 import ./notebook_view { long_forecast, potion_label, short_forecast }
 import ./potion { Potion }
 import ./styles { faint, heading, plain }
 
-const menu_rows = 10
+const menu_rows = 9
 
 fn bottle_row(game: Game, potion: Potion) -> List<Run> {
   [
@@ -33,10 +34,19 @@ pub fn summary(app: App, rows: Size) {
   }
 }
 
+// Who or what a choice from this menu will be tried on.
+fn target(game: Game, menu: Menu) -> Subject? {
+  match menu {
+    :pour => :fixture(game.cellar.fixtures[try game.fixture_in_reach()].kind)
+    else => none
+  }
+}
+
 fn title(menu: Menu) -> Text {
   match menu {
     :satchel => "Your satchel"
     :sip => "Sip which?"
+    :pour => "Pour which?"
     :mix_first => "Mix which?"
     :mix_second(first) => "Mix {first.recipe()} with which?"
     :mix_result(_, _) => "To make what?"
@@ -54,6 +64,13 @@ pub fn menu(app: App, open: Menu, selected: Size) {
     }
 
     ui.spacer()
+    if target(app.game, open) is some(subject) {
+      ui.text(
+        "On {subject_name(subject)}, only {visible_effects(subject)} will show.",
+        style: faint,
+      )
+    }
+
     if open is :mix_result(a, b) {
       rest = way_to_make(potions[selected], a, b).1
       ui.text(

@@ -36,7 +36,7 @@ test "a small terminal is told what size it needs" {
 }
 
 // In expedition 1, these keys pick up the bottle in the first room.
-const first_bottle = "llljj"
+const first_bottle = "jjlll"
 
 test "a sip is chosen from a menu, and narrows the notebook" {
   var app = App.new(1)
@@ -80,4 +80,21 @@ test "mixing asks for two bottles, and then what to make of them" {
 
   expect app.screen_after("{number}").contains("9 left, 0 used")
   expect app.game.satchel.doses_of(wanted) == before + 1
+}
+
+test "pouring says what the object can show, and the notebook's page keeps that" {
+  var app = App.new(1)
+  expect app.screen_after("{first_bottle}p").contains("Stand next to a cauldron")
+
+  lantern =
+    app.game.cellar.fixtures.filter_map((at, it) => if it.kind is :lantern { at } else { none })[0]
+  player.walk_to(edit app, lantern.toward(:west))
+  expect app.screen_after("l").contains("An unlit lantern")
+  expect app.screen_after("p").contains("On the lantern, only glowing, gloom")
+  expect app.screen_after("1").contains("You pour the")
+  expect app.screen_after("n").contains("on the lantern (light, warmth)")
+}
+
+test "bumping into something again doesn't fill the log" {
+  expect screen_after("lll").count("A cauldron of cold stew") == 1
 }
