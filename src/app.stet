@@ -9,7 +9,14 @@ import ./potion { Pairing, Potion, mix }
 const paragraphs_kept = 20
 
 // A list of bottles to choose from, named for what the choice is for.
-pub type Menu = satchel | sip | pour | mix_first | mix_second(Potion) | mix_result(Potion, Potion)
+pub type Menu =
+  | satchel
+  | sip
+  | splash
+  | pour
+  | mix_first
+  | mix_second(Potion)
+  | mix_result(Potion, Potion)
 
 pub type Mode =
   | exploring
@@ -56,6 +63,7 @@ fn App.explore(edit self, key: Key) {
     :char('.') => @act(:wait)
     :char('i') => @open(:satchel)
     :char('s') => @open(:sip)
+    :char('t') => @open(:splash)
     :char('p') => @open(:pour)
     :char('m') => @open(:mix_first)
     :char('n') => @mode = :reading_notebook(0)
@@ -76,7 +84,7 @@ fn App.read_notebook(edit self, scrolled: Size, key: Key) {
 pub fn App.choices(self, menu: Menu) -> List<Potion> {
   carried = @game.satchel.bottles().map(bottle => bottle.potion).reversed()
   match menu {
-    :satchel | :sip | :pour => carried
+    :satchel | :sip | :splash | :pour => carried
     :mix_first => carried.filter(first => carried.any(second => first.can_mix_with(second)))
     :mix_second(first) => carried.filter(second => first.can_mix_with(second))
     :mix_result(a, b) =>
@@ -113,6 +121,7 @@ fn App.why_not_open(self, menu: Menu) -> Text? {
 fn action_for(menu: Menu, potion: Potion) -> Action? {
   match menu {
     :sip => :sip(potion)
+    :splash => :splash(potion)
     :pour => :pour(potion)
     :satchel | :mix_first | :mix_second(_) | :mix_result(_, _) => none
   }
@@ -136,6 +145,7 @@ fn App.pick(edit self, menu: Menu, index: Size) {
   match menu {
     :satchel => @mode = :exploring
     :sip => @act(:sip(potion))
+    :splash => @act(:splash(potion))
     :pour => @act(:pour(potion))
     :mix_first => @open(:mix_second(potion))
     :mix_second(first) => @open(:mix_result(first, potion))

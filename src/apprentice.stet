@@ -20,6 +20,10 @@ pub fn Apprentice.sight_radius(self) -> Int {
   if @is_under(:glowing) { 14 } else if @is_under(:gloom) { 3 } else { 8 }
 }
 
+pub fn Apprentice.swat_damage(self) -> Size {
+  if @is_under(:growth) { 4 } else if @is_under(:heaviness) { 2 } else { 1 }
+}
+
 // A sip washes out the one before it, so two effects at once have to come from one bottle.
 pub fn Apprentice.drink(edit self, effects: [Effect]) {
   @effects = copy effects

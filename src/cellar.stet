@@ -1,5 +1,6 @@
 // One level of the dungeon, and everything that's in it.
 import random { Rng }
+import ./creature { Creature, Species }
 import ./fixture { Fixture, FixtureKind }
 import ./law { Effect }
 import ./layout { dig }
@@ -8,6 +9,7 @@ import ./puzzle { Puzzle }
 import ./satchel { Bottle }
 
 const prize_doses = 2
+const creature_counts = [2, 3, 4, 4, 5]
 
 pub data Cellar {
   plan: Plan,
@@ -16,10 +18,11 @@ pub data Cellar {
   stairs: Point,
   bottles: Map<Point, Bottle> = Map(),
   fixtures: Map<Point, Fixture> = Map(),
+  creatures: List<Creature> = [],
   explored: Set<Point> = Set(),
 }
 
-pub fn Cellar.generate(edit rng: Rng, puzzle: Puzzle) -> Cellar {
+pub fn Cellar.generate(edit rng: Rng, puzzle: Puzzle, depth: Size) -> Cellar {
   layout = dig(edit rng, puzzle.needs.map(effect => barrier_for(effect)))
   rooms = layout.rooms
   entrance = rooms[0].inner_points()[0]
@@ -40,6 +43,13 @@ pub fn Cellar.generate(edit rng: Rng, puzzle: Puzzle) -> Cellar {
     cellar.fixtures[at] = Fixture.new(FixtureKind.all[index], prize)
   }
 
+  // There are more creatures further down, and worse ones, but none in the first room.
+  kinds = Species.all.first_items(depth + 2)
+  for room in rng.sample(rooms[1..], creature_counts[depth]) {
+    at = cellar.draw_free_point(edit rng, room.points())
+    cellar.creatures.push(Creature.new(kinds[rng.below(kinds.size)], at))
+  }
+
   cellar
 }
 
@@ -52,6 +62,15 @@ fn Cellar.draw_free_point(self, edit rng: Rng, points: [Point]) -> Point {
     point => point != @entrance and not @bottles.has(point) and not @fixtures.has(point)
   )
   rng.choice(free) else panic("a room has more squares than things")
+}
+
+// Creatures keep out of the barriers.
+pub fn Cellar.is_walkable(self, point: Point) -> Bool {
+  @plan.tile(point) == :floor and not @fixtures.has(point)
+}
+
+pub fn Cellar.find_creature(self, point: Point) -> Size? {
+  @creatures.find_where(creature => creature.at == point)
 }
 
 // Lighting the lantern shows every open square and the walls around it.

@@ -2,35 +2,45 @@
 import random { Rng }
 import ./apprentice { Apprentice }
 import ./cellar { Cellar }
+import ./creature { Creature, Species }
 import ./fixture { Fixture, FixtureKind, Reward }
 import ./lab { Lab }
 import ./law { Effect, Law, Observation, Trait }
 import ./notebook { Lesson }
-import ./plan { Direction, Point, Tile }
+import ./plan { Direction, Point, Tile, distances }
 import ./potion { Pairing, Potion }
 import ./puzzle { draw_puzzles }
 import ./satchel { Bottle, Satchel }
 
 const hearts_from_stairs = 2
 const hearts_from_meal = 3
+const bite_chance = 0.6
 
-pub type Action = walk(Direction) | wait | sip(Potion) | pour(Potion) | mix(Potion, Potion, Pairing)
+pub type Action =
+  | walk(Direction)
+  | wait
+  | sip(Potion)
+  | splash(Potion)
+  | pour(Potion)
+  | mix(Potion, Potion, Pairing)
 
 pub type Refusal =
   | expedition_over
   | blocked(Tile)
   | in_the_way(Fixture)
   | no_dose
+  | nothing_to_splash
   | nothing_to_pour_on
   | inside_barrier
   | too_alike
 
-pub type Subject = apprentice | fixture(FixtureKind)
+pub type Subject = apprentice | creature(Species) | fixture(FixtureKind)
 
 // The traits in which a change would show.
 pub fn Subject.watched(self) -> List<Trait> {
   match self {
     :apprentice => Trait.all
+    :creature(species) => copy species.watched
     :fixture(kind) => copy kind.watched
   }
 }
@@ -44,6 +54,10 @@ pub type Event =
   | tried(Trial)
   | mixed(Potion, Potion)
   | rewarded(Reward)
+  | swatted(Creature)
+  | slipped_past(Species)
+  | bitten_by(Species)
+  | missed_by(Species)
   | wore_off
 
 pub type Ending = won | lost
@@ -59,6 +73,7 @@ pub type Game {
   pub readonly turn: Size = 0,
   pub readonly ending: Ending? = none,
   pub readonly trials: List<Trial> = [],
+  rng: Rng,
   // What the latest action led to.
   pub readonly news: List<Event> = [],
 }
@@ -66,13 +81,15 @@ pub type Game {
 pub fn Game.new(seed: u64) -> Game {
   var rng = random.new(seed)
   law = Law.draw(edit rng)
-  cellars = draw_puzzles(edit rng, law).map(puzzle => Cellar.generate(edit rng, puzzle))
+  puzzles = draw_puzzles(edit rng, law)
+  cellars = List.filled_by(puzzles.size, depth => Cellar.generate(edit rng, puzzles[depth], depth))
   var game = Game {
     lab: Lab.new(law),
     satchel: Satchel.new(),
     apprentice: Apprentice { at: cellars[0].entrance },
     cellar: cellars[0],
     cellars: Frozen.of(cellars),
+    rng,
   }
 
   game.enter_cellar()
@@ -90,6 +107,15 @@ pub fn Game.fixture_in_reach(self) -> Point? {
   @apprentice.at.surroundings().first_where(point => @cellar.fixtures.has(point))
 }
 
+// A splash hits the nearest creature in sight. This returns its index.
+pub fn Game.splash_target(self) -> Size? {
+  sight = @in_sight()
+  nearest = try @cellar.creatures
+    .filter(creature => sight.has(creature.at))
+    .min_by(creature => creature.at.steps_to(@apprentice.at))
+  @cellar.find_creature(nearest.at)
+}
+
 pub fn Game.refusal(self, action: Action) -> Refusal? {
   if @ending is not none { return :expedition_over }
   match action {
@@ -100,8 +126,9 @@ pub fn Game.refusal(self, action: Action) -> Refusal? {
       tile = @cellar.plan.tile(next)
       if tile.admits(@apprentice.effects) { none } else { :blocked(tile) }
     }
-    :sip(potion) | :pour(potion) if @satchel.doses_of(potion) == 0 => :no_dose
+    :sip(potion) | :splash(potion) | :pour(potion) if @satchel.doses_of(potion) == 0 => :no_dose
     :sip(_) => if @is_in_barrier() { :inside_barrier } else { none }
+    :splash(_) => if @splash_target() is none { :nothing_to_splash } else { none }
     :pour(_) => if @fixture_in_reach() is none { :nothing_to_pour_on } else { none }
     :mix(a, b, _) if @satchel.doses_of(a) == 0 or @satchel.doses_of(b) == 0 => :no_dose
     :mix(a, b, _) => if a.can_mix_with(b) { none } else { :too_alike }
@@ -117,6 +144,7 @@ pub fn Game.act(edit self, action: Action) {
     :wait => {}
     :walk(direction) => @walk_to(@apprentice.at.toward(direction))
     :sip(potion) => @sip(potion)
+    :splash(potion) => @splash(potion)
     :pour(potion) => @pour(potion)
     :mix(a, b, pairing) => @mix(a, b, pairing)
   }
@@ -125,9 +153,21 @@ pub fn Game.act(edit self, action: Action) {
 }
 
 fn Game.walk_to(edit self, point: Point) {
+  if @cellar.find_creature(point) is some(index) {
+    // Changing places would put the creature in the barrier.
+    if not @apprentice.is_under(:shrinking) or @is_in_barrier() { return @swat(index) }
+    @cellar.creatures[index].at = @apprentice.at
+    @news.push(:slipped_past(@cellar.creatures[index].species))
+  }
+
   @apprentice.at = point
   if @cellar.bottles.swap_remove(point) is some(bottle) { @pick_up(bottle) }
   if point == @cellar.stairs { @take_stairs() }
+}
+
+fn Game.swat(edit self, index: Size) {
+  @cellar.creatures[index].wound(@apprentice.swat_damage())
+  @news.push(:swatted(@cellar.creatures[index]))
 }
 
 fn Game.pick_up(edit self, bottle: Bottle) {
@@ -168,6 +208,12 @@ fn Game.sip(edit self, potion: Potion) {
   @apprentice.drink(effects)
 }
 
+fn Game.splash(edit self, potion: Potion) {
+  index = @splash_target() else panic("a splash at nothing is refused")
+  effects = @try_on(:creature(@cellar.creatures[index].species), potion)
+  @cellar.creatures[index].undergo(effects)
+}
+
 fn Game.pour(edit self, potion: Potion) {
   at = @fixture_in_reach() else panic("a pour on nothing is refused")
   effects = @try_on(:fixture(@cellar.fixtures[at].kind), potion)
@@ -187,9 +233,39 @@ fn Game.mix(edit self, a: Potion, b: Potion, pairing: Pairing) {
 
 fn Game.end_turn(edit self) {
   @turn += 1
+  @cellar.creatures.retain(creature => not creature.is_gone())
+  @move_creatures()
+  if @apprentice.is_under(:heaviness) { @move_creatures() }
   if @apprentice.pass_turn(@is_in_barrier()) { @news.push(:wore_off) }
   if @apprentice.hearts == 0 { @ending = :lost }
   @look_around()
+}
+
+fn Game.move_creatures(edit self) {
+  scent = if @apprentice.is_under(:gloom) {
+    Map<Point, Int>()
+  } else {
+    distances(@apprentice.at, point => @cellar.is_walkable(point))
+  }
+
+  for index in 0..@cellar.creatures.size {
+    creature = @cellar.creatures[index]
+    intent = creature.decide(edit @rng, scent, point => {
+      @cellar.is_walkable(point)
+        and point != @apprentice.at
+        and @cellar.find_creature(point) is none
+    })
+
+    match intent {
+      :rest => @cellar.creatures[index].stunned_turns = max(creature.stunned_turns - 1, 0)
+      :step(point) => @cellar.creatures[index].at = point
+      :attack if @rng.chance(bite_chance) => {
+        @apprentice.hurt(creature.bite())
+        @news.push(:bitten_by(creature.species))
+      }
+      :attack => @news.push(:missed_by(creature.species))
+    }
+  }
 }
 
 fn Game.look_around(edit self) { @cellar.explored.add_all(@in_sight()) }

@@ -1,4 +1,5 @@
 import ./apprentice { max_hearts, sip_turns }
+import ./creature { stun_turns }
 import ./plan { Plan, points_in }
 
 // A game in a bare room from x = 1 to 12. She stands at x = 2 on the middle row, and `row` lists
@@ -157,4 +158,72 @@ test "a change of size opens the strongbox, once" {
   var game = beside(:strongbox)
   for _ in 0..2 { game.pour_new(:growth, :gloom) }
   expect game.satchel.doses_found == 3 + 3 + prize.doses
+}
+
+fn facing(species: Species, x: Int = 3) -> Game {
+  var game = in_room()
+  game.cellar.creatures.push(Creature.new(species, at(x)))
+  game
+}
+
+fn Game.splash_new(edit self, a: Effect, b: Effect) {
+  potion = @give(a, b)
+  @act(:splash(potion))
+}
+
+test "a creature hunts her down, unless she's wrapped in gloom" {
+  var game = facing(:mop, 7), hidden = facing(:mop, 7)
+  game.repeat(sip_turns - 2, :wait)
+  expect game.apprentice.hearts == 0
+
+  hidden.sip_new(:gloom, :growth)
+  hidden.repeat(sip_turns - 2, :wait)
+  expect hidden.apprentice.hearts == max_hearts
+}
+
+test "a splash hits the nearest creature, and shows only that creature's traits" {
+  var game = facing(:mop, 6)
+  game.cellar.creatures.push(Creature.new(:bookbat, at(4)))
+  game.splash_new(:floating, :shrinking)
+  expect game.trials[0].observation.seen == [:floating]
+  expect game.cellar.creatures.map(creature => creature.species) == [:mop]
+}
+
+test "a splash needs a creature in sight" {
+  var game = facing(:mop, 12)
+  game.splash_new(:floating, :shrinking)
+  expect game.news == [:refused(:nothing_to_splash)] and game.satchel.doses_used == 0
+}
+
+test "a frozen creature stays still, and then thaws" {
+  var game = facing(:teapot)
+  game.splash_new(:frost, :glowing)
+  game.repeat(stun_turns - 1, :wait)
+  expect game.apprentice.hearts == max_hearts and game.cellar.creatures[0].at == at(3)
+  game.repeat(10, :wait)
+  expect game.apprentice.hearts < max_hearts
+}
+
+test "growth makes a creature worse, unless it's driven off too" {
+  var game = facing(:cheese, 6)
+  game.splash_new(:growth, :gloom)
+  expect game.cellar.creatures[0].bite() == 2 and game.cellar.creatures[0].health == 5
+
+  game = facing(:mop)
+  game.splash_new(:floating, :growth)
+  expect game.cellar.creatures.is_empty()
+}
+
+test "walking into a creature swats it, or slips past it if she's small" {
+  var game = facing(:mop)
+  game.act(:walk(:east))
+  expect game.cellar.creatures[0].health == 3 and game.apprentice.at == at(2)
+
+  game.sip_new(:shrinking, :glowing)
+  game.act(:walk(:east))
+  expect game.cellar.creatures[0].at == at(2) and game.apprentice.at == at(3)
+
+  game.sip_new(:growth, :glowing)
+  game.act(:walk(:west))
+  expect game.cellar.creatures.is_empty()
 }

@@ -1,5 +1,6 @@
 // Draws the cellar as the apprentice sees and remembers it.
 import extra/tui { Frame, Style }
+import ./creature { Species }
 import ./fixture { FixtureKind }
 import ./game { Game }
 import ./plan { Point, Tile }
@@ -34,6 +35,15 @@ pub table fixture_glyph(kind: FixtureKind) -> Str {
   :strongbox => "$"
 }
 
+pub table species_glyph(species: Species) -> Str {
+  :cheese  => "c"
+  :bookbat => "b"
+  :newt    => "n"
+  :teapot  => "t"
+  :mop     => "m"
+}
+
+pub const creature_style = bold_ink(203)
 pub const fixture_style = bold_ink(44)
 
 pub fn draw(edit frame: Frame, game: Game) {
@@ -60,9 +70,23 @@ pub fn draw(edit frame: Frame, game: Game) {
     if cellar.explored.has(point) { put(edit frame, point, fixture_glyph(fixture.kind), style) }
   }
 
+  // A giant is a capital, and the one that a splash would hit is underlined.
+  target = game.splash_target()
+  for index, creature in cellar.creatures {
+    if not sight.has(creature.at) { continue }
+    glyph = species_glyph(creature.species)
+    style = if creature.stunned_turns > 0 { ink(153) } else { creature_style }
+    put(
+      edit frame,
+      creature.at,
+      if creature.is_giant { glyph.upper_ascii() } else { glyph },
+      Style { ..style, underline: target == index },
+    )
+  }
+
   her = game.apprentice
   her_ink: u8 = if her.is_under(:glowing) { 226 } else if her.is_under(:gloom) { 243 } else { 231 }
-  put(edit frame, her.at, if her.is_under(:shrinking) { "a" } else { "@" }, bold_ink(her_ink))
+  put(edit frame, her.at, if her.is_under(:shrinking) { "i" } else { "@" }, bold_ink(her_ink))
 }
 
 fn put(edit frame: Frame, point: Point, glyph: Str, style: Style) {

@@ -64,6 +64,13 @@ fn tell(event: Event) -> List<Run> {
       say("."),
     ]
     :rewarded(reward) => [Run { text: cheer(reward), style: good }]
+    :swatted(creature) if creature.is_gone() => [
+      say("You swat the {creature.species.title}, and it runs off for good."),
+    ]
+    :swatted(creature) => [say("You swat the {creature.species.title}.")]
+    :slipped_past(species) => [say("You scamper under the {species.title}.")]
+    :bitten_by(species) => [Run { text: "The {species.title} bites!", style: bad }]
+    :missed_by(species) => [say("The {species.title} snaps, and misses.")]
     :wore_off => [say("The potion wears off.")]
   }
 }
@@ -78,6 +85,7 @@ pub fn excuse(reason: Refusal) -> Text {
     :in_the_way(fixture) => "{describe(fixture)} Press p to pour something on it."
     :too_alike => "Potions that share an ingredient won't mix."
     :no_dose => "You have none of that."
+    :nothing_to_splash => "There's no creature in sight to splash."
     :nothing_to_pour_on => "Stand next to a cauldron, a lantern or a strongbox to pour on it."
     :inside_barrier => "This is no place to change what you are. Get to ordinary floor first."
   }
@@ -104,6 +112,7 @@ table cheer(reward: Reward) -> Str {
 pub fn subject_name(subject: Subject) -> Text {
   match subject {
     :apprentice => "yourself"
+    :creature(species) => "the {species.title}"
     :fixture(kind) => "the {kind.name}"
   }
 }
@@ -124,6 +133,17 @@ table change_in_object(effect: Effect) -> Str {
   :frost     => "It sprouts icicles"
 }
 
+table change_in_creature(effect: Effect) -> Str {
+  :floating  => "It drifts away into the rafters"
+  :heaviness => "It's pinned to the floor"
+  :shrinking => "It drops between two flagstones"
+  :growth    => "Oh dear, it's twice the size"
+  :glowing   => "It shines, and dazzles itself"
+  :gloom     => "It's lost in its own shadow"
+  :heat      => "It bolts, trailing steam"
+  :frost     => "It freezes solid"
+}
+
 table feeling(effect: Effect) -> Str {
   :floating  => "Your feet leave the floor"
   :heaviness => "Your legs turn to lead"
@@ -138,6 +158,7 @@ table feeling(effect: Effect) -> Str {
 fn reaction(subject: Subject, effect: Effect) -> Str {
   match subject {
     :apprentice => feeling(effect)
+    :creature(_) => change_in_creature(effect)
     :fixture(_) => change_in_object(effect)
   }
 }
@@ -146,6 +167,7 @@ fn tell_trial(trial: Trial) -> List<Run> {
   (subject, seen) = (trial.subject, trial.observation.seen)
   opening = match subject {
     :apprentice => "You sip the "
+    :creature(_) => "You splash the "
     :fixture(_) => "You pour the "
   }
 

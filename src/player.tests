@@ -10,19 +10,23 @@ table arrow(direction: Direction) -> Key {
   :east  => :right
 }
 
-// Takes the shortest way, and stops early if there's none or she leaves the cellar.
+// Takes one step of the shortest way, or swats what's standing there.
+pub fn step_toward(edit app: App, goal: Point) {
+  (cellar, her) = (app.game.cellar, app.game.apprentice)
+  steps = distances(
+    goal,
+    point => cellar.plan.tile(point).admits(her.effects) and not cellar.fixtures.has(point),
+  )
+  left = steps.get(her.at) else panic("there's no way there")
+  direction = Direction.all.first_where(way => steps.get(her.at.toward(way)) == left - 1)
+    else panic("she's there already")
+  app.press(arrow(direction))
+}
+
 pub fn walk_to(edit app: App, goal: Point) {
-  depth = app.game.depth
-  while app.game.apprentice.at != goal and app.game.depth == depth and app.game.ending is none {
-    (cellar, her) = (app.game.cellar, app.game.apprentice)
-    steps = distances(
-      goal,
-      point => cellar.plan.tile(point).admits(her.effects) and not cellar.fixtures.has(point),
-    )
-    left = steps.get(her.at) else return
-    direction =
-      Direction.all.first_where(way => steps.get(her.at.toward(way)) == left - 1) else return
-    app.press(arrow(direction))
+  while app.game.apprentice.at != goal {
+    if app.game.ending is not none { panic("the expedition ended on the way") }
+    step_toward(edit app, goal)
   }
 }
 

@@ -37,6 +37,7 @@ pub fn summary(app: App, rows: Size) {
 // Who or what a choice from this menu will be tried on.
 fn target(game: Game, menu: Menu) -> Subject? {
   match menu {
+    :splash => :creature(game.cellar.creatures[try game.splash_target()].species)
     :pour => :fixture(game.cellar.fixtures[try game.fixture_in_reach()].kind)
     else => none
   }
@@ -46,6 +47,7 @@ fn title(menu: Menu) -> Text {
   match menu {
     :satchel => "Your satchel"
     :sip => "Sip which?"
+    :splash => "Splash which?"
     :pour => "Pour which?"
     :mix_first => "Mix which?"
     :mix_second(first) => "Mix {first.recipe()} with which?"

@@ -103,6 +103,7 @@ fn key_line(app: App) {
     :exploring | :done => keys([
       ("arrows", "walk"),
       ("s", "sip"),
+      ("t", "splash"),
       ("p", "pour"),
       ("m", "mix"),
       ("n", "notebook"),

@@ -98,3 +98,14 @@ test "pouring says what the object can show, and the notebook's page keeps that"
 test "bumping into something again doesn't fill the log" {
   expect screen_after("lll").count("A cauldron of cold stew") == 1
 }
+
+test "splashing says what the creature can show" {
+  var app = App.new(1)
+  expect app.screen_after("{first_bottle}t").contains("no creature in sight")
+  while app.game.splash_target() is none {
+    player.step_toward(edit app, app.game.cellar.creatures[0].at)
+  }
+
+  expect app.screen_after("t").contains("will show.")
+  expect app.screen_after("1").contains("You splash the")
+}
