@@ -22,6 +22,7 @@ pub type Mode =
   | exploring
   | choosing(Menu, selected: Size)
   | reading_notebook(scrolled: Size)
+  | confirming_hourglass
   | confirming_quit
   | done
 
@@ -49,9 +50,15 @@ table direction_of(key: Key) -> Direction? {
 
 pub fn App.press(edit self, key: Key) {
   match @mode {
+    :exploring if @game.ending is not none => @linger(key)
     :exploring => @explore(key)
     :choosing(menu, selected) => @choose(menu, selected, key)
     :reading_notebook(scrolled) => @read_notebook(scrolled, key)
+    :confirming_hourglass => if key == :char('y') {
+      @act(:turn_hourglass)
+    } else {
+      @mode = :exploring
+    }
     :confirming_quit => @mode = if key == :char('y') { :done } else { :exploring }
     :done => {}
   }
@@ -67,7 +74,18 @@ fn App.explore(edit self, key: Key) {
     :char('p') => @open(:pour)
     :char('m') => @open(:mix_first)
     :char('n') => @mode = :reading_notebook(0)
+    :char('r') if @game.refusal(:turn_hourglass) is not none => @act(:turn_hourglass)
+    :char('r') => @mode = :confirming_hourglass
     :char('q') => @mode = :confirming_quit
+    else => {}
+  }
+}
+
+// Once the expedition is over, all that's left is to read the notebook and leave.
+fn App.linger(edit self, key: Key) {
+  match key {
+    :char('n') => @mode = :reading_notebook(0)
+    :char('q') => @mode = :done
     else => {}
   }
 }

@@ -4,7 +4,7 @@ import ./creature { Creature, Species }
 import ./fixture { Fixture, FixtureKind }
 import ./law { Effect }
 import ./layout { dig }
-import ./plan { Plan, Point, Tile, all_points }
+import ./plan { Plan, Point, Tile, all_points, distances }
 import ./puzzle { Puzzle }
 import ./satchel { Bottle }
 
@@ -19,6 +19,7 @@ pub data Cellar {
   bottles: Map<Point, Bottle> = Map(),
   fixtures: Map<Point, Fixture> = Map(),
   creatures: List<Creature> = [],
+  wine: Point? = none,
   explored: Set<Point> = Set(),
 }
 
@@ -51,6 +52,12 @@ pub fn Cellar.generate(edit rng: Rng, puzzle: Puzzle, depth: Size) -> Cellar {
   }
 
   cellar
+}
+
+// The wine goes beyond the barriers, with the stairs.
+pub fn Cellar.lay_down_wine(edit self, edit rng: Rng) {
+  far_side = distances(@stairs, point => @is_walkable(point)).keys()
+  @wine = @draw_free_point(edit rng, far_side[1..])
 }
 
 pub fn barrier_for(effect: Effect) -> Tile {

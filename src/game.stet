@@ -1,6 +1,6 @@
 // The rules of an expedition. This module knows nothing about the screen or the keys.
 import random { Rng }
-import ./apprentice { Apprentice }
+import ./apprentice { Apprentice, max_hearts }
 import ./cellar { Cellar }
 import ./creature { Creature, Species }
 import ./fixture { Fixture, FixtureKind, Reward }
@@ -15,6 +15,7 @@ import ./satchel { Bottle, Satchel }
 const hearts_from_stairs = 2
 const hearts_from_meal = 3
 const bite_chance = 0.6
+pub const hourglass_turns = 3
 
 pub type Action =
   | walk(Direction)
@@ -23,6 +24,7 @@ pub type Action =
   | splash(Potion)
   | pour(Potion)
   | mix(Potion, Potion, Pairing)
+  | turn_hourglass
 
 pub type Refusal =
   | expedition_over
@@ -33,6 +35,8 @@ pub type Refusal =
   | nothing_to_pour_on
   | inside_barrier
   | too_alike
+  | no_sand
+  | forgot_wine
 
 pub type Subject = apprentice | creature(Species) | fixture(FixtureKind)
 
@@ -59,6 +63,9 @@ pub type Event =
   | bitten_by(Species)
   | missed_by(Species)
   | wore_off
+  | found_wine
+  | fainted
+  | went_back
 
 pub type Ending = won | lost
 
@@ -73,6 +80,8 @@ pub type Game {
   pub readonly turn: Size = 0,
   pub readonly ending: Ending? = none,
   pub readonly trials: List<Trial> = [],
+  pub readonly hourglass_left: Size = hourglass_turns,
+  satchel_on_arrival: Satchel = Satchel.new(),
   rng: Rng,
   // What the latest action led to.
   pub readonly news: List<Event> = [],
@@ -82,7 +91,9 @@ pub fn Game.new(seed: u64) -> Game {
   var rng = random.new(seed)
   law = Law.draw(edit rng)
   puzzles = draw_puzzles(edit rng, law)
-  cellars = List.filled_by(puzzles.size, depth => Cellar.generate(edit rng, puzzles[depth], depth))
+  var cellars =
+    List.filled_by(puzzles.size, depth => Cellar.generate(edit rng, puzzles[depth], depth))
+  cellars[cellars.size - 1].lay_down_wine(edit rng)
   var game = Game {
     lab: Lab.new(law),
     satchel: Satchel.new(),
@@ -92,7 +103,7 @@ pub fn Game.new(seed: u64) -> Game {
     rng,
   }
 
-  game.enter_cellar()
+  game.news.push(:arrived(0))
   game.look_around()
   game
 }
@@ -123,6 +134,7 @@ pub fn Game.refusal(self, action: Action) -> Refusal? {
     :walk(direction) => {
       next = @apprentice.at.toward(direction)
       if @cellar.fixtures.get(next) is some(fixture) { return :in_the_way(fixture) }
+      if next == @cellar.stairs and @cellar.wine is not none { return :forgot_wine }
       tile = @cellar.plan.tile(next)
       if tile.admits(@apprentice.effects) { none } else { :blocked(tile) }
     }
@@ -132,6 +144,7 @@ pub fn Game.refusal(self, action: Action) -> Refusal? {
     :pour(_) => if @fixture_in_reach() is none { :nothing_to_pour_on } else { none }
     :mix(a, b, _) if @satchel.doses_of(a) == 0 or @satchel.doses_of(b) == 0 => :no_dose
     :mix(a, b, _) => if a.can_mix_with(b) { none } else { :too_alike }
+    :turn_hourglass => if @hourglass_left == 0 { :no_sand } else { none }
   }
 }
 
@@ -147,6 +160,7 @@ pub fn Game.act(edit self, action: Action) {
     :splash(potion) => @splash(potion)
     :pour(potion) => @pour(potion)
     :mix(a, b, pairing) => @mix(a, b, pairing)
+    :turn_hourglass => @turn_hourglass()
   }
 
   @end_turn()
@@ -162,6 +176,11 @@ fn Game.walk_to(edit self, point: Point) {
 
   @apprentice.at = point
   if @cellar.bottles.swap_remove(point) is some(bottle) { @pick_up(bottle) }
+  if @cellar.wine == point {
+    @cellar.wine = none
+    @news.push(:found_wine)
+  }
+
   if point == @cellar.stairs { @take_stairs() }
 }
 
@@ -183,13 +202,25 @@ fn Game.take_stairs(edit self) {
 
   @depth += 1
   @apprentice.heal(hearts_from_stairs)
+  @satchel_on_arrival = @satchel
   @enter_cellar()
+  @news.push(:arrived(@depth))
+}
+
+// Puts every dose back where it was when she arrived. Only the notebook and her map remember.
+fn Game.turn_hourglass(edit self) {
+  explored = @cellar.explored
+  @hourglass_left -= 1
+  @satchel = @satchel_on_arrival
+  @apprentice.hearts = max_hearts
+  @enter_cellar()
+  @cellar.explored = explored
+  @news.push(:went_back)
 }
 
 fn Game.enter_cellar(edit self) {
   @cellar = @cellars[@depth]
   @apprentice = Apprentice { at: @cellar.entrance, hearts: @apprentice.hearts }
-  @news.push(:arrived(@depth))
 }
 
 // Uses a dose on the subject, and returns the effects that showed.
@@ -237,8 +268,13 @@ fn Game.end_turn(edit self) {
   @move_creatures()
   if @apprentice.is_under(:heaviness) { @move_creatures() }
   if @apprentice.pass_turn(@is_in_barrier()) { @news.push(:wore_off) }
-  if @apprentice.hearts == 0 { @ending = :lost }
+  if @apprentice.hearts == 0 { @faint() }
   @look_around()
+}
+
+fn Game.faint(edit self) {
+  @news.push(:fainted)
+  if @hourglass_left == 0 { @ending = :lost } else { @turn_hourglass() }
 }
 
 fn Game.move_creatures(edit self) {

@@ -1,4 +1,4 @@
-import ./apprentice { max_hearts, sip_turns }
+import ./apprentice { sip_turns }
 import ./creature { stun_turns }
 import ./plan { Plan, points_in }
 
@@ -173,8 +173,9 @@ fn Game.splash_new(edit self, a: Effect, b: Effect) {
 
 test "a creature hunts her down, unless she's wrapped in gloom" {
   var game = facing(:mop, 7), hidden = facing(:mop, 7)
+  game.hourglass_left = 0
   game.repeat(sip_turns - 2, :wait)
-  expect game.apprentice.hearts == 0
+  expect game.apprentice.hearts == 0 and game.ending == :lost
 
   hidden.sip_new(:gloom, :growth)
   hidden.repeat(sip_turns - 2, :wait)
@@ -226,4 +227,47 @@ test "walking into a creature swats it, or slips past it if she's small" {
   game.sip_new(:growth, :glowing)
   game.act(:walk(:west))
   expect game.cellar.creatures.is_empty()
+}
+
+test "the hourglass puts back the doses and the cellar, but the notebook remembers" {
+  var game = in_room([])
+  potion = game.give(:heat, :growth)
+  game.act(:walk(:east))
+  arrival = game
+
+  game.repeat(2, :sip(potion))
+  game.cellar.bottles.clear()
+  game.act(:turn_hourglass)
+  expect game.satchel == arrival.satchel and game.cellar.bottles == arrival.cellar.bottles
+  expect game.apprentice == arrival.apprentice and game.depth == 1
+  expect game.lab.notebook.forecast(potion, :certain) == [:growth, :heat]
+}
+
+test "the hourglass turns three times" {
+  var game = in_room()
+  game.repeat(3, :turn_hourglass)
+  expect game.news == [:went_back] and game.refusal(:turn_hourglass) == :no_sand
+}
+
+test "fainting turns the hourglass, and ends the expedition if it can't" {
+  var game = in_room()
+  for left in [2, 1, 0] {
+    game.apprentice.hearts = 1
+    game.sip_new(:heat, :growth)
+    expect game.hourglass_left == left and game.apprentice.hearts == max_hearts
+  }
+
+  game.apprentice.hearts = 1
+  game.sip_new(:heat, :growth)
+  expect game.ending == :lost and game.refusal(:wait) == :expedition_over
+}
+
+test "the last stairs lead home, but not without the wine" {
+  var game = in_room([])
+  game.depth = game.cellars.size - 1
+  game.cellar.wine = at(1)
+  expect game.refusal(:walk(:east)) == :forgot_wine
+  game.act(:walk(:west))
+  game.repeat(2, :walk(:east))
+  expect game.ending == :won
 }

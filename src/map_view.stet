@@ -70,6 +70,10 @@ pub fn draw(edit frame: Frame, game: Game) {
     if cellar.explored.has(point) { put(edit frame, point, fixture_glyph(fixture.kind), style) }
   }
 
+  if cellar.wine is some(point) and cellar.explored.has(point) {
+    put(edit frame, point, "W", bold_ink(161))
+  }
+
   // A giant is a capital, and the one that a splash would hit is underlined.
   target = game.splash_target()
   for index, creature in cellar.creatures {

@@ -71,6 +71,16 @@ fn tell(event: Event) -> List<Run> {
     :slipped_past(species) => [say("You scamper under the {species.title}.")]
     :bitten_by(species) => [Run { text: "The {species.title} bites!", style: bad }]
     :missed_by(species) => [say("The {species.title} snaps, and misses.")]
+    :found_wine => [
+      Run { text: "A bottle with a label! It says WINE. Now for the stairs.", style: insight },
+    ]
+    :fainted => [Run { text: "You faint.", style: bad }]
+    :went_back => [
+      Run {
+        text: "The hourglass turns, and you've only just arrived. Your notebook remembers.",
+        style: heading,
+      },
+    ]
     :wore_off => [say("The potion wears off.")]
   }
 }
@@ -84,6 +94,8 @@ pub fn excuse(reason: Refusal) -> Text {
     :blocked(_) => "That's solid stone."
     :in_the_way(fixture) => "{describe(fixture)} Press p to pour something on it."
     :too_alike => "Potions that share an ingredient won't mix."
+    :no_sand => "The hourglass has no sand left. If you're stuck, q gives up."
+    :forgot_wine => "After all this, you aren't going back without the wine."
     :no_dose => "You have none of that."
     :nothing_to_splash => "There's no creature in sight to splash."
     :nothing_to_pour_on => "Stand next to a cauldron, a lantern or a strongbox to pour on it."

@@ -20,7 +20,7 @@ table short_names(effect: Effect) -> (Str, Str) {
   :frost     => ("Fr", "frost")
 }
 
-fn ingredient_name(ingredient: Ingredient) -> Run {
+pub fn ingredient_name(ingredient: Ingredient) -> Run {
   Run { text: ingredient.name.pad_end(8), style: styles.of_pigment(ingredient.pigment) }
 }
 

@@ -3,6 +3,7 @@ import extra/term_ui as ui
 import extra/tui { Run }
 import ./app { App }
 import ./apprentice { max_hearts }
+import ./ending_view
 import ./game { Game }
 import ./map_view
 import ./narration { cellar_names, effect_list }
@@ -45,6 +46,7 @@ fn screen(app: App) {
 
 fn expedition(app: App) {
   ui.row(height: :fixed(plan.height + 2), gap: 1, () => {
+    if app.game.ending is some(ending) { return ending_view.page(app.game, ending, app.seed) }
     ui.column(width: :fixed(plan.width), () => {
       if app.mode is :choosing(menu, selected) {
         satchel_view.menu(app, menu, selected)
@@ -69,6 +71,7 @@ fn status_line(game: Game) {
   ui.row(gap: 2, () => {
     ui.label("{game.depth + 1}/{game.cellars.size} {cellar_names[game.depth]}", style: heading)
     ui.spacer()
+    ui.label("hourglass ×{game.hourglass_left}", style: faint)
     ui.label("♥".repeat(her.hearts) + "·".repeat(max_hearts - her.hearts), style: bad)
   })
 }
@@ -100,6 +103,7 @@ fn log(app: App) {
 
 fn key_line(app: App) {
   match app.mode {
+    :exploring if app.game.ending is not none => keys([("n", "notebook"), ("q", "quit")])
     :exploring | :done => keys([
       ("arrows", "walk"),
       ("s", "sip"),
@@ -107,11 +111,13 @@ fn key_line(app: App) {
       ("p", "pour"),
       ("m", "mix"),
       ("n", "notebook"),
-      (".", "wait"),
+      ("r", "hourglass"),
       ("q", "quit"),
     ])
     :choosing(_, _) => keys([("↑↓", "select"), ("Enter or 1-9", "choose"), ("Esc", "go back")])
     :reading_notebook(_) => keys([("↑↓", "scroll"), ("Esc", "go back")])
+    :confirming_hourglass =>
+      keys([("y", "start this cellar again, keeping the notebook"), ("n", "keep going")])
     :confirming_quit => keys([("y", "abandon the expedition"), ("n", "keep going")])
   }
 }

@@ -109,3 +109,29 @@ test "splashing says what the creature can show" {
   expect app.screen_after("t").contains("will show.")
   expect app.screen_after("1").contains("You splash the")
 }
+
+test "the hourglass asks first, and says when it's empty" {
+  var app = App.new(1)
+  expect app.screen_after("{first_bottle}r").contains("start this cellar again")
+  expect app.screen_after("n").contains(each("hourglass ×3", "2 left"))
+  expect app.screen_after("ry").contains(each("hourglass ×2", "0 left", "Your notebook remembers"))
+  expect app.screen_after("ryryr").contains("no sand left")
+}
+
+test "a lost expedition ends with the truth, and q then leaves at once" {
+  var app = App.new(1)
+  _ = app.screen_after("ryryry")
+  while app.game.ending is none {
+    creature = app.game.cellar.creatures[0]
+    if creature.at.steps_to(app.game.apprentice.at) > 1 {
+      player.step_toward(edit app, creature.at)
+    } else {
+      app.press(:char('.'))
+    }
+  }
+
+  expect app.screen_after("s")
+    .contains(each("The wizard comes to fetch you", "You faint.", "anise", "Expedition 1 took"))
+  _ = app.screen_after("q")
+  expect app.mode == :done
+}
