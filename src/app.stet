@@ -22,6 +22,7 @@ pub type Mode =
   | exploring
   | choosing(Menu, selected: Size)
   | reading_notebook(scrolled: Size)
+  | reading_help
   | confirming_hourglass
   | confirming_quit
   | done
@@ -54,6 +55,7 @@ pub fn App.press(edit self, key: Key) {
     :exploring => @explore(key)
     :choosing(menu, selected) => @choose(menu, selected, key)
     :reading_notebook(scrolled) => @read_notebook(scrolled, key)
+    :reading_help => @mode = :exploring
     :confirming_hourglass => if key == :char('y') {
       @act(:turn_hourglass)
     } else {
@@ -74,6 +76,7 @@ fn App.explore(edit self, key: Key) {
     :char('p') => @open(:pour)
     :char('m') => @open(:mix_first)
     :char('n') => @mode = :reading_notebook(0)
+    :char('?') => @mode = :reading_help
     :char('r') if @game.refusal(:turn_hourglass) is not none => @act(:turn_hourglass)
     :char('r') => @mode = :confirming_hourglass
     :char('q') => @mode = :confirming_quit

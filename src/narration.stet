@@ -17,7 +17,7 @@ pub const cellar_names = [
 ]
 
 const arrivals = [
-  "\"Just fetch a bottle of the red,\" said the wizard. The door has locked behind you, and nothing down here has a label.",
+  "\"Just fetch a bottle of the red,\" said the wizard. The door has locked behind you, and nothing down here has a label. (The arrows walk, and ? explains the rest.)",
   "The air stings of vinegar. What you need is here, but it shares a bottle with its opposite. Mixing could free it.",
   "Scorch marks, and small sticky footprints. One sip will have to do two things at once.",
   "The wizard has chalked NO on the wall, and underlined it. Both of the things that you need have been canceled.",

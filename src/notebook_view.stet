@@ -9,7 +9,7 @@ import ./potion { Ingredient, Potion }
 import ./styles { faint, heading, insight, plain, remembered }
 
 // Each effect has a name of two letters and one of a short word, for where its own won't fit.
-table short_names(effect: Effect) -> (Str, Str) {
+pub table short_names(effect: Effect) -> (Str, Str) {
   :floating  => ("Fl", "float")
   :heaviness => ("Hv", "heavy")
   :shrinking => ("Sh", "shrink")

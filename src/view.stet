@@ -1,10 +1,12 @@
 // Lays out the screen.
 import extra/term_ui as ui
 import extra/tui { Run }
+import ./advice { advise }
 import ./app { App }
 import ./apprentice { max_hearts }
 import ./ending_view
 import ./game { Game }
+import ./help_view
 import ./map_view
 import ./narration { cellar_names, effect_list }
 import ./notebook_view
@@ -38,6 +40,7 @@ fn screen(app: App) {
   status_line(app.game)
   match app.mode {
     :reading_notebook(scrolled) => notebook_view.page(app.game, scrolled)
+    :reading_help => help_view.page()
     else => expedition(app)
   }
 
@@ -54,7 +57,7 @@ fn expedition(app: App) {
         ui.canvas(height: :fixed(plan.height), (edit frame) => map_view.draw(edit frame, app.game))
       }
 
-      goal_line(app.game)
+      goal(app.game)
     })
 
     ui.column(width: :fill, () => {
@@ -71,19 +74,29 @@ fn status_line(game: Game) {
   ui.row(gap: 2, () => {
     ui.label("{game.depth + 1}/{game.cellars.size} {cellar_names[game.depth]}", style: heading)
     ui.spacer()
+    if not her.effects.is_empty() {
+      words = her.effects.map(effect => notebook_view.short_names(effect).1)
+      ui.label("{words.join("+")} {her.turns_left}", style: good)
+    }
+
     ui.label("hourglass ×{game.hourglass_left}", style: faint)
     ui.label("♥".repeat(her.hearts) + "·".repeat(max_hearts - her.hearts), style: bad)
   })
 }
 
-fn goal_line(game: Game) {
-  her = game.apprentice
+fn goal(game: Game) {
   ui.styled_text([
     Run { text: "The stairs need ", style: faint },
     Run { text: effect_list(game.cellar.needs), style: insight },
   ])
-  if not her.effects.is_empty() {
-    ui.label("Sipped: {effect_list(her.effects)} ({her.turns_left})", style: good)
+
+  match advise(game) {
+    :explore => ui.label("Look for more bottles.", style: faint)
+    :experiment => ui.label("Try your bottles to learn what's in them.", style: faint)
+    :mix => ui.label("You have the ingredients. Now mix them.", style: good)
+    :sip(potion) => ui.label("Sip {potion.recipe()} when you're close.", style: good)
+    :go => ui.label("The way is open!", style: good)
+    :out_of(effect) => ui.label("You're out of {effect.name}. Press r to go back.", style: bad)
   }
 }
 
@@ -105,17 +118,18 @@ fn key_line(app: App) {
   match app.mode {
     :exploring if app.game.ending is not none => keys([("n", "notebook"), ("q", "quit")])
     :exploring | :done => keys([
-      ("arrows", "walk"),
       ("s", "sip"),
       ("t", "splash"),
       ("p", "pour"),
       ("m", "mix"),
       ("n", "notebook"),
       ("r", "hourglass"),
+      ("?", "help"),
       ("q", "quit"),
     ])
     :choosing(_, _) => keys([("↑↓", "select"), ("Enter or 1-9", "choose"), ("Esc", "go back")])
     :reading_notebook(_) => keys([("↑↓", "scroll"), ("Esc", "go back")])
+    :reading_help => keys([("any key", "go back")])
     :confirming_hourglass =>
       keys([("y", "start this cellar again, keeping the notebook"), ("n", "keep going")])
     :confirming_quit => keys([("y", "abandon the expedition"), ("n", "keep going")])

@@ -135,3 +135,10 @@ test "a lost expedition ends with the truth, and q then leaves at once" {
   _ = app.screen_after("q")
   expect app.mode == :done
 }
+
+test "the help fits on the screen" {
+  text = screen_after("?")
+  expect text.contains(each("Opposites cancel", "So does fainting.", "rabid mop"))
+    and not text.contains("…")
+  expect screen_after("?x") == screen_after("")
+}

@@ -1,0 +1,35 @@
+// Suggests what to do next, going by the notebook and never by the true law.
+import ./game { Game }
+import ./law { Effect }
+import ./plan { distances }
+import ./potion { Potion }
+
+pub type Advice = explore | experiment | mix | sip(Potion) | go | out_of(Effect)
+
+pub fn advise(game: Game) -> Advice {
+  (cellar, her, notebook) = (game.cellar, game.apprentice, game.lab.notebook)
+  if distances(her.at, point => cellar.plan.tile(point).admits(her.effects)).has(cellar.stairs) {
+    return :go
+  }
+
+  potions = game.satchel.bottles().map(bottle => bottle.potion)
+  ready = potions.first_where(potion => {
+    cellar.needs.all(effect => notebook.forecast(potion, :certain).has(effect))
+  })
+
+  if ready is some(potion) { return :sip(potion) }
+
+  carried = potions.flat_map(potion => [potion.first, potion.second])
+  lacking = cellar.needs.first_where(effect => {
+    not carried.any(ingredient => notebook.candidates(ingredient).has(effect))
+  })
+
+  if lacking is some(effect) {
+    return if cellar.bottles.is_empty() { :out_of(effect) } else { :explore }
+  }
+
+  has_all = cellar.needs.all(
+    effect => carried.any(ingredient => notebook.known_effect(ingredient) == effect)
+  )
+  if has_all { :mix } else { :experiment }
+}

@@ -1,0 +1,63 @@
+// The page that explains the game.
+import extra/term_ui as ui
+import extra/tui { Run, Style }
+import ./creature { Species }
+import ./fixture { FixtureKind }
+import ./map_view {
+  creature_style, fixture_glyph, fixture_style, species_glyph, tile_glyph, tile_style,
+}
+import ./plan { Tile }
+import ./styles { heading, plain }
+
+const introduction = "Every potion has two ingredients, and each ingredient has one effect of its own. Opposites cancel: floating and heaviness, shrinking and growth, glowing and gloom, heat and frost. Work out which is which, and make what the stairs need."
+
+const commands = [
+  ("arrows, hjkl", "Walk, pick up a bottle, or swat a creature. A full stop waits."),
+  ("s  sip", "Shows every effect, and ends the last sip. Heat and frost hurt."),
+  ("t  splash", "Hits the underlined creature, and often gets rid of it."),
+  ("p  pour", "Tests an object beside you. The right effect wins a reward."),
+  ("m  mix", "A dose each of two bottles trade ingredients, to make two more."),
+  ("n  notebook", "Shows what's still possible, and every trial so far."),
+  ("i  satchel", "Shows what each bottle might do."),
+  ("r  hourglass", "Starts this cellar again, doses and all. So does fainting."),
+]
+
+pub fn page() {
+  ui.column(height: :fill, gap: 1, padding: (0, 1), () => {
+    ui.text(introduction)
+    ui.column(
+      () => for (key, meaning) in commands {
+        ui.styled_text([
+          Run { text: key.pad_end(15), style: heading },
+          Run { text: meaning, style: plain },
+        ])
+      }
+    )
+
+    ui.row(() => {
+      ui.column(width: :fill, () => {
+        legend("@", styles.bold_ink(231), "you (i when tiny)")
+        legend("!", styles.of_color(:green), "bottle")
+        for kind in FixtureKind.all { legend(fixture_glyph(kind), fixture_style, kind.name) }
+      })
+
+      ui.column(
+        width: :fill,
+        () => for tile in [Tile.stairs, Tile.chasm, Tile.crack, Tile.darkness] {
+          needs = if tile.needs is some(effect) { ": {effect.name}" } else { "" }
+          legend(tile_glyph(tile), tile_style(tile, 0), "{tile.name}{needs}")
+        },
+      )
+      ui.column(
+        width: :fill,
+        () => for species in Species.all {
+          legend(species_glyph(species), creature_style, species.title)
+        },
+      )
+    })
+  })
+}
+
+fn legend(glyph: Str, style: Style, meaning: Str) {
+  ui.styled_text([Run { text: glyph, style }, Run { text: " {meaning}", style: plain }])
+}
