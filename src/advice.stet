@@ -4,7 +4,7 @@ import ./law { Effect }
 import ./plan { distances }
 import ./potion { Potion }
 
-pub type Advice = explore | experiment | mix | sip(Potion) | go | out_of(Effect)
+pub type Advice = explore | experiment | mix_to_learn | mix | sip(Potion) | go | out_of(Effect)
 
 pub fn advise(game: Game) -> Advice {
   (cellar, her, notebook) = (game.cellar, game.apprentice, game.lab.notebook)
@@ -31,5 +31,15 @@ pub fn advise(game: Game) -> Advice {
   has_all = cellar.needs.all(
     effect => carried.any(ingredient => notebook.known_effect(ingredient) == effect)
   )
-  if has_all { :mix } else { :experiment }
+  if has_all { return :mix }
+
+  // She may know what each bottle does, and still not which of its ingredients does what.
+  has_mystery = potions.any(potion => not notebook.forecast(potion, :possible).is_empty())
+  if has_mystery {
+    :experiment
+  } else if cellar.bottles.is_empty() {
+    :mix_to_learn
+  } else {
+    :explore
+  }
 }

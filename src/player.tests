@@ -1,7 +1,10 @@
 // A player for the tests, who does everything by pressing keys.
 import extra/tui { Key }
+import ./advice { advise }
 import ./app { App }
+import ./game { Game, Subject }
 import ./plan { Direction, Point, distances }
+import ./potion { Pairing, Potion, mix }
 
 table arrow(direction: Direction) -> Key {
   :north => :up
@@ -32,4 +35,103 @@ pub fn walk_to(edit app: App, goal: Point) {
 
 pub fn collect_bottles(edit app: App) {
   for at in app.game.cellar.bottles.keys() { walk_to(edit app, at) }
+}
+
+// Makes one sensible move. She knows her way around, but all that she knows of the potions comes
+// from the notebook.
+pub fn make_move(edit app: App) {
+  game = app.game
+  (cellar, her) = (game.cellar, game.apprentice)
+  threat = cellar.creatures.first_where(
+    creature => creature.at.steps_to(her.at) == 1 and creature.stunned_turns == 0
+  )
+  if threat is some(creature) {
+    if weapon_against(game, :creature(creature.species)) is some(potion) {
+      return use(edit app, 't', [potion])
+    }
+
+    if not her.is_under(:shrinking) { return step_toward(edit app, creature.at) }
+  }
+
+  advice = advise(game)
+  if advice is :go { return step_toward(edit app, cellar.wine else cellar.stairs) }
+  if cellar.plan.tile(her.at).needs is not none { return step_toward(edit app, cellar.entrance) }
+  on_foot = distances(her.at, point => cellar.is_walkable(point))
+  if on_foot.keys().first_where(point => cellar.bottles.has(point)) is some(bottle) {
+    return step_toward(edit app, bottle)
+  }
+
+  match advice {
+    :sip(potion) => {
+      brink = on_foot.keys().min_by(point => point.steps_to(cellar.stairs)) else her.at
+      if her.at == brink { use(edit app, 's', [potion]) } else { step_toward(edit app, brink) }
+    }
+    :mix_to_learn if most_telling_mix(game) is some(potions) => use(edit app, 'm', potions)
+    :mix if most_useful_mix(game) is some(potions) => use(edit app, 'm', potions)
+    :experiment if most_mysterious(game) is some(potion) => use(edit app, 's', [potion])
+    else => for char in "ry".chars { app.press(:char(char)) }
+  }
+}
+
+// Opens a menu, and picks each of these potions in turn.
+fn use(edit app: App, command: Char, potions: [Potion]) {
+  app.press(:char(command))
+  for potion in potions {
+    :choosing(menu, _) = app.mode else panic("{command} didn't open a menu")
+    position = app.choices(menu).find(potion) else panic("{potion} isn't on the menu")
+    for _ in 0..position { app.press(:down) }
+    app.press(:enter)
+  }
+}
+
+fn carried(game: Game) -> List<Potion> { game.satchel.bottles().map(bottle => bottle.potion) }
+
+// Counts the needed effects that a potion is known to hold, whether or not they're canceled.
+fn needs_in(game: Game, potion: Potion) -> Int {
+  game.cellar.needs.count(effect => {
+    [potion.first, potion.second].any(
+      ingredient => game.lab.notebook.known_effect(ingredient) == effect
+    )
+  })
+}
+
+fn weapon_against(game: Game, subject: Subject) -> Potion? {
+  carried(game).first_where(potion => {
+    needs_in(game, potion) == 0 and game.lab.notebook.forecast(potion, :certain)
+      .any(effect => { effect != :growth and subject.watched().has(effect.changes) })
+  })
+}
+
+fn most_mysterious(game: Game) -> Potion? {
+  carried(game)
+    .filter(potion => not game.lab.notebook.forecast(potion, :possible).is_empty())
+    .max_by(potion => game.satchel.doses_of(potion))
+}
+
+// Lists each mix that she can make, as the two potions that go in and one that comes out.
+fn mixes(game: Game) -> List<List<Potion>> {
+  var found = List<List<Potion>>()
+  for a in carried(game) {
+    for b in carried(game).filter(potion => potion.can_mix_with(a)) {
+      for pairing in Pairing.all {
+        (first, second) = mix(a, b, pairing)
+        found.extend([[a, b, first], [a, b, second]])
+      }
+    }
+  }
+
+  found
+}
+
+// Makes what's needed if she can, or else a step toward it.
+fn most_useful_mix(game: Game) -> List<Potion>? {
+  mixes(game).max_by(potions => {
+    game.cellar.needs.count(effect => game.lab.notebook.forecast(potions[2], :certain).has(effect))
+  })
+}
+
+fn most_telling_mix(game: Game) -> List<Potion>? {
+  mixes(game).max_by(potions => {
+    game.cellar.needs.count(effect => game.lab.notebook.forecast(potions[2], :possible).has(effect))
+  })
 }

@@ -93,6 +93,7 @@ fn goal(game: Game) {
   match advise(game) {
     :explore => ui.label("Look for more bottles.", style: faint)
     :experiment => ui.label("Try your bottles to learn what's in them.", style: faint)
+    :mix_to_learn => ui.label("Mix something new, and try that.", style: faint)
     :mix => ui.label("You have the ingredients. Now mix them.", style: good)
     :sip(potion) => ui.label("Sip {potion.recipe()} when you're close.", style: good)
     :go => ui.label("The way is open!", style: good)

@@ -142,3 +142,17 @@ test "the help fits on the screen" {
     and not text.contains("…")
   expect screen_after("?x") == screen_after("")
 }
+
+test "nothing is cut short on any screen of a whole expedition" {
+  var app = App.new(each(2, 3))
+  while app.game.ending is none {
+    player.make_move(edit app)
+    if app.game.news.is_empty() { continue }
+    for keys in ["", "ik", "n", "mk\rk", "m11", "t", "p"] {
+      var browsing = copy app
+      expect not browsing.screen_after(keys).contains("…")
+    }
+  }
+
+  expect app.screen_after("").contains("You bring up the wine")
+}
