@@ -11,6 +11,8 @@ import ./styles { heading, plain }
 
 const introduction = "Every potion has two ingredients, and each ingredient has one effect of its own. Opposites cancel: floating and heaviness, shrinking and growth, glowing and gloom, heat and frost. Work out which is which, and make what the stairs need."
 
+const side_effects = "When sipped, gloom hides you, shrinking slips you past creatures, and growth makes you hit harder. So does heaviness, but it slows you down."
+
 const commands = [
   ("arrows, hjkl", "Walk, pick up a bottle, or swat a creature. A full stop waits."),
   ("s  sip", "Shows every effect, and ends the last sip. Heat and frost hurt."),
@@ -24,7 +26,7 @@ const commands = [
 
 pub fn page() {
   ui.column(height: :fill, gap: 1, padding: (0, 1), () => {
-    ui.text(introduction)
+    ui.text("{introduction}\n{side_effects}")
     ui.column(
       () => for (key, meaning) in commands {
         ui.styled_text([

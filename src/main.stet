@@ -1,4 +1,4 @@
-// cellar [--seed N]
+// cellar [EXPEDITION]
 //
 // Plays The Wizard's Unlabeled Cellar on the terminal.
 import cli
@@ -10,9 +10,11 @@ import ./app { App }
 import ./view
 
 // A dungeon crawl in which you work out what the ingredients of the potions do.
-data Options is cli.Cli {
-  seed: u64?,  // play expedition number N, and not a random one
+data Options {
+  seed: u64?,  // the number of the expedition to play, if not a random one
 }
+
+Options is cli.Cli { seed as "EXPEDITION" }
 
 // A random seed is short enough to pass on to a friend.
 const random_seeds = 1_000_000

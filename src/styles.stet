@@ -11,7 +11,7 @@ pub const page = Style { color: :numbered(252), background: :numbered(233) }
 
 pub const plain = ink(252)
 pub const faint = ink(244)
-pub const remembered = ink(238)
+pub const remembered = ink(240)
 pub const heading = bold_ink(180)
 pub const good = ink(114)
 pub const bad = ink(203)

@@ -19,20 +19,21 @@ const min_rows = 24
 const satchel_rows = 7
 
 pub fn show(edit app: App) {
-  ui.intercept_keys(event => {
-    :key(key, :plain) = event else return false
-    app.press(key)
-    if app.mode is :done { ui.quit() }
-    true
-  })
-
   ui.row(height: :fill, style: styles.page, () => ui.with_size((columns, rows) => {
     if columns < min_columns or rows < min_rows {
-      ui.text("The cellar needs a terminal of {min_columns} by {min_rows}.")
-      if app.mode is :confirming_quit { key_line(app) }
-    } else {
-      ui.column(height: :fill, padding: ((columns - min_columns) / 2, 0), () => screen(app))
+      // The game takes no keys while it can't be seen.
+      ui.text("The cellar needs a terminal of {min_columns} by {min_rows}. Ctrl-C quits.")
+      return
     }
+
+    ui.intercept_keys(event => {
+      :key(key, :plain) = event else return false
+      app.press(key)
+      if app.mode is :done { ui.quit() }
+      true
+    })
+
+    ui.column(height: :fill, padding: ((columns - min_columns) / 2, 0), () => screen(app))
   }))
 }
 

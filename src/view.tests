@@ -156,3 +156,9 @@ test "nothing is cut short on any screen of a whole expedition" {
 
   expect app.screen_after("").contains("You bring up the wine")
 }
+
+test "keys do nothing while the game can't be seen" {
+  var app = App.new(1)
+  _ = app.screen_after("jjry", (40, 10))
+  expect app.game.turn == 0
+}

@@ -1,6 +1,5 @@
 // Types into the built program, PROGRAM, on a terminal of its own, and checks what it draws.
-//
-// Keep this to starting, a key or two and quitting. Test whole screens with a ui.Session.
+// It finds the first bottle, sips it, reads the notebook and quits.
 import exec
 import net
 import settings
@@ -25,11 +24,14 @@ fn main() {
     input_permit: exec.any_input(),
   }
 
-  // To pass arguments, write "{program} ARG" in place of `program`.
-  :started(child) = exec.start(program, options) else panic("it didn't start")
+  :started(child) = exec.start("{program} 1", options) else panic("it didn't start")
   terminal = Exec.stream(child, :input) else panic("it has no terminal")
   var screen = tui.Pane.new(80, 24, 0)
   wait_for(terminal, edit screen, "The Root Cellar")
+  terminal.add("jjlll".bytes)
+  wait_for(terminal, edit screen, "smells of lemon and anise")
+  terminal.add("s\r".bytes)
+  wait_for(terminal, edit screen, "heaviness or frost")
   terminal.add("q".bytes)
   wait_for(terminal, edit screen, "abandon the expedition")
   terminal.add("y".bytes)
