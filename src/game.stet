@@ -86,6 +86,8 @@ pub type Game {
   // What the latest action led to.
   pub readonly news: List<Event> = [],
 }
+  // Nothing that she does changes the law, not even the hourglass.
+  claim every method { @lab.law == old @lab.law }
 
 pub fn Game.new(seed: u64) -> Game {
   var rng = random.new(seed)
@@ -150,6 +152,19 @@ pub fn Game.refusal(self, action: Action) -> Refusal? {
 
 // An action that's refused takes no time.
 pub fn Game.act(edit self, action: Action) {
+  spec is_refused = (old self).refusal(action) is not none
+  spec is_trial = action is :sip(_) | :splash(_) | :pour(_)
+
+  claim if is_refused { identical(@satchel, old @satchel) }
+  claim if not is_refused and @hourglass_left == old @hourglass_left {
+    @satchel.doses_used == old @satchel.doses_used + if is_trial { 1 } else { 0 }
+  }
+
+  // Only a step or an opened strongbox brings in more doses.
+  claim if @hourglass_left == old @hourglass_left and action is not :walk(_) | :pour(_) {
+    @satchel.doses_found == old @satchel.doses_found
+  }
+
   @news.clear()
   if @refusal(action) is some(reason) { return @news.push(:refused(reason)) }
 
