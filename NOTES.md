@@ -12,3 +12,17 @@
 4. No dose appears or vanishes. A sip, a splash or a pour uses exactly one, mixing turns two into two, and anything that's refused uses none.
 5. Every potion has two different ingredients, which alone decide its color, smell and effects.
 6. Every cellar can be finished with the bottles that lie in it, and I can't reach its stairs without the effects that it asks for.
+
+## Other rules
+- A trial shows all four traits (weight, stature, light and warmth) on the apprentice, and two on a creature or an object. An effect on any other trait does nothing to it.
+- The notebook assumes only that each effect belongs to one ingredient. It draws nothing from where bottles lie, or from the hints that greet her in each cellar.
+- A sip lasts 30 turns, counting the sip itself, and ends the one before it. It doesn't wear off inside a barrier, and she can't sip there.
+- She has six hearts. A sip of heat or frost costs one, as does a bite, and a giant's bite costs two. The stairs give back two, and hot stew three.
+- Gloom hides her from creatures and shortens her sight, and glowing lengthens it. Growth and heaviness make her swat harder, but creatures move twice while she's heavy. While she's tiny she changes places with a creature that she walks into, unless she's inside a barrier.
+- Floating, shrinking or heat gets rid of a creature, and growth makes it a giant. The other effects stop it for 20 turns. Creatures never enter a barrier.
+- Each object gives one reward. Heat warms the cauldron's stew, heat or glowing lights the lantern and shows the map, and shrinking or growth opens the strongbox, which has two more doses of a potion that the cellar needs.
+- The hourglass turns three times. It puts the cellar and the satchel back as they were when she arrived, and fills her hearts. The notebook and her map are kept.
+- At no hearts she faints, which turns the hourglass, or ends the expedition if it can't. Running out of doses doesn't end it.
+- The stairs go one way, and bottles that she leaves behind are out of reach. The last stairs need the wine.
+- An action that's refused, and reading or choosing, take no time.
+- Nothing is saved, so quitting asks first.

@@ -60,7 +60,7 @@ pub fn Cellar.lay_down_wine(edit self, edit rng: Rng) {
   @wine = @draw_free_point(edit rng, far_side[1..])
 }
 
-pub fn barrier_for(effect: Effect) -> Tile {
+fn barrier_for(effect: Effect) -> Tile {
   Tile.all.first_where(tile => tile.needs == effect) else panic("no barrier needs {effect.name}")
 }
 

@@ -15,7 +15,7 @@ import ./satchel { Bottle, Satchel }
 const hearts_from_stairs = 2
 const hearts_from_meal = 3
 const bite_chance = 0.6
-pub const hourglass_turns = 3
+const hourglass_turns = 3
 
 pub type Action =
   | walk(Direction)

@@ -25,7 +25,7 @@ const arrivals = [
 ]
 
 // Joins words as in "a, b and c".
-pub fn listed(words: [Text]) -> Text {
+fn listed(words: [Text]) -> Text {
   last = words.last() else return ""
   if words.size == 1 { last } else { "{words[..words.size - 1].join(", ")} and {last}" }
 }
