@@ -118,7 +118,6 @@ fn arrangements(count: Size) -> List<List<Effect>> {
   } by {
     spec start = row[..count - 1]
     prove is_row_of(start, count - 1)
-    prove shorter.has(start)
     prove not start.has(row[count - 1]) and row == start + [row[count - 1]]
     prove continuations(start).has(row)
   }

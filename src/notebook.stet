@@ -115,7 +115,6 @@ fn weigh_all(theories: [Law]) -> Map<Guess, Verdict> {
 fn all_guesses() -> List<Guess> {
   claim every guess: Guess { result.has(guess) }
 
-  prove every guess: Guess { guesses_about(guess.effect()).has(guess) }
   Effect.all.flat_map(effect => guesses_about(effect))
 }
 
@@ -126,9 +125,6 @@ fn guesses_about(effect: Effect) -> List<Guess> {
 
   of_ingredients = Ingredient.all.map(ingredient => Guess.ingredient_has(ingredient, effect))
   of_potions = potions_of(Ingredient.all).map(potion => Guess.potion_gives(potion, effect))
-  prove every ingredient: Ingredient {
-    Ingredient.all.has(ingredient) and of_ingredients.has(:ingredient_has(ingredient, effect))
-  }
 
   prove every potion: Potion { potions_of(Ingredient.all).has(potion) }
   prove every potion: Potion { of_potions.has(:potion_gives(potion, effect)) }
