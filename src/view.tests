@@ -162,3 +162,26 @@ test "keys do nothing while the game can't be seen" {
   _ = app.screen_after("jjry", (40, 10))
   expect app.game.turn == 0
 }
+
+test "the screen marks what's ruled out, what's possible and what's certain" {
+  var app = App.new(1)
+  expect app.screen_after("{first_bottle}s1").contains(
+    each(
+      "clove   Fl ·  Sh Gr Gl Gm Ht ·",
+      "lemon   heaviness or frost",
+      "lemon+anise   ×1  heavy+frost",
+    )
+  )
+  expect app.screen_after("n")
+    .contains("lemon      ·          ?          ·        ·        ·       ·     ·      ?")
+}
+
+test "an ingredient that has been worked out is named, and so is a dud" {
+  var app = App.new(3)
+  while app.game.depth < 3 { player.make_move(edit app) }
+  expect app.screen_after("").contains(each("pepper  floating", "garlic  glowing"))
+  expect app.screen_after("i")
+    .lines()
+    .any(line => line.contains("honey+mint") and line.contains("dud"))
+  expect app.screen_after("qn").contains("pepper    YES         ·")
+}
