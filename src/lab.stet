@@ -1,8 +1,8 @@
 // The one place where a potion takes effect. The rest of the game reacts to the Observation that
 // comes out, so the player sees what the notebook was told.
-import ./law { Law, Observation, Trait }
+import ./law { Effect, Law, Observation, Trait }
 import ./notebook { Guess, Notebook, fits }
-import ./potion { Potion }
+import ./potion { Ingredient, Potion }
 import ./satchel { Satchel }
 
 pub type Lab { pub readonly law: Law, pub readonly notebook: Notebook }
@@ -40,4 +40,26 @@ pub fn Lab.try_dose(
 pub proof fn the_notebook_never_misleads(lab: Lab, guess: Guess) {
   claim if guess.is_true_in(lab.law) { lab.notebook.verdict(guess) != :ruled_out }
   claim if lab.notebook.verdict(guess) == :certain { guess.is_true_in(lab.law) }
+}
+
+// The screen reads the notebook through `candidates`, `known_effect` and `forecast`.
+pub proof fn what_it_says_of_an_ingredient_is_true(lab: Lab, ingredient: Ingredient) {
+  spec truth = lab.law.effect_of(ingredient)
+
+  claim lab.notebook.candidates(ingredient).has(truth)
+  claim if lab.notebook.known_effect(ingredient) is some(known) { known == truth }
+
+  // The summary beside the map names an ingredient's effect once it has one candidate left.
+  claim (lab.notebook.candidates(ingredient) == [truth])
+    == (lab.notebook.known_effect(ingredient) is not none)
+}
+
+pub proof fn what_it_says_of_a_potion_is_true(lab: Lab, potion: Potion, effect: Effect) {
+  spec is_certain = lab.notebook.forecast(potion, :certain).has(effect)
+  spec is_possible = lab.notebook.forecast(potion, :possible).has(effect)
+
+  claim if is_certain { lab.law.gives(potion, effect) }
+
+  // So a potion with nothing on either list, which the screen calls a dud, does nothing.
+  claim if lab.law.gives(potion, effect) { is_certain or is_possible }
 }

@@ -56,8 +56,14 @@ pub fn Law.ingredient_with(self, effect: Effect) -> Ingredient {
 
 // A potion has the effects of both its ingredients, unless they're opposites.
 pub fn Law.gives(self, potion: Potion, effect: Effect) -> Bool {
+  claim result == (@holds(potion, effect) and not @holds(potion, opposite(effect)))
+
   (first, second) = (@effect_of(potion.first), @effect_of(potion.second))
   (first == effect or second == effect) and first.changes != second.changes
+}
+
+spec fn Law.holds(self, potion: Potion, effect: Effect) -> Bool {
+  any ingredient: Ingredient { potion.has(ingredient) and @effect_of(ingredient) == effect }
 }
 
 pub proof fn opposites_cancel(law: Law, potion: Potion, effect: Effect) {

@@ -66,15 +66,29 @@ pub fn Notebook.verdict(self, guess: Guess) -> Verdict {
 
 // Lists the effects that the ingredient could still have.
 pub fn Notebook.candidates(self, ingredient: Ingredient) -> List<Effect> {
+  claim every effect: Effect {
+    result.count_of(effect)
+      == if @verdict(:ingredient_has(ingredient, effect)) == :ruled_out { 0 } else { 1 }
+  }
+
   Effect.all.filter(effect => @verdict(:ingredient_has(ingredient, effect)) != :ruled_out)
 }
 
 pub fn Notebook.known_effect(self, ingredient: Ingredient) -> Effect? {
+  claim every effect: Effect {
+    (result == effect) == (@verdict(:ingredient_has(ingredient, effect)) == :certain)
+  }
+
   Effect.all.first_where(effect => @verdict(:ingredient_has(ingredient, effect)) == :certain)
 }
 
 // Lists the effects that have this verdict for a potion.
 pub fn Notebook.forecast(self, potion: Potion, verdict: Verdict) -> List<Effect> {
+  claim every effect: Effect {
+    result.count_of(effect)
+      == if @verdict(:potion_gives(potion, effect)) == verdict { 1 } else { 0 }
+  }
+
   Effect.all.filter(effect => @verdict(:potion_gives(potion, effect)) == verdict)
 }
 
@@ -87,6 +101,14 @@ pub data Lesson {
 }
 
 pub fn Notebook.lesson_since(self, earlier: Notebook, potions: [Potion]) -> Lesson {
+  // It names just the ingredients that have been worked out since, each with its effect.
+  claim every ingredient: Ingredient {
+    every effect: Effect {
+      result.identified.has((ingredient, effect))
+        == (@known_effect(ingredient) == effect and earlier.known_effect(ingredient) is none)
+    }
+  }
+
   Lesson {
     theories_before: earlier.theory_count(),
     theories_after: @theory_count(),
