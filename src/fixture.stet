@@ -8,7 +8,7 @@ pub table FixtureKind | watched: [Trait; 2] {
   strongbox           | [:weight, :stature]
 }
 
-table is_worked_by(kind: FixtureKind, effect: Effect) -> Bool {
+pub table is_worked_by(kind: FixtureKind, effect: Effect) -> Bool {
   :cauldron  | :heat                 => true
   :lantern   | :glowing or :heat     => true
   :strongbox | :shrinking or :growth => true

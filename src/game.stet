@@ -3,14 +3,16 @@ import random { Rng }
 import ./apprentice { Apprentice, max_hearts }
 import ./cellar { Cellar }
 import ./creature { Creature, Species }
-import ./fixture { Fixture, FixtureKind, Reward }
+import ./fixture { Fixture, FixtureKind, Reward, is_worked_by }
 import ./lab { Lab }
 import ./law { Effect, Law, Observation, Trait }
 import ./notebook { Lesson }
 import ./plan { Direction, Point, Tile, distances }
-import ./potion { Pairing, Potion }
+import ./potion { Ingredient, Pairing, Potion, mix }
 import ./puzzle { draw_puzzles }
 import ./satchel { Bottle, Satchel }
+
+part game_terms
 
 const hearts_from_stairs = 2
 const hearts_from_meal = 3
@@ -88,8 +90,15 @@ pub type Game {
 }
   // Nothing that she does changes the law, not even the hourglass.
   claim every method { @lab.law == old @lab.law }
+  claim every method { identical(@cellars, old @cellars) }
+  // No dose appears or vanishes. The two helpers that are left out each do half of a move.
+  claim every method except [pick_up, enter_cellar] {
+    if (old self).has_every_dose() { @has_every_dose() }
+  }
 
 pub fn Game.new(seed: u64) -> Game {
+  claim result.satchel.doses_found == 0 and result.is_as_on_arrival() and result.has_every_dose()
+
   var rng = random.new(seed)
   law = Law.draw(edit rng)
   puzzles = draw_puzzles(edit rng, law)
@@ -130,6 +139,23 @@ pub fn Game.splash_target(self) -> Size? {
 }
 
 pub fn Game.refusal(self, action: Action) -> Refusal? {
+  // She can use or mix any doses that she has, wherever the rules allow it.
+  claim if action.tried() is some(potion) {
+    (result is none)
+      == (@ending is none
+        and @satchel.doses_of(potion) > 0
+        and @subject_of(action) is not none
+        and not (action is :sip(_) and @is_in_barrier()))
+  }
+
+  claim if action is :mix(a, b, _) {
+    (result is none)
+      == (@ending is none
+        and @satchel.doses_of(a) > 0
+        and @satchel.doses_of(b) > 0
+        and every ingredient: Ingredient { not (a.has(ingredient) and b.has(ingredient)) })
+  }
+
   if @ending is not none { return :expedition_over }
   match action {
     :wait => none
@@ -152,36 +178,85 @@ pub fn Game.refusal(self, action: Action) -> Refusal? {
 
 // An action that's refused takes no time.
 pub fn Game.act(edit self, action: Action) {
-  spec is_refused = (old self).refusal(action) is not none
-  spec is_trial = action is :sip(_) | :splash(_) | :pour(_)
+  spec before = old self
+  spec is_refused = before.refusal(action) is not none
 
-  claim if is_refused { identical(@satchel, old @satchel) }
-  claim if not is_refused and @hourglass_left == old @hourglass_left {
-    @satchel.doses_used == old @satchel.doses_used + if is_trial { 1 } else { 0 }
+  claim if is_refused { identical(self, Game { ..before, news: @news }) }
+
+  // Just the doses that she chose are used or mixed, and what she finds leaves the cellar.
+  claim if not is_refused and @hourglass_left == before.hourglass_left {
+    has_moved(before.satchel, @satchel, action, before.bottle_found(action))
+      and (@depth != before.depth or is_stock_after(before, action, @cellar))
   }
 
-  // Only a step or an opened strongbox brings in more doses.
-  claim if @hourglass_left == old @hourglass_left and action is not :walk(_) | :pour(_) {
-    @satchel.doses_found == old @satchel.doses_found
+  // The hourglass turns only if she turns it or faints, and puts every dose back where it was.
+  claim if not is_refused and action is :turn_hourglass { @hourglass_left < before.hourglass_left }
+  claim if @hourglass_left != before.hourglass_left {
+    (action is :turn_hourglass or @news.has(:fainted)) and @is_as_on_arrival()
+  }
+
+  // Only the stairs change what the hourglass goes back to.
+  claim if @depth == before.depth {
+    identical(@satchel_on_arrival, before.satchel_on_arrival)
+  } else {
+    has_moved(before.satchel, @satchel_on_arrival, action, before.bottle_found(action))
+      and @is_as_on_arrival()
   }
 
   @news.clear()
   if @refusal(action) is some(reason) { return @news.push(:refused(reason)) }
 
+  prove @destination(action) == before.destination(action)
+  prove @worked_fixture(action) == before.worked_fixture(action)
+  prove @bottle_found(action) == before.bottle_found(action)
+  @carry_out(action)
+  prove if action is not :turn_hourglass and @depth == before.depth {
+    is_stock_after(before, action, @cellar)
+  }
+
+  @end_turn()
+}
+
+fn Game.carry_out(edit self, action: Action) {
+  claim if action is :turn_hourglass {
+    @hourglass_left < old @hourglass_left and @depth == old @depth and @is_as_on_arrival()
+  } else {
+    @hourglass_left == old @hourglass_left
+      and has_moved(old @satchel, @satchel, action, (old self).bottle_found(action))
+      and if @depth == old @depth {
+        is_stock_after(old self, action, @cellar)
+      } else {
+        @is_as_on_arrival()
+      }
+  }
+
+  claim if @depth == old @depth { identical(@satchel_on_arrival, old @satchel_on_arrival) }
+
   match action {
     :wait => {}
-    :walk(direction) => @walk_to(@apprentice.at.toward(direction))
+    :walk(direction) => @walk(direction)
     :sip(potion) => @sip(potion)
     :splash(potion) => @splash(potion)
     :pour(potion) => @pour(potion)
     :mix(a, b, pairing) => @mix(a, b, pairing)
     :turn_hourglass => @turn_hourglass()
   }
-
-  @end_turn()
 }
 
-fn Game.walk_to(edit self, point: Point) {
+fn Game.walk(edit self, direction: Direction) {
+  claim has_moved(
+    old @satchel,
+    @satchel,
+    :walk(direction),
+    (old self).bottle_found(:walk(direction)),
+  )
+  claim if @depth == old @depth {
+    is_stock_after(old self, :walk(direction), @cellar)
+  } else {
+    @is_as_on_arrival()
+  }
+
+  point = @apprentice.at.toward(direction)
   if @cellar.find_creature(point) is some(index) {
     // Changing places would put the creature in the barrier.
     if not @apprentice.is_under(:shrinking) or @is_in_barrier() { return @swat(index) }
@@ -240,6 +315,16 @@ fn Game.enter_cellar(edit self) {
 
 // Uses a dose on the subject, and returns the effects that showed.
 fn Game.try_on(edit self, subject: Subject, potion: Potion) -> List<Effect> {
+  claim @satchel.doses_found == old @satchel.doses_found
+    and @satchel.doses_used == old @satchel.doses_used + 1
+  claim every other: Potion {
+    @satchel.doses_of(other) == (old @satchel).doses_of(other) - one_if(other == potion)
+  }
+
+  claim every effect: Effect {
+    result.has(effect) == (subject.watched().has(effect.changes) and @lab.law.gives(potion, effect))
+  }
+
   earlier = @lab.notebook
   observation = @lab.try_dose(edit @satchel, potion, subject.watched())
   others = @satchel.bottles().map(bottle => bottle.potion).filter(other => other != potion)
@@ -261,8 +346,18 @@ fn Game.splash(edit self, potion: Potion) {
 }
 
 fn Game.pour(edit self, potion: Potion) {
+  claim has_moved(old @satchel, @satchel, :pour(potion), (old self).bottle_found(:pour(potion)))
+  claim is_stock_after(old self, :pour(potion), @cellar)
+
   at = @fixture_in_reach() else panic("a pour on nothing is refused")
   effects = @try_on(:fixture(@cellar.fixtures[at].kind), potion)
+  prove (old self).worked_fixture(:pour(potion))
+    == if effects.any(effect => is_worked_by(@cellar.fixtures[at].kind, effect)) {
+      at
+    } else {
+      none
+    }
+
   reward = @cellar.fixtures[at].undergo(effects) else return
   @news.push(:rewarded(reward))
   match reward {
@@ -278,6 +373,15 @@ fn Game.mix(edit self, a: Potion, b: Potion, pairing: Pairing) {
 }
 
 fn Game.end_turn(edit self) {
+  claim @hourglass_left <= old @hourglass_left
+  claim if @hourglass_left == old @hourglass_left {
+    identical(@satchel, old @satchel)
+      and identical(@cellar.bottles, old @cellar.bottles)
+      and identical(@cellar.fixtures, old @cellar.fixtures)
+  } else {
+    @news.has(:fainted) and @is_as_on_arrival()
+  }
+
   @turn += 1
   @cellar.creatures.retain(creature => not creature.is_gone())
   @move_creatures()

@@ -27,7 +27,10 @@ pub fn Lab.try_dose(
 
   claim result == @law.observe(potion, watched)
   claim @notebook.observations == old @notebook.observations + [result]
-  claim satchel.doses_of(potion) == (old satchel).doses_of(potion) - 1
+  claim every other: Potion {
+    satchel.doses_of(other) == (old satchel).doses_of(other) - if other == potion { 1 } else { 0 }
+  }
+
   claim satchel.doses_used == old satchel.doses_used + 1
   claim satchel.doses_found == old satchel.doses_found
 

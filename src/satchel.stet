@@ -11,12 +11,20 @@ pub type Satchel {
   // Every dose that was found has either been used or is still here.
   claim @carried.values().sum() + @doses_used == @doses_found
 
-pub fn Satchel.new() -> Satchel { Satchel { carried: Map() } }
+pub fn Satchel.new() -> Satchel {
+  claim result.doses_found == 0 and every potion: Potion { result.doses_of(potion) == 0 }
+
+  Satchel { carried: Map() }
+}
 
 pub fn Satchel.doses_of(self, potion: Potion) -> Size { @carried.get(potion) else 0 }
 
 // Doses of one potion share a bottle. The oldest bottle comes first, and empty ones are left out.
 pub fn Satchel.bottles(self) -> List<Bottle> {
+  claim every bottle: Bottle {
+    result.has(bottle) == (bottle.doses > 0 and bottle.doses == @doses_of(bottle.potion))
+  }
+
   @carried.map((potion, doses) => Bottle { potion, doses }).filter(bottle => bottle.doses > 0)
 }
 
