@@ -44,6 +44,8 @@ pub type Subject = apprentice | creature(Species) | fixture(FixtureKind)
 
 // The traits in which a change would show.
 pub fn Subject.watched(self) -> List<Trait> {
+  claim Trait.all.count(each => result.has(each)) == if self is :apprentice { 4 } else { 2 }
+
   match self {
     :apprentice => Trait.all
     :creature(species) => copy species.watched
@@ -91,6 +93,12 @@ pub type Game {
   // Nothing that she does changes the law, not even the hourglass.
   claim every method { @lab.law == old @lab.law }
   claim every method { identical(@cellars, old @cellars) }
+  // The notebook has been told just the trials that its page lists, as far as each subject shows.
+  claim @lab.notebook.observations == @trials.map(trial => trial.observation)
+  claim every trial in @trials { trial.observation.watched == trial.subject.watched() }
+  claim every method except [act, carry_out, sip, splash, pour, try_on] {
+    trials_in(@news) == trials_in(old @news)
+  }
   // No dose appears or vanishes. The two helpers that are left out each do half of a move.
   claim every method except [pick_up, enter_cellar] {
     if (old self).has_every_dose() { @has_every_dose() }
@@ -98,6 +106,7 @@ pub type Game {
 
 pub fn Game.new(seed: u64) -> Game {
   claim result.satchel.doses_found == 0 and result.is_as_on_arrival() and result.has_every_dose()
+  claim result.lab.notebook.observations.is_empty()
 
   var rng = random.new(seed)
   law = Law.draw(edit rng)
@@ -203,12 +212,24 @@ pub fn Game.act(edit self, action: Action) {
       and @is_as_on_arrival()
   }
 
+  // A trial adds one observation to the notebook, and nothing else adds or loses any.
+  claim if not is_refused and action.tried() is some(potion) {
+    before.subject_of(action) is some(subject)
+      and has_tried(before, self, subject, potion)
+      and trials_in(@news) == @trials.last_items(1)
+  } else {
+    identical(@lab.notebook, before.lab.notebook)
+      and @trials == before.trials
+      and trials_in(@news).is_empty()
+  }
+
   @news.clear()
   if @refusal(action) is some(reason) { return @news.push(:refused(reason)) }
 
   prove @destination(action) == before.destination(action)
   prove @worked_fixture(action) == before.worked_fixture(action)
   prove @bottle_found(action) == before.bottle_found(action)
+  prove @subject_of(action) == before.subject_of(action)
   @carry_out(action)
   prove if action is not :turn_hourglass and @depth == before.depth {
     is_stock_after(before, action, @cellar)
@@ -231,6 +252,16 @@ fn Game.carry_out(edit self, action: Action) {
   }
 
   claim if @depth == old @depth { identical(@satchel_on_arrival, old @satchel_on_arrival) }
+
+  claim if action.tried() is some(potion) {
+    (old self).subject_of(action) is some(subject)
+      and has_tried(old self, self, subject, potion)
+      and trials_in(@news) == trials_in(old @news) + @trials.last_items(1)
+  } else {
+    identical(@lab.notebook, old @lab.notebook)
+      and @trials == old @trials
+      and trials_in(@news) == trials_in(old @news)
+  }
 
   match action {
     :wait => {}
@@ -315,6 +346,8 @@ fn Game.enter_cellar(edit self) {
 
 // Uses a dose on the subject, and returns the effects that showed.
 fn Game.try_on(edit self, subject: Subject, potion: Potion) -> List<Effect> {
+  claim has_tried(old self, self, subject, potion)
+  claim trials_in(@news) == trials_in(old @news) + @trials.last_items(1)
   claim @satchel.doses_found == old @satchel.doses_found
     and @satchel.doses_used == old @satchel.doses_used + 1
   claim every other: Potion {

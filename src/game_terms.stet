@@ -107,3 +107,22 @@ spec fn Game.has_every_dose(self) -> Bool {
     and @satchel.doses_found + doses_lying_in(@cellar)
       == @satchel_on_arrival.doses_found + doses_lying_in(generated)
 }
+
+// One trial has been added, and it's what the law gives for this potion on this subject.
+spec fn has_tried(before: Game, after: Game, subject: Subject, potion: Potion) -> Bool {
+  trial = after.trials.last() else return false
+  after.trials == before.trials + [trial]
+    and after.lab.notebook.observations == before.lab.notebook.observations + [trial.observation]
+    and trial.subject == subject
+    and trial.observation.potion == potion
+    and trial.observation.watched == subject.watched()
+    and every effect: Effect {
+      trial.observation.seen.has(effect)
+        == (subject.watched().has(effect.changes) and before.lab.law.gives(potion, effect))
+    }
+}
+
+// The trials that the log will tell of.
+spec fn trials_in(news: [Event]) -> [Trial] {
+  news.flat_map(event => if event is :tried(trial) { [trial] } else { [] })
+}
