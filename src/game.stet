@@ -106,7 +106,7 @@ pub type Game {
 
 pub fn Game.new(seed: u64) -> Game {
   claim result.satchel.doses_found == 0 and result.is_as_on_arrival() and result.has_every_dose()
-  claim result.lab.notebook.observations.is_empty()
+  claim result.lab.notebook.observations.is_empty() and result.is_at_entrance()
 
   var rng = random.new(seed)
   law = Law.draw(edit rng)
@@ -223,6 +223,29 @@ pub fn Game.act(edit self, action: Action) {
       and trials_in(@news).is_empty()
   }
 
+  // She moves a square at a time, and is never in a wall, or in a barrier without its effect.
+  claim if not is_refused and @hourglass_left == before.hourglass_left and @depth == before.depth {
+    identical(@cellar.plan, before.cellar.plan)
+      and @apprentice.at == (before.destination(action) else before.apprentice.at)
+      and (@may_be_here() or not before.may_be_here())
+  }
+
+  // Her effects come from her last sip alone, and she starts each cellar with none.
+  claim if @hourglass_left != before.hourglass_left or @depth != before.depth {
+    @is_at_entrance()
+  } else if not is_refused and action is :sip(potion) {
+    every effect: Effect {
+      @apprentice.is_under(effect) == @lab.law.gives(potion, effect)
+    }
+  } else {
+    @apprentice.effects == before.apprentice.effects or @apprentice.effects.is_empty()
+  }
+
+  // The only way on is by the stairs.
+  claim if @depth != before.depth or (@ending == :won and before.ending is none) {
+    before.destination(action) == before.cellar.stairs and before.cellar.wine is none
+  }
+
   @news.clear()
   if @refusal(action) is some(reason) { return @news.push(:refused(reason)) }
 
@@ -261,6 +284,24 @@ fn Game.carry_out(edit self, action: Action) {
     identical(@lab.notebook, old @lab.notebook)
       and @trials == old @trials
       and trials_in(@news) == trials_in(old @news)
+  }
+
+  claim if action is :turn_hourglass or @depth != old @depth {
+    @is_at_entrance()
+  } else {
+    identical(@cellar.plan, old @cellar.plan)
+      and @apprentice.at == ((old self).destination(action) else old @apprentice.at)
+      and if action is :sip(potion) {
+        @apprentice.turns_left != 1 and every effect: Effect {
+          @apprentice.is_under(effect) == @lab.law.gives(potion, effect)
+        }
+      } else {
+        @apprentice.effects == old @apprentice.effects
+      }
+  }
+
+  claim if @depth != old @depth or @ending != old @ending {
+    (old self).destination(action) == old @cellar.stairs
   }
 
   match action {
@@ -414,6 +455,20 @@ fn Game.end_turn(edit self) {
   } else {
     @news.has(:fainted) and @is_as_on_arrival()
   }
+
+  claim if @hourglass_left == old @hourglass_left {
+    identical(@cellar.plan, old @cellar.plan)
+      and @cellar.entrance == old @cellar.entrance
+      and @apprentice.at == old @apprentice.at
+      and (@apprentice.effects == old @apprentice.effects
+        or (@apprentice.effects.is_empty()
+          and old @apprentice.turns_left == 1
+          and not @is_in_barrier()))
+  } else {
+    @is_at_entrance()
+  }
+
+  claim @ending == old @ending or @ending == :lost
 
   @turn += 1
   @cellar.creatures.retain(creature => not creature.is_gone())

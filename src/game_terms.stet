@@ -126,3 +126,15 @@ spec fn has_tried(before: Game, after: Game, subject: Subject, potion: Potion) -
 spec fn trials_in(news: [Event]) -> [Trial] {
   news.flat_map(event => if event is :tried(trial) { [trial] } else { [] })
 }
+
+spec fn Game.may_be_here(self) -> Bool {
+  tile = @cellar.plan.tile(@apprentice.at)
+  tile != :wall and if tile.needs is some(effect) { @apprentice.is_under(effect) } else { true }
+}
+
+spec fn Game.is_at_entrance(self) -> Bool {
+  @cellars.get(@depth) is some(generated)
+    and identical(@cellar.plan, generated.plan)
+    and @apprentice.at == generated.entrance
+    and @apprentice.effects.is_empty()
+}
