@@ -1,5 +1,9 @@
 // A Session runs the view with no terminal.
+import ./game { Subject }
+import ./law { Effect }
 import ./player
+import ./potion { Ingredient }
+import ./reader
 
 fn App.screen_after(edit self, keys: Str, size: (Int, Int) = (80, 24)) -> Text {
   var session = ui.Session.new(size)
@@ -184,4 +188,159 @@ test "an ingredient that has been worked out is named, and so is a dud" {
     .lines()
     .any(line => line.contains("honey+mint") and line.contains("dud"))
   expect app.screen_after("qn").contains("pepper    YES         ·")
+}
+
+fn App.lines_after(self, keys: Str) -> List<Text> {
+  var browsing = copy self
+  browsing.screen_after(keys).lines().map(line => "{line}")
+}
+
+fn App.menu_after(self, keys: Str) -> List<Text> {
+  @lines_after(keys).filter_map(line => "{try line.split_text("│").get(1)}")
+}
+
+// The notebook's page has its grid from the fourth line, and room for nine trials below that.
+fn expect_page_matches(app: App) {
+  (lines, notebook) = (app.lines_after("n"), app.game.lab.notebook)
+  expect reader.effects_in(lines[3]) == Effect.all
+  for row, ingredient in Ingredient.all {
+    marks = Effect.all.map(effect => match notebook.verdict(:ingredient_has(ingredient, effect)) {
+      :certain => "YES"
+      :possible => "?"
+      :ruled_out => "·"
+    })
+
+    expect lines[4 + row].words().list().join(" ") == "{ingredient.name} {marks.join(" ")}"
+  }
+
+  listed = lines[13..23].filter(line => not line.is_blank()).map(line => reader.read_row(line).1)
+  expect listed == notebook.observations.reversed().first_items(9)
+}
+
+table abbreviations(effect: Effect) -> (Str, Str) {
+  :floating  => ("Fl", "float")
+  :heaviness => ("Hv", "heavy")
+  :shrinking => ("Sh", "shrink")
+  :growth    => ("Gr", "grow")
+  :glowing   => ("Gl", "glow")
+  :gloom     => ("Gm", "gloom")
+  :heat      => ("Ht", "heat")
+  :frost     => ("Fr", "frost")
+}
+
+fn words_beside_map(line: Str) -> List<Text> {
+  line.char_list()[plan.width..].map(char => "{char}").join("").words().map(word => "{word}")
+}
+
+fn expect_summary_matches(app: App) {
+  (lines, notebook) = (app.lines_after(""), app.game.lab.notebook)
+  for row, ingredient in Ingredient.all {
+    words = words_beside_map(lines[2 + row])
+    shown =
+      Effect.all.filter(effect => words.has(effect.name) or words.has(abbreviations(effect).0))
+    expect words[0] == ingredient.name and shown == notebook.candidates(ingredient)
+  }
+}
+
+fn expect_bottles_match(app: App) {
+  (satchel, notebook) = (app.game.satchel, app.game.lab.notebook)
+  for index, bottle in satchel.bottles().reversed() {
+    inside = app.menu_after("i" + "j".repeat(index))
+    row = inside.first_where(line => line.contains(" > ")) else panic("no bottle is selected")
+    expect reader.potion_in(row) == bottle.potion and row.contains("×{bottle.doses} ")
+
+    certain = notebook.forecast(bottle.potion, :certain)
+    possible = notebook.forecast(bottle.potion, :possible)
+    var brief = certain.map(effect => abbreviations(effect).1)
+    if not possible.is_empty() { brief.push("?") }
+    expect row.words().last() == if brief.is_empty() { "dud" } else { brief.join("+") }
+
+    text = inside.filter(line => not line.contains("×")).join(" ")
+    (surely, maybe) = text.cut_text("Maybe:")
+    expect reader.effects_in(surely) == certain and surely.contains("Surely:") != certain.is_empty()
+    expect if text.contains("could do anything") {
+      possible == Effect.all
+    } else {
+      possible == reader.effects_in(maybe else "")
+    }
+
+    expect text.contains("ingredients cancel") == brief.is_empty()
+  }
+}
+
+// Returns what the log shows, from the start of its last trial.
+fn App.last_trial_in_log(self) -> Text {
+  text = @lines_after("")[18..23].map(line => line.trim()).join(" ")
+  start = ["You sip ", "You splash ", "You pour "]
+      .filter_map(opening => {
+        if text.contains(opening) {
+          text.size - (try text.split_text(opening).last()).size - opening.size
+        } else {
+          none
+        }
+      })
+      .max()
+    else panic("the log shows no trial: {text}")
+  "{text[start..]}"
+}
+
+test "after each trial of an expedition, every screen shows what the notebook knows" {
+  var app = App.new(each(4, 5))
+  while app.game.ending is none {
+    count = app.game.trials.size
+    player.make_move(edit app)
+    if app.game.trials.size == count { continue }
+    expect reader.read_log(app.last_trial_in_log()).1 == app.game.lab.notebook.observations[count]
+    expect_page_matches(app)
+    expect_summary_matches(app)
+    expect_bottles_match(app)
+  }
+}
+
+fn expect_menu_keeps_its_word(app: App, command: Str, number: Int, target: Subject) {
+  inside = app.menu_after(command)
+  potion = reader.potion_in(inside[number - 1])
+  var after = copy app
+  _ = after.screen_after("{command}{number}")
+
+  (subject, observation) = reader.read_log(after.last_trial_in_log())
+  expect after.game.lab.notebook.observations == app.game.lab.notebook.observations + [observation]
+  expect observation.potion == potion and subject == target
+  if subject is not :apprentice {
+    promise =
+      inside.map(line => line.trim()).join(" ").cut_text("will show.").0.cut_text(" On ").1 else ""
+    expect reader.subject_in(promise).0 == subject
+    expect reader.effects_in(promise)
+      == Effect.all.filter(effect => observation.watched.has(effect.changes))
+  }
+}
+
+// Lists what she could try a potion on now, with the key for each.
+fn subjects_at_hand(game: Game) -> List<(Text, Subject)> {
+  var found: List<(Text, Subject)> = [("s", :apprentice)]
+  if game.splash_target() is some(index) {
+    found.push(("t", :creature(game.cellar.creatures[index].species)))
+  }
+
+  if game.fixture_in_reach() is some(at) {
+    found.push(("p", :fixture(game.cellar.fixtures[at].kind)))
+  }
+
+  found
+}
+
+test "a menu says what each subject can show, and tries the bottle that she picks on it" {
+  var app = App.new(2), tried = Set<Subject>()
+  while app.game.ending is none {
+    count = min(app.choices(:satchel).size, 9)
+    for (command, subject) in subjects_at_hand(app.game) {
+      if count < 2 or tried.has(subject) { continue }
+      expect_menu_keeps_its_word(app, command, 1 + app.game.turn % count, subject)
+      tried.add(subject)
+    }
+
+    player.make_move(edit app)
+  }
+
+  expect tried.size == reader.subjects.size
 }
