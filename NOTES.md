@@ -24,5 +24,6 @@
 - The hourglass turns three times. It puts the cellar and the satchel back as they were when she arrived, and fills her hearts. The notebook and her map are kept.
 - At no hearts she faints, which turns the hourglass, or ends the expedition if it can't. Running out of doses doesn't end it.
 - The stairs go one way, and bottles that she leaves behind are out of reach. The last stairs need the wine.
+- If a turn is too long for the log, its middle is left out, so that the trial and the end of the turn still show.
 - An action that's refused, and reading or choosing, take no time.
 - Nothing is saved, so quitting asks first.

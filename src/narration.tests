@@ -8,6 +8,10 @@ test "the log tells every trial just as the notebook records it" {
   }
 }
 
+test "a trial fits in the two rows that the log keeps of a long turn" {
+  for trial in reader.all_trials() { expect tui.wrap(tell_trial(trial), 80).size <= 2 }
+}
+
 // A word that fits the effect on herself, on a creature and on an object.
 table telltales(effect: Effect) -> (Str, Str, Str) {
   :floating  => ("leave the floor", "drifts", "hovers")

@@ -18,6 +18,9 @@ const min_columns = 80
 const min_rows = 24
 const satchel_rows = 7
 
+// No trial takes more rows than this to tell.
+const trial_rows = 2
+
 pub fn show(edit app: App) {
   ui.row(height: :fill, style: styles.page, () => ui.with_size((columns, rows) => {
     if columns < min_columns or rows < min_rows {
@@ -109,11 +112,24 @@ fn log(app: App) {
     for index, paragraph in app.log {
       is_newest = index == app.log.size - 1
       runs = paragraph.map(run => if is_newest { run } else { Run { ..run, style: faint } })
-      rows.append(tui.wrap(runs, frame.columns))
+      rows.append(wrap_within(runs, frame.columns, frame.rows))
     }
 
     for y, row in rows.last_items(frame.rows) { frame.put_row(0, y, row) }
   })
+}
+
+// A turn that's too long for the log loses its middle. It starts with the trial, which she has to
+// see since the notebook goes by it, and ends with whether she fainted.
+fn wrap_within(runs: [Run], columns: Size, room: Size) -> List<List<Run>> {
+  rows = tui.wrap(runs, columns)
+  if rows.size <= room { return rows }
+  for start in 0..runs.size {
+    ending = tui.wrap(narration.aside("…") + runs[start..], columns)
+    if trial_rows + ending.size <= room { return rows.first_items(trial_rows) + ending }
+  }
+
+  rows
 }
 
 fn key_line(app: App) {

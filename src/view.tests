@@ -344,3 +344,15 @@ test "a menu says what each subject can show, and tries the bottle that she pick
 
   expect tried.size == reader.subjects.size
 }
+
+test "a turn that overflows the log still shows its trial, and how it ended" {
+  var app = App.new(106)
+  while app.game.turn < 131 { player.make_move(edit app) }
+
+  // Two newts each snap twice while she's heavy, and she faints.
+  log = app.lines_after("......s1")[18..23].map(line => line.trim()).join(" ")
+  expect reader.read_log(log).1.seen == [:heaviness, :glowing] and log.contains("… The ink newt")
+  expect log.ends_with(
+    "You faint. The hourglass turns, and you've only just arrived. Your notebook remembers."
+  )
+}
