@@ -2,10 +2,10 @@
 import random { Rng }
 import ./creature { Creature, Species }
 import ./fixture { Fixture, FixtureKind }
-import ./law { Effect }
+import ./law { Effect, Law }
 import ./layout { dig }
 import ./plan { Plan, Point, Tile, all_points, distances }
-import ./puzzle { Puzzle }
+import ./puzzle { Puzzle, draw_puzzles }
 import ./satchel { Bottle }
 
 const prize_doses = 2
@@ -23,7 +23,16 @@ pub data Cellar {
   explored: Set<Point> = Set(),
 }
 
-pub fn Cellar.generate(edit rng: Rng, puzzle: Puzzle, depth: Size) -> Cellar {
+// Returns an expedition's cellars, from the top one to the one with the wine.
+pub fn draw_cellars(edit rng: Rng, law: Law) -> List<Cellar> {
+  puzzles = draw_puzzles(edit rng, law)
+  var cellars =
+    List.filled_by(puzzles.size, depth => Cellar.generate(edit rng, puzzles[depth], depth))
+  cellars[cellars.size - 1].lay_down_wine(edit rng)
+  cellars
+}
+
+fn Cellar.generate(edit rng: Rng, puzzle: Puzzle, depth: Size) -> Cellar {
   layout = dig(edit rng, puzzle.needs.map(effect => barrier_for(effect)))
   rooms = layout.rooms
   entrance = rooms[0].inner_points()[0]
@@ -55,7 +64,7 @@ pub fn Cellar.generate(edit rng: Rng, puzzle: Puzzle, depth: Size) -> Cellar {
 }
 
 // The wine goes beyond the barriers, with the stairs.
-pub fn Cellar.lay_down_wine(edit self, edit rng: Rng) {
+fn Cellar.lay_down_wine(edit self, edit rng: Rng) {
   far_side = distances(@stairs, point => @is_walkable(point)).keys()
   @wine = @draw_free_point(edit rng, far_side[1..])
 }

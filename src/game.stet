@@ -1,7 +1,7 @@
 // The rules of an expedition. This module knows nothing about the screen or the keys.
 import random { Rng }
 import ./apprentice { Apprentice, max_hearts }
-import ./cellar { Cellar }
+import ./cellar { Cellar, draw_cellars }
 import ./creature { Creature, Species }
 import ./fixture { Fixture, FixtureKind, Reward, is_worked_by }
 import ./lab { Lab }
@@ -9,7 +9,6 @@ import ./law { Effect, Law, Observation, Trait }
 import ./notebook { Lesson }
 import ./plan { Direction, Point, Tile, distances }
 import ./potion { Ingredient, Pairing, Potion, mix }
-import ./puzzle { draw_puzzles }
 import ./satchel { Bottle, Satchel }
 
 part game_terms
@@ -110,10 +109,7 @@ pub fn Game.new(seed: u64) -> Game {
 
   var rng = random.new(seed)
   law = Law.draw(edit rng)
-  puzzles = draw_puzzles(edit rng, law)
-  var cellars =
-    List.filled_by(puzzles.size, depth => Cellar.generate(edit rng, puzzles[depth], depth))
-  cellars[cellars.size - 1].lay_down_wine(edit rng)
+  cellars = draw_cellars(edit rng, law)
   var game = Game {
     lab: Lab.new(law),
     satchel: Satchel.new(),

@@ -1,26 +1,11 @@
-import ./potion { Ingredient, Pairing }
+import ./potion { Ingredient }
 import ./satchel { Satchel }
-
-fn can_make(satchel: Satchel, law: Law, needs: [Effect], mixes: Int) -> Bool {
-  potions = satchel.bottles().map(bottle => bottle.potion)
-  if potions.any(potion => needs.all(effect => law.gives(potion, effect))) { return true }
-  if mixes == 0 { return false }
-
-  potions.any(
-    a => potions.any(
-      b => a.can_mix_with(b) and Pairing.all.any(pairing => {
-        var mixed = copy satchel
-        _ = mixed.mix(a, b, pairing)
-        can_make(mixed, law, needs, mixes - 1)
-      })
-    )
-  )
-}
+import ./solver
 
 fn Puzzle.fewest_mixes(self, law: Law) -> Int? {
   var satchel = Satchel.new()
   for bottle in @bottles { satchel.pick_up(bottle) }
-  [0, 1, 2].first_where(mixes => can_make(satchel, law, @needs, mixes))
+  [0, 1, 2].first_where(mixes => solver.way_through(satchel, law, @needs, mixes) is not none)
 }
 
 test "each cellar's own bottles solve it, with more mixing further down" (seed: u32) {
