@@ -1,6 +1,7 @@
 import ./apprentice { sip_turns }
 import ./creature { stun_turns }
 import ./plan { Plan, points_in }
+import ./solver
 
 // A game in a bare room from x = 1 to 12. She stands at x = 2 on the middle row, and `row` lists
 // the bands that lie east of her. The stairs come right after those.
@@ -270,4 +271,56 @@ test "the last stairs lead home, but not without the wine" {
   game.act(:walk(:west))
   game.repeat(2, :walk(:east))
   expect game.ending == :won
+}
+
+// Takes a step of the shortest way, which is a swat if a creature is there.
+fn Game.step_toward(edit self, goal: Point) {
+  steps = distances(
+    goal,
+    point => @cellar.plan.tile(point).admits(@apprentice.effects)
+      and not @cellar.fixtures.has(point)
+      and point != @cellar.stairs,
+  )
+  left = steps.get(@apprentice.at) else panic("there's no way to {goal}")
+  direction = Direction.all.first_where(way => steps.get(@apprentice.at.toward(way)) == left - 1)
+    else panic("she's there already")
+  @act_unrefused(:walk(direction))
+}
+
+fn Game.act_unrefused(edit self, action: Action) {
+  expect @refusal(action) is none
+  @act(action)
+}
+
+fn Game.go_to(edit self, goal: Point) {
+  while @apprentice.at != goal { @step_toward(goal) }
+}
+
+// She knows the law, and the creatures sleep where they were put, so that luck plays no part.
+fn Game.finish_cellar(edit self) {
+  (cellar, depth) = (@cellar, @depth)
+  for edit creature in @cellar.creatures { creature.stunned_turns = 10_000 }
+  for at in cellar.bottles.keys() { @go_to(at) }
+
+  on_foot = distances(cellar.entrance, point => cellar.is_walkable(point)).keys()
+  @go_to(on_foot.min_by(point => point.steps_to(cellar.stairs)) else cellar.entrance)
+  actions = solver.way_through(@satchel, @lab.law, cellar.needs, 2) else panic("it can't be solved")
+  for action in actions { @act_unrefused(action) }
+
+  if cellar.wine is some(wine) { @go_to(wine) }
+  while @depth == depth and @ending is none { @step_toward(cellar.stairs) }
+}
+
+test "each cellar can be played to its end with nothing but its own bottles" (seed: u64) {
+  var game = Game.new(seed)
+  for depth in 0..5 {
+    expect game.depth == depth and game.ending is none
+
+    // This is the worst that she can arrive with: no doses, and one heart plus the stairs' two.
+    game.satchel = Satchel.new()
+    game.apprentice.hearts = 3
+    game.finish_cellar()
+  }
+
+  expect game.ending == :won and game.hourglass_left == hourglass_turns
 }
