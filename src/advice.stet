@@ -7,6 +7,12 @@ import ./potion { Potion }
 pub type Advice = explore | experiment | mix_to_learn | mix | sip(Potion) | go | out_of(Effect)
 
 pub fn advise(game: Game) -> Advice {
+  // A bottle that she's told to sip is one that she has, and it really does all that's needed.
+  claim if result is :sip(potion) {
+    game.satchel.doses_of(potion) > 0
+      and every effect in game.cellar.needs { game.lab.law.gives(potion, effect) }
+  }
+
   (cellar, her, notebook) = (game.cellar, game.apprentice, game.lab.notebook)
   if distances(her.at, point => cellar.plan.tile(point).admits(her.effects)).has(cellar.stairs) {
     return :go

@@ -34,6 +34,11 @@ pub type App {
   pub readonly log: List<List<Run>> = [],
   logged_turn: Size = 0,
 }
+  // No key swaps the game for one with another law, or takes anything out of the notebook.
+  claim every method { @game.lab.law == old @game.lab.law }
+  claim every method {
+    (old @game.lab.notebook.observations).is_prefix_of(@game.lab.notebook.observations)
+  }
 
 pub fn App.new(seed: u64) -> App {
   var app = App { seed, game: Game.new(seed) }

@@ -295,6 +295,13 @@ test "after each trial of an expedition, every screen shows what the notebook kn
     expect_summary_matches(app)
     expect_bottles_match(app)
   }
+
+  (lab, rows) = (app.game.lab, app.menu_after(""))
+  for ingredient in Ingredient.all {
+    row = rows.first_where(line => line.trim().starts_with(ingredient.name)) else ""
+    expect reader.effects_in(row) == [lab.law.effect_of(ingredient)]
+    expect row.contains("as you worked out") == (lab.notebook.candidates(ingredient).size == 1)
+  }
 }
 
 fn expect_menu_keeps_its_word(app: App, command: Str, number: Int, target: Subject) {
