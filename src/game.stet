@@ -91,10 +91,12 @@ pub type Game {
 }
   // Nothing that she does changes the law, not even the hourglass.
   claim every method { @lab.law == old @lab.law }
+  // The cellars that the stairs and the hourglass lead to stay as they were generated.
   claim every method { identical(@cellars, old @cellars) }
   // The notebook has been told just the trials that its page lists, as far as each subject shows.
   claim @lab.notebook.observations == @trials.map(trial => trial.observation)
   claim every trial in @trials { trial.observation.watched == trial.subject.watched() }
+  // Only a trial puts a trial in the news.
   claim every method except [act, carry_out, sip, splash, pour, try_on] {
     trials_in(@news) == trials_in(old @news)
   }
@@ -245,18 +247,16 @@ pub fn Game.act(edit self, action: Action) {
   @news.clear()
   if @refusal(action) is some(reason) { return @news.push(:refused(reason)) }
 
+  // Clearing the news changed nothing that these read.
   prove @destination(action) == before.destination(action)
   prove @worked_fixture(action) == before.worked_fixture(action)
-  prove @bottle_found(action) == before.bottle_found(action)
   prove @subject_of(action) == before.subject_of(action)
-  @carry_out(action)
-  prove if action is not :turn_hourglass and @depth == before.depth {
-    is_stock_after(before, action, @cellar)
-  }
 
+  @carry_out(action)
   @end_turn()
 }
 
+// Its claims are those of `act`, as they stand before the creatures move and she may faint.
 fn Game.carry_out(edit self, action: Action) {
   claim if action is :turn_hourglass {
     @hourglass_left < old @hourglass_left and @depth == old @depth and @is_as_on_arrival()
