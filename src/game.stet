@@ -223,7 +223,7 @@ pub fn Game.act(edit self, action: Action) {
 
   // She moves a square at a time, and is never in a wall, or in a barrier without its effect.
   claim if not is_refused and @hourglass_left == before.hourglass_left and @depth == before.depth {
-    identical(@cellar.plan, before.cellar.plan)
+    has_same_map(@cellar, before.cellar)
       and @apprentice.at == (before.destination(action) else before.apprentice.at)
       and (@may_be_here() or not before.may_be_here())
   }
@@ -285,7 +285,7 @@ fn Game.carry_out(edit self, action: Action) {
   claim if action is :turn_hourglass or @depth != old @depth {
     @is_at_entrance()
   } else {
-    identical(@cellar.plan, old @cellar.plan)
+    has_same_map(@cellar, old @cellar)
       and @apprentice.at == ((old self).destination(action) else old @apprentice.at)
       and if action is :sip(potion) {
         @apprentice.turns_left != 1 and every effect: Effect {
@@ -453,8 +453,7 @@ fn Game.end_turn(edit self) {
   }
 
   claim if @hourglass_left == old @hourglass_left {
-    identical(@cellar.plan, old @cellar.plan)
-      and @cellar.entrance == old @cellar.entrance
+    has_same_map(@cellar, old @cellar)
       and @apprentice.at == old @apprentice.at
       and (@apprentice.effects == old @apprentice.effects
         or (@apprentice.effects.is_empty()

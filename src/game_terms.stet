@@ -127,6 +127,10 @@ spec fn trials_in(news: [Event]) -> [Trial] {
   news.flat_map(event => if event is :tried(trial) { [trial] } else { [] })
 }
 
+spec fn has_same_map(a: Cellar, b: Cellar) -> Bool {
+  identical(a.plan, b.plan) and a.stairs == b.stairs and a.needs == b.needs
+}
+
 spec fn Game.may_be_here(self) -> Bool {
   tile = @cellar.plan.tile(@apprentice.at)
   tile != :wall and if tile.needs is some(effect) { @apprentice.is_under(effect) } else { true }
@@ -134,7 +138,7 @@ spec fn Game.may_be_here(self) -> Bool {
 
 spec fn Game.is_at_entrance(self) -> Bool {
   @cellars.get(@depth) is some(generated)
-    and identical(@cellar.plan, generated.plan)
+    and has_same_map(@cellar, generated)
     and @apprentice.at == generated.entrance
     and @apprentice.effects.is_empty()
 }
