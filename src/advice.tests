@@ -1,5 +1,8 @@
+import random { Rng }
 import ./app { App }
 import ./player
+import ./potion { Pairing }
+import ./solver
 
 test "the advice follows her from an empty satchel to the stairs, and to running out" {
   var app = App.new(1)
@@ -39,4 +42,41 @@ test "she isn't sent back while she can get more from the strongbox" {
 
   game.act(:pour(opener))
   expect advise(game) == :sip(key)
+}
+
+// Plays sensibly down to some cellar, until she has all of its bottles or all but one.
+fn somewhere_below(edit rng: Rng) -> Game {
+  var app = App.new(u64(rng.below(1_000_000)))
+  (depth, left_lying) = (rng.below(5), if rng.chance(0.2) { 1 } else { 0 })
+  for _ in 0..1500 {
+    is_there = app.game.depth == depth and app.game.cellar.bottles.size <= left_lying
+    if is_there or app.game.ending is not none { break }
+    player.make_move(edit app)
+  }
+
+  app.game
+}
+
+// Sips or mixes at random, mostly what she needs, and returns false if she has nothing left.
+fn squander(edit game: Game, edit rng: Rng) -> Bool {
+  potions = game.satchel.bottles().map(bottle => bottle.potion)
+  needed = game.cellar.needs.map(effect => game.lab.law.ingredient_with(effect))
+  keys = potions.filter(potion => needed.any(ingredient => potion.has(ingredient)))
+  a = rng.choice(if keys.is_empty() or rng.chance(0.4) { potions } else { keys }) else return false
+  if rng.chance(0.3) and rng.choice(potions.filter(b => b.can_mix_with(a))) is some(b) {
+    game.act(:mix(a, b, Pairing.all[rng.below(2)]))
+  } else {
+    game.act(:sip(a))
+  }
+
+  true
+}
+
+test "she's told that it's no use only when the cellar can't be finished" (seed: u64) {
+  var rng = random.new(seed)
+  var game = somewhere_below(edit rng)
+  for _ in 0..60 {
+    if game.ending is not none or not squander(edit game, edit rng) { break }
+    if advise(game) is :out_of(_) { expect not solver.might_finish(game) }
+  }
 }

@@ -1,5 +1,6 @@
 // Solves a cellar's puzzle by knowing the law and trying every mix.
-import ./game { Action }
+import ./fixture { is_worked_by }
+import ./game { Action, Game }
 import ./law { Effect, Law }
 import ./potion { Pairing }
 import ./satchel { Satchel }
@@ -23,4 +24,21 @@ pub fn way_through(satchel: Satchel, law: Law, needs: [Effect], mixes: Int) -> L
   }
 
   none
+}
+
+// Returns false only if nothing that's left in this cellar can get her to its stairs. It errs on
+// her side, since it lets her open a strongbox without using up the dose.
+pub fn might_finish(game: Game) -> Bool {
+  var satchel = game.satchel
+  for _, bottle in game.cellar.bottles { satchel.pick_up(bottle) }
+  for _, fixture in game.cellar.fixtures {
+    opens = Effect.all.any(effect => {
+      is_worked_by(fixture.kind, effect)
+        and way_through(satchel, game.lab.law, [effect], 1) is not none
+    })
+
+    if opens and fixture.reward is some(:bottle(bottle)) { satchel.pick_up(bottle) }
+  }
+
+  way_through(satchel, game.lab.law, game.cellar.needs, 2) is not none
 }
