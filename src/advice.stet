@@ -1,10 +1,19 @@
 // Suggests what to do next, going by the notebook and never by the true law.
+import ./fixture { is_worked_by }
 import ./game { Game }
 import ./law { Effect }
 import ./plan { distances }
-import ./potion { Potion }
+import ./potion { Potion, potions_of }
 
-pub type Advice = explore | experiment | mix_to_learn | mix | sip(Potion) | go | out_of(Effect)
+pub type Advice =
+  | explore
+  | experiment
+  | mix_to_learn
+  | mix
+  | sip(Potion)
+  | go
+  | strongbox
+  | out_of(Effect)
 
 pub fn advise(game: Game) -> Advice {
   // A bottle that she's told to sip is one that she has, and it really does all that's needed.
@@ -31,7 +40,8 @@ pub fn advise(game: Game) -> Advice {
   })
 
   if lacking is some(effect) {
-    return if cellar.bottles.is_empty() { :out_of(effect) } else { :explore }
+    if not cellar.bottles.is_empty() { return :explore }
+    return if may_open_strongbox(game, potions) { :strongbox } else { :out_of(effect) }
   }
 
   has_all = cellar.needs.all(
@@ -48,4 +58,22 @@ pub fn advise(game: Game) -> Advice {
   } else {
     :explore
   }
+}
+
+// Returns true if a strongbox is still full, and the notebook doesn't rule out opening it with one
+// of these potions, or with a mix of two. One mix is enough to free an effect that's canceled.
+fn may_open_strongbox(game: Game, potions: [Potion]) -> Bool {
+  is_full = game.cellar.fixtures.any((_, fixture) => fixture.reward is some(:bottle(_)))
+  mixed = potions.flat_map(a => {
+    potions
+      .filter(b => a.can_mix_with(b))
+      .flat_map(b => potions_of([a.first, a.second, b.first, b.second]))
+  })
+
+  is_full and (potions + mixed).any(potion => {
+    Effect.all.any(effect => {
+      is_worked_by(:strongbox, effect)
+        and game.lab.notebook.verdict(:potion_gives(potion, effect)) != :ruled_out
+    })
+  })
 }

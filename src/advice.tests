@@ -21,7 +21,7 @@ test "the advice follows her from an empty satchel to the stairs, and to running
   expect advise(game) == :sip(key.potion)
 
   for potion in [key.potion, key.potion, spare.potion] { game.act(:sip(potion)) }
-  expect advise(game) == :out_of(:glowing)
+  expect advise(game) == :strongbox
 }
 
 test "she isn't sent back while she can get more from the strongbox" {
@@ -38,10 +38,14 @@ test "she isn't sent back while she can get more from the strongbox" {
   opener = potions.first_where(potion => law.gives(potion, :growth)) else panic("no growth")
   for potion in [key, key, key] + potions.filter(potion => potion != key) { game.act(:sip(potion)) }
   expect game.satchel.doses_of(key) == 0 and game.hourglass_left == 3
-  expect advise(game) is not :out_of(_)
+  expect advise(game) == :strongbox
 
   game.act(:pour(opener))
   expect advise(game) == :sip(key)
+
+  // Now the strongbox is empty, so it doesn't matter that she has more growth.
+  for _ in 0..2 { game.act(:pour(key)) }
+  expect advise(game) == :out_of(:glowing)
 }
 
 // Plays sensibly down to some cellar, until she has all of its bottles or all but one.

@@ -101,6 +101,7 @@ fn goal(game: Game) {
     :mix => ui.label("You have the ingredients. Now mix them.", style: good)
     :sip(potion) => ui.label("Sip {potion.recipe()} when you're close.", style: good)
     :go => ui.label("The way is open!", style: good)
+    :strongbox => ui.label("The strongbox may have what you need.", style: bad)
     :out_of(effect) => ui.label("You're out of {effect.name}. Press r to go back.", style: bad)
   }
 }
