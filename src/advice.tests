@@ -24,14 +24,20 @@ test "the advice follows her from an empty satchel to the stairs, and to running
   expect advise(game) == :strongbox
 }
 
-test "she isn't sent back while she can get more from the strongbox" {
-  var app = App.new(1)
+// Picks up the cellar's bottles, and stands where she can pour them away.
+fn gather_by_strongbox(edit app: App) {
   player.collect_bottles(edit app)
-  (law, cellar) = (app.game.lab.law, app.game.cellar)
+  cellar = app.game.cellar
   box = cellar.fixtures.keys().first_where(at => cellar.fixtures[at].kind == :strongbox)
     else panic("no strongbox")
   player.walk_to(edit app, box.toward(:west))
+}
 
+test "she isn't sent back while she can get more from the strongbox" {
+  var app = App.new(1)
+  gather_by_strongbox(edit app)
+
+  law = app.game.lab.law
   var game = app.game
   potions = game.satchel.bottles().map(bottle => bottle.potion)
   key = potions.first_where(potion => law.gives(potion, :glowing)) else panic("no key bottle")
@@ -46,6 +52,33 @@ test "she isn't sent back while she can get more from the strongbox" {
   // Now the strongbox is empty, so it doesn't matter that she has more growth.
   for _ in 0..2 { game.act(:pour(key)) }
   expect advise(game) == :out_of(:glowing)
+}
+
+test "she isn't told to turn an hourglass that has no sand" {
+  var app = App.new(1)
+  for char in "ryryry".chars { app.press(:char(char)) }
+  gather_by_strongbox(edit app)
+
+  var game = app.game
+  while game.satchel.bottles().first() is some(bottle) { game.act(:pour(bottle.potion)) }
+  expect game.ending is none and game.refusal(:turn_hourglass) == :no_sand
+  expect advise(game) is not :out_of(_)
+}
+
+// What the second cellar needs shares its bottle with its opposite.
+test "she isn't told to mix when no two of her bottles will" {
+  var app = App.new(2)
+  while app.game.depth == 0 or advise(app.game) != :mix { player.make_move(edit app) }
+  gather_by_strongbox(edit app)
+
+  var game = app.game
+  key = game.cellars[1].bottles.values()[0].potion
+  while game.satchel.bottles().first_where(bottle => bottle.potion != key) is some(other) {
+    game.act(:pour(other.potion))
+  }
+
+  expect game.depth == 1 and game.satchel.bottles().map(bottle => bottle.potion) == [key]
+  expect advise(game) is not :mix
 }
 
 // Plays sensibly down to some cellar, until she has all of its bottles or all but one.
