@@ -22,6 +22,20 @@ pub fn advise(game: Game) -> Advice {
       and every effect in game.cellar.needs { game.lab.law.gives(potion, effect) }
   }
 
+  // She's never told to do what the game would refuse, or to look for what isn't there.
+  claim if game.ending is none {
+    match result {
+      :explore => not game.cellar.bottles.is_empty()
+      :experiment => any potion: Potion { game.satchel.doses_of(potion) > 0 }
+      :mix | :mix_to_learn => any a: Potion {
+        any b: Potion { game.refusal(:mix(a, b, :straight)) is none }
+      }
+      :strongbox => game.cellar.fixtures.any((_, fixture) => fixture.reward is some(:bottle(_)))
+      :out_of(_) => game.refusal(:turn_hourglass) is none
+      :sip(_) | :go => true
+    }
+  }
+
   (cellar, her, notebook) = (game.cellar, game.apprentice, game.lab.notebook)
   if distances(her.at, point => cellar.plan.tile(point).admits(her.effects)).has(cellar.stairs) {
     return :go
