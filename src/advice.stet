@@ -13,7 +13,10 @@ pub type Advice =
   | sip(Potion)
   | go
   | strongbox
+  // The cellar can't be finished. She has to go back, or give up if she's `stuck` with no sand.
   | out_of(Effect)
+  | cannot_mix
+  | stuck
 
 pub fn advise(game: Game) -> Advice {
   // A bottle that she's told to sip is one that she has, and it really does all that's needed.
@@ -26,12 +29,15 @@ pub fn advise(game: Game) -> Advice {
   claim if game.ending is none {
     match result {
       :explore => not game.cellar.bottles.is_empty()
-      :experiment => any potion: Potion { game.satchel.doses_of(potion) > 0 }
-      :mix | :mix_to_learn => any a: Potion {
-        any b: Potion { game.refusal(:mix(a, b, :straight)) is none }
+      :experiment => not game.satchel.bottles().is_empty()
+      :mix | :mix_to_learn => any a in game.satchel.bottles() {
+        any b in game.satchel.bottles() {
+          game.refusal(:mix(a.potion, b.potion, :straight)) is none
+        }
       }
       :strongbox => game.cellar.fixtures.any((_, fixture) => fixture.reward is some(:bottle(_)))
-      :out_of(_) => game.refusal(:turn_hourglass) is none
+      :out_of(_) | :cannot_mix => game.refusal(:turn_hourglass) is none
+      :stuck => game.refusal(:turn_hourglass) == :no_sand
       :sip(_) | :go => true
     }
   }
@@ -55,23 +61,27 @@ pub fn advise(game: Game) -> Advice {
 
   if lacking is some(effect) {
     if not cellar.bottles.is_empty() { return :explore }
-    return if may_open_strongbox(game, potions) { :strongbox } else { :out_of(effect) }
+    return last_resort(game, potions, :out_of(effect))
   }
 
   has_all = cellar.needs.all(
     effect => carried.any(ingredient => notebook.known_effect(ingredient) == effect)
   )
-  if has_all { return :mix }
+  can_mix = potions.any(a => potions.any(b => a.can_mix_with(b)))
+  if has_all and can_mix { return :mix }
 
   // She may know what each bottle does, and still not which of its ingredients does what.
   has_mystery = potions.any(potion => not notebook.forecast(potion, :possible).is_empty())
-  if has_mystery {
-    :experiment
-  } else if cellar.bottles.is_empty() {
-    :mix_to_learn
-  } else {
-    :explore
-  }
+  if has_mystery and not has_all { return :experiment }
+  if not cellar.bottles.is_empty() { return :explore }
+  if can_mix { return :mix_to_learn }
+  if has_mystery { :experiment } else { last_resort(game, potions, :cannot_mix) }
+}
+
+// What's left when her potions won't do, and no bottle is lying about.
+fn last_resort(game: Game, potions: [Potion], going_back: Advice) -> Advice {
+  if may_open_strongbox(game, potions) { return :strongbox }
+  if game.hourglass_left > 0 { going_back } else { :stuck }
 }
 
 // Returns true if a strongbox is still full, and the notebook doesn't rule out opening it with one

@@ -24,18 +24,9 @@ test "the advice follows her from an empty satchel to the stairs, and to running
   expect advise(game) == :strongbox
 }
 
-// Picks up the cellar's bottles, and stands where she can pour them away.
-fn gather_by_strongbox(edit app: App) {
-  player.collect_bottles(edit app)
-  cellar = app.game.cellar
-  box = cellar.fixtures.keys().first_where(at => cellar.fixtures[at].kind == :strongbox)
-    else panic("no strongbox")
-  player.walk_to(edit app, box.toward(:west))
-}
-
 test "she isn't sent back while she can get more from the strongbox" {
   var app = App.new(1)
-  gather_by_strongbox(edit app)
+  player.gather_by_strongbox(edit app)
 
   law = app.game.lab.law
   var game = app.game
@@ -57,19 +48,19 @@ test "she isn't sent back while she can get more from the strongbox" {
 test "she isn't told to turn an hourglass that has no sand" {
   var app = App.new(1)
   for char in "ryryry".chars { app.press(:char(char)) }
-  gather_by_strongbox(edit app)
+  player.gather_by_strongbox(edit app)
 
   var game = app.game
   while game.satchel.bottles().first() is some(bottle) { game.act(:pour(bottle.potion)) }
   expect game.ending is none and game.refusal(:turn_hourglass) == :no_sand
-  expect advise(game) is not :out_of(_)
+  expect advise(game) == :stuck
 }
 
 // What the second cellar needs shares its bottle with its opposite.
 test "she isn't told to mix when no two of her bottles will" {
   var app = App.new(2)
   while app.game.depth == 0 or advise(app.game) != :mix { player.make_move(edit app) }
-  gather_by_strongbox(edit app)
+  player.gather_by_strongbox(edit app)
 
   var game = app.game
   key = game.cellars[1].bottles.values()[0].potion
@@ -78,12 +69,17 @@ test "she isn't told to mix when no two of her bottles will" {
   }
 
   expect game.depth == 1 and game.satchel.bottles().map(bottle => bottle.potion) == [key]
-  expect advise(game) is not :mix
+  expect advise(game) == :cannot_mix
 }
 
-// Plays sensibly down to some cellar, until she has all of its bottles or all but one.
+// Plays sensibly down to some cellar, until she has all of its bottles or all but one. Now and then
+// she starts by using up the hourglass.
 fn somewhere_below(edit rng: Rng) -> Game {
   var app = App.new(u64(rng.below(1_000_000)))
+  if rng.chance(0.2) {
+    for char in "ryryry".chars { app.press(:char(char)) }
+  }
+
   (depth, left_lying) = (rng.below(5), if rng.chance(0.2) { 1 } else { 0 })
   for _ in 0..1500 {
     is_there = app.game.depth == depth and app.game.cellar.bottles.size <= left_lying
@@ -114,6 +110,6 @@ test "she's told that it's no use only when the cellar can't be finished" (seed:
   var game = somewhere_below(edit rng)
   for _ in 0..60 {
     if game.ending is not none or not squander(edit game, edit rng) { break }
-    if advise(game) is :out_of(_) { expect not solver.might_finish(game) }
+    if advise(game) is :out_of(_) | :cannot_mix | :stuck { expect not solver.might_finish(game) }
   }
 }

@@ -37,6 +37,15 @@ pub fn collect_bottles(edit app: App) {
   for at in app.game.cellar.bottles.keys() { walk_to(edit app, at) }
 }
 
+// Picks up the cellar's bottles, and stands where she can pour them away.
+pub fn gather_by_strongbox(edit app: App) {
+  collect_bottles(edit app)
+  cellar = app.game.cellar
+  box = cellar.fixtures.keys().first_where(at => cellar.fixtures[at].kind == :strongbox)
+    else panic("no strongbox")
+  walk_to(edit app, box.toward(:west))
+}
+
 // Makes one sensible move. She knows her way around, but all that she knows of the potions comes
 // from the notebook.
 pub fn make_move(edit app: App) {

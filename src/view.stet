@@ -103,6 +103,8 @@ fn goal(game: Game) {
     :go => ui.label("The way is open!", style: good)
     :strongbox => ui.label("The strongbox may have what you need.", style: bad)
     :out_of(effect) => ui.label("You're out of {effect.name}. Press r to go back.", style: bad)
+    :cannot_mix => ui.label("Nothing will mix. Press r to go back.", style: bad)
+    :stuck => ui.label("You're stuck, with no sand. q gives up.", style: bad)
   }
 }
 

@@ -35,6 +35,15 @@ test "quitting asks first" {
   expect app.mode == :done
 }
 
+test "once every dose is gone, the screen says how to get out" {
+  var app = App.new(1)
+  (keys, way_out) = each(("", "Press r to go back."), ("ryryry", "q gives up."))
+  _ = app.screen_after(keys)
+  player.gather_by_strongbox(edit app)
+  while not app.game.satchel.bottles().is_empty() { _ = app.screen_after("p1") }
+  expect app.screen_after("").contains(way_out)
+}
+
 test "a small terminal is told what size it needs" {
   expect screen_after("", each((79, 24), (80, 23))).contains("needs a terminal of 80 by 24")
 }
