@@ -206,6 +206,16 @@ test "a frozen creature stays still, and then thaws" {
   expect game.apprentice.hearts < max_hearts
 }
 
+test "a frozen creature doesn't thaw early because she's heavy" {
+  var game = in_room()
+  game.sip_new(:heaviness, :growth)
+  game.cellar.creatures.push(Creature.new(:teapot, at(3)))
+  game.splash_new(:frost, :glowing)
+  game.repeat(stun_turns - 1, :wait)
+  expect game.apprentice.is_under(:heaviness) and game.apprentice.hearts == max_hearts
+  expect game.hourglass_left == hourglass_turns
+}
+
 test "growth makes a creature worse, unless it's driven off too" {
   var game = facing(:cheese, 6)
   game.splash_new(:growth, :gloom)
