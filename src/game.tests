@@ -216,6 +216,19 @@ test "a frozen creature doesn't thaw early because she's heavy" {
   expect game.hourglass_left == hourglass_turns
 }
 
+test "a creature is stopped for just 20 turns, whatever she's under" {
+  var game = facing(:mop, 6)
+  game.apprentice.drink([each(Effect.all)])
+  game.cellar.creatures[0].undergo([each(:heaviness, :glowing, :gloom, :frost)])
+  for _ in 0..20 {
+    expect game.cellar.creatures[0].stunned_turns > 0
+    game.act(:wait)
+    expect game.cellar.creatures[0].at == at(6)
+  }
+
+  expect game.cellar.creatures[0].stunned_turns == 0
+}
+
 test "growth makes a creature worse, unless it's driven off too" {
   var game = facing(:cheese, 6)
   game.splash_new(:growth, :gloom)
