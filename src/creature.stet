@@ -38,6 +38,8 @@ pub fn Creature.bite(self) -> Size {
 
 pub fn Creature.wound(edit self, damage: Size) { @health = max(@health - damage, 0) }
 
+pub fn Creature.pass_turn(edit self) { @stunned_turns = max(@stunned_turns - 1, 0) }
+
 pub fn Creature.undergo(edit self, effects: [Effect]) {
   for effect in effects {
     match effect {

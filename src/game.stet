@@ -469,6 +469,7 @@ fn Game.end_turn(edit self) {
   @cellar.creatures.retain(creature => not creature.is_gone())
   @move_creatures()
   if @apprentice.is_under(:heaviness) { @move_creatures() }
+  for edit creature in @cellar.creatures { creature.pass_turn() }
   if @apprentice.pass_turn(@is_in_barrier()) { @news.push(:wore_off) }
   if @apprentice.hearts == 0 { @faint() }
   @look_around()
@@ -495,7 +496,7 @@ fn Game.move_creatures(edit self) {
     })
 
     match intent {
-      :rest => @cellar.creatures[index].stunned_turns = max(creature.stunned_turns - 1, 0)
+      :rest => {}
       :step(point) => @cellar.creatures[index].at = point
       :attack if @rng.chance(bite_chance) => {
         @apprentice.hurt(creature.bite())
