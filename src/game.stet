@@ -6,7 +6,7 @@ import ./creature { Creature, Species }
 import ./fixture { Fixture, FixtureKind, Reward, is_worked_by }
 import ./lab { Lab }
 import ./law { Effect, Law, Observation, Trait }
-import ./notebook { Lesson }
+import ./notebook { Lesson, names_what_was_identified }
 import ./plan { Direction, Point, Tile, distances }
 import ./potion { Ingredient, Pairing, Potion, mix }
 import ./satchel { Bottle, Satchel }

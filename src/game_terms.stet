@@ -108,7 +108,8 @@ spec fn Game.has_every_dose(self) -> Bool {
       == @satchel_on_arrival.doses_found + doses_lying_in(generated)
 }
 
-// One trial has been added, and it's what the law gives for this potion on this subject.
+// One trial has been added. It's what the law gives for this potion on this subject, and it names
+// the ingredients that it identified.
 spec fn has_tried(before: Game, after: Game, subject: Subject, potion: Potion) -> Bool {
   trial = after.trials.last() else return false
   after.trials == before.trials + [trial]
@@ -120,6 +121,7 @@ spec fn has_tried(before: Game, after: Game, subject: Subject, potion: Potion) -
       trial.observation.seen.has(effect)
         == (subject.watched().has(effect.changes) and before.lab.law.gives(potion, effect))
     }
+    and names_what_was_identified(trial.lesson, before.lab.notebook, after.lab.notebook)
 }
 
 // The trials that the log will tell of.

@@ -100,14 +100,18 @@ pub data Lesson {
   clearer: List<Potion>,
 }
 
-pub fn Notebook.lesson_since(self, earlier: Notebook, potions: [Potion]) -> Lesson {
-  // It names just the ingredients that have been worked out since, each with its effect.
-  claim every ingredient: Ingredient {
+// It names just the ingredients that have been worked out since, each with its effect.
+pub spec fn names_what_was_identified(lesson: Lesson, earlier: Notebook, later: Notebook) -> Bool {
+  every ingredient: Ingredient {
     every effect: Effect {
-      result.identified.has((ingredient, effect))
-        == (@known_effect(ingredient) == effect and earlier.known_effect(ingredient) is none)
+      lesson.identified.has((ingredient, effect))
+        == (later.known_effect(ingredient) == effect and earlier.known_effect(ingredient) is none)
     }
   }
+}
+
+pub fn Notebook.lesson_since(self, earlier: Notebook, potions: [Potion]) -> Lesson {
+  claim names_what_was_identified(result, earlier, self)
 
   Lesson {
     theories_before: earlier.theory_count(),
