@@ -1,4 +1,5 @@
-// The screen's colors, from the 256 that most terminals have. Nothing is told by color alone.
+// The screen's colors, from the 256 that most terminals have. Nothing about a potion is told by
+// color alone, but on the map a stunned creature and a spent object differ only in theirs.
 import extra/tui { Style }
 import ./potion { Color, Pigment }
 
