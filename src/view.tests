@@ -44,6 +44,39 @@ test "once every dose is gone, the screen says how to get out" {
   expect app.screen_after("").contains(way_out)
 }
 
+test "the way isn't open when the sip would wear off before the crack" {
+  var app = App.new(13)
+  text = app.screen_after("ls1hkkkhhkkkhks1")
+  expect text.contains(each("shrink+heat 29", "Sip pepper+anise when you're close."))
+}
+
+test "a last dose that's drunk too early sends her to look for more" {
+  var app = App.new(48)
+  expect app.screen_after("hjs1khhhkhhhs1s1s1").contains("Look for more bottles.")
+}
+
+// In expedition 1, these keys leave her beside the darkness, and newly glowing.
+const to_the_darkness = "jllljhhhjjjlljjjhljjjkkkhhkkkhkkhhhhjhhhhjjjjhhjjjhhhhhhjhhjhhhhhhhhhhhkkhhlljjlllllllllllklllllkkkkllkkhhhkkhhhhjhhhhhkllljllkllllllljjjjhhjjjhhhjhhjhhhhhhhhhhhkkhhhhs4s3s2"
+
+test "the way is open with a turn for each step into the darkness, and stays open beyond it" {
+  var app = App.new(1)
+  expect app.screen_after(to_the_darkness).contains("heavy+glow 29")
+  text = app.screen_after(".".repeat(26) + "l")
+  expect text.contains("heavy+glow 2 ") and text.contains("The way is open!")
+
+  for key in "hh...hhhh".chars {
+    expect app.screen_after("{key}").contains("The way is open!")
+  }
+
+  expect app.game.apprentice.effects.is_empty() and app.game.depth == 0
+}
+
+test "the way isn't open with one turn too few" {
+  var app = App.new(1)
+  text = app.screen_after(to_the_darkness + ".".repeat(27) + "l")
+  expect text.contains(each("heavy+glow 1 ", "Sip pepper+lemon when you're close."))
+}
+
 test "a small terminal is told what size it needs" {
   expect screen_after("", each((79, 24), (80, 23))).contains("needs a terminal of 80 by 24")
 }
