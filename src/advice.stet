@@ -2,8 +2,10 @@
 import ./fixture { is_worked_by }
 import ./game { Game }
 import ./law { Effect }
-import ./plan { distances }
+import ./plan { Point, distances }
 import ./potion { Potion, potions_of }
+
+part advice_terms
 
 pub type Advice =
   | explore
@@ -19,6 +21,9 @@ pub type Advice =
   | stuck
 
 pub fn advise(game: Game) -> Advice {
+  // The way is open exactly when some walk takes her to the stairs without another sip.
+  claim (result is :go) == any steps: Int { can_walk(game, game.cellar.stairs, steps) }
+
   // A bottle that she's told to sip is one that she has, and it really does all that's needed.
   claim if result is :sip(potion) {
     game.satchel.doses_of(potion) > 0

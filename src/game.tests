@@ -1,6 +1,7 @@
+import ./advice { advise }
 import ./apprentice { sip_turns }
 import ./creature { stun_turns }
-import ./plan { Plan, points_in }
+import ./plan { Plan, all_points, points_in }
 import ./solver
 
 // A game in a bare room from x = 1 to 12. She stands at x = 2 on the middle row, and `row` lists
@@ -296,14 +297,19 @@ test "the last stairs lead home, but not without the wine" {
   expect game.ending == :won
 }
 
-// Takes a step of the shortest way, which is a swat if a creature is there.
-fn Game.step_toward(edit self, goal: Point) {
-  steps = distances(
+// How far it is to the goal from each square, for as long as her effects last.
+fn Game.distances_to(self, goal: Point) -> Map<Point, Int> {
+  distances(
     goal,
     point => @cellar.plan.tile(point).admits(@apprentice.effects)
       and not @cellar.fixtures.has(point)
       and point != @cellar.stairs,
   )
+}
+
+// Takes a step of the shortest way, which is a swat if a creature is there.
+fn Game.step_toward(edit self, goal: Point) {
+  steps = @distances_to(goal)
   left = steps.get(@apprentice.at) else panic("there's no way to {goal}")
   direction = Direction.all.first_where(way => steps.get(@apprentice.at.toward(way)) == left - 1)
     else panic("she's there already")
@@ -346,4 +352,85 @@ test "each cellar can be played to its end with nothing but its own bottles" (se
   }
 
   expect game.ending == :won and game.hourglass_left == hourglass_turns
+}
+
+// Puts her under these effects, as if a sip had this many turns left.
+fn Game.put_under(edit self, effects: [Effect], turns: Size) {
+  @apprentice.effects = if turns == 0 { [] } else { copy effects }
+  @apprentice.turns_left = if effects.is_empty() { 0 } else { turns }
+}
+
+test "along any row of barriers, the way is open just when walking on gets her there" {
+  bands = [Tile.floor, Tile.chasm, Tile.crack]
+  var game = in_room([each(bands), each(bands), each(bands), each(bands)])
+  for effects in [[Effect.floating, :heat], [Effect.floating, :shrinking]] {
+    for turns in 0..=5 {
+      var walker = copy game
+      walker.put_under(effects, turns)
+      var advice = List<Bool>()
+      for _ in 0..5 {
+        advice.push(advise(walker) is :go)
+        walker.act(:walk(:east))
+      }
+
+      expect advice.all(is_open => is_open == (walker.depth == 1))
+    }
+  }
+}
+
+// The chasm is four steps away through the cauldron, and five around it.
+test "the way around an object takes a step more" {
+  var game = in_room([:floor, :floor, :floor, :chasm])
+  game.cellar.fixtures[at(4)] = Fixture.new(:cauldron, prize)
+  game.put_under([:floating], 4)
+  expect advise(game) != :go
+  game.put_under([:floating], 5)
+  expect advise(game) == :go
+}
+
+// The barrier that's the fewest steps from her, and how many those are.
+fn Game.nearest_barrier(self) -> (Point, Int)? {
+  steps = @distances_to(@apprentice.at)
+  nearest = try steps.keys().first_where(point => @cellar.plan.tile(point).needs is not none)
+  (nearest, steps[nearest])
+}
+
+// Really walks to the goal, and returns false if a barrier turns her back.
+fn Game.gets_to(edit self, goal: Point) -> Bool {
+  depth = @depth
+  while @apprentice.at != goal and @depth == depth {
+    if not @cellar.plan.tile(goal).admits(@apprentice.effects) { return false }
+    if not @distances_to(goal).has(@apprentice.at) { return false }
+    @step_toward(goal)
+  }
+
+  true
+}
+
+// She starts anywhere, but often beside an object, and her sip has a turn too few or just enough.
+test "in any cellar, the way is open just when she can really walk it" (seed: u64) {
+  var game = Game.new(seed), rng = random.new(seed)
+  game.depth = rng.below(game.cellars.size)
+  game.enter_cellar()
+  cellar = game.cellar
+
+  spots = if rng.chance(0.5) {
+    cellar.fixtures.keys().flat_map(at => at.surroundings())
+  } else {
+    all_points()
+  }
+
+  game.put_under(cellar.needs, sip_turns)
+  reach = game.distances_to(cellar.entrance)
+  game.apprentice.at = rng.choice(spots.filter(spot => reach.has(spot))) else panic("no room")
+  (barrier, steps) = game.nearest_barrier() else panic("no barrier")
+  game.put_under(cellar.needs, if steps == 0 { 1 } else { steps - each(0, 1) })
+  is_open = advise(game) is :go
+
+  game.cellar.creatures.clear()
+  is_across = distances(cellar.stairs, point => cellar.is_walkable(point)).has(game.apprentice.at)
+  arrives = (is_across or game.gets_to(barrier))
+    and game.gets_to(cellar.wine else game.apprentice.at)
+    and game.gets_to(cellar.stairs)
+  expect is_open == arrives
 }

@@ -18,6 +18,10 @@ pub fn Point.toward(self, direction: Direction) -> Point {
   Point { x: @x + direction.dx, y: @y + direction.dy }
 }
 
+pub spec fn Point.is_beside(self, other: Point) -> Bool {
+  (@x - other.x).abs() + (@y - other.y).abs() == 1
+}
+
 // The point itself and the eight that touch it.
 pub fn Point.surroundings(self) -> List<Point> { points_in(@x - 1, @y - 1, 3, 3) }
 
