@@ -2,7 +2,7 @@
 import ./fixture { is_worked_by }
 import ./game { Game }
 import ./law { Effect }
-import ./plan { Point, distances }
+import ./plan { Point, distances_by, has_no_shortcut, is_traced }
 import ./potion { Potion, potions_of }
 
 part advice_terms
@@ -47,11 +47,9 @@ pub fn advise(game: Game) -> Advice {
     }
   }
 
-  (cellar, her, notebook) = (game.cellar, game.apprentice, game.lab.notebook)
-  if distances(her.at, point => cellar.plan.tile(point).admits(her.effects)).has(cellar.stairs) {
-    return :go
-  }
+  if is_way_open(game) { return :go }
 
+  (cellar, notebook) = (game.cellar, game.lab.notebook)
   potions = game.satchel.bottles().map(bottle => bottle.potion)
   ready = potions.first_where(potion => {
     cellar.needs.all(effect => notebook.forecast(potion, :certain).has(effect))
@@ -81,6 +79,31 @@ pub fn advise(game: Game) -> Advice {
   if not cellar.bottles.is_empty() { return :explore }
   if can_mix { return :mix_to_learn }
   if has_mystery { :experiment } else { last_resort(game, potions, :cannot_mix) }
+}
+
+fn is_way_open(game: Game) -> Bool {
+  claim result == any steps: Int { can_walk(game, game.cellar.stairs, steps) }
+
+  reach = distances_by(game.apprentice.at, (from, to, step) => can_step(game, from, to, step))
+  if reach.get(game.cellar.stairs) is some(steps) {
+    proof is_walked(game, reach, game.cellar.stairs, steps)
+  }
+
+  prove every steps: Int {
+    if can_walk(game, game.cellar.stairs, steps) { reach.has(game.cellar.stairs) }
+  } by {
+    is_found(game, reach, game.cellar.stairs, steps)
+  }
+
+  reach.has(game.cellar.stairs)
+}
+
+// Her sip covers as many steps as it has turns left, and doesn't wear off inside a barrier.
+fn can_step(game: Game, from: Point, to: Point, step: Int) -> Bool {
+  (cellar, her) = (game.cellar, game.apprentice)
+  has_worn_off = step > her.turns_left and cellar.plan.tile(from).needs is none
+  cellar.plan.tile(to).admits(if has_worn_off { [] } else { her.effects[..] })
+    and not cellar.fixtures.has(to)
 }
 
 // What's left when her potions won't do, and no bottle is lying about.

@@ -9,6 +9,8 @@ test "the advice follows her from an empty satchel to the stairs, and to running
   expect advise(app.game) == :explore
   player.collect_bottles(edit app)
   expect advise(app.game) == :experiment
+  brink = player.brink(app.game)
+  player.walk_to(edit app, brink)
 
   var game = app.game
   key = game.satchel.bottles().first_where(bottle => bottle.doses == 3) else panic("no key bottle")

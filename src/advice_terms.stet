@@ -1,4 +1,4 @@
-// The terms that the claims in advice.stet use. None of this is built into the program.
+// The terms and lemmas that the claims in advice.stet use. None of this is built into the program.
 part of advice
 
 // She can get to this square in just this many steps, were no creature about. With N turns showing
@@ -11,5 +11,39 @@ spec fn can_walk(game: Game, to: Point, steps: Int) -> Bool {
     from.is_beside(to)
       and can_walk(game, from, steps - 1)
       and (steps <= her.turns_left or not enters)
+  }
+}
+
+// She can walk to each square that the search finds.
+proof fn is_walked(game: Game, reach: Map<Point, Int>, to: Point, steps: Int) {
+  require is_traced(reach, game.apprentice.at, (a, b, step) => can_step(game, a, b, step))
+  claim if reach.get(to) == steps { can_walk(game, to, steps) }
+  decreases steps
+
+  if steps > 0 {
+    prove every from: Point {
+      if reach.get(from) == steps - 1 { can_walk(game, from, steps - 1) }
+    } by {
+      is_walked(game, reach, from, steps - 1)
+    }
+  }
+}
+
+// The search finds each square that she can walk to, and no later than she'd get there.
+proof fn is_found(game: Game, reach: Map<Point, Int>, to: Point, steps: Int) {
+  require reach.get(game.apprentice.at) == 0
+  require every point, _ in reach {
+    has_no_shortcut(reach, point, (a, b, step) => can_step(game, a, b, step))
+  }
+
+  claim if can_walk(game, to, steps) { reach.get(to) is some(count) and count <= steps }
+  decreases steps
+
+  if steps > 0 {
+    prove every from: Point {
+      if can_walk(game, from, steps - 1) { reach.get(from) is some(count) and count <= steps - 1 }
+    } by {
+      is_found(game, reach, from, steps - 1)
+    }
   }
 }

@@ -2,6 +2,8 @@
 // others are.
 import ./law { Effect }
 
+part plan_terms
+
 pub const width = 46
 pub const height = 15
 
@@ -72,15 +74,37 @@ pub fn Plan.set(edit self, point: Point, tile: Tile) {
 
 // Returns how many steps it takes to reach each point that can be reached, nearest first.
 pub fn distances(from: Point, is_open: fn(Point) -> Bool) -> Map<Point, Int> {
+  distances_by(from, (_, next, _) => is_open(next))
+}
+
+// The same, where `can_step` is given the square that a step leaves, the one that it enters, and
+// which step of the walk it is. A step that it allows late has to be allowed early too.
+pub fn distances_by(from: Point, can_step: fn(Point, Point, Int) -> Bool) -> Map<Point, Int> {
+  claim is_traced(result, from, can_step)
+  claim every point, _ in result { has_no_shortcut(result, point, can_step) }
+
   var steps = Map.of_pairs([(from, 0)]), waiting = Deque<Point>()
   waiting.push_back(from)
-  while waiting.pop_front() is some(point) {
-    for direction in Direction.all {
+  while waiting.first() is some(point) {
+    invariant is_under_way(steps, waiting, from, can_step)
+
+    count = steps[point] + 1
+    for index, direction in Direction.all {
+      invariant is_under_way(steps, waiting, from, can_step)
+      invariant waiting.first() == point and steps.get(point) == count - 1
+      invariant every way in Direction.all[..index] {
+        steps.has(point.toward(way)) or not can_step(point, point.toward(way), count)
+      }
+
       next = point.toward(direction)
-      if steps.has(next) or not is_open(next) { continue }
-      steps[next] = steps[point] + 1
+      if steps.has(next) or not can_step(point, next, count) { continue }
+      steps[next] = count
       waiting.push_back(next)
     }
+
+    spec queued = waiting
+    waiting.pop_front()
+    prove every i in 0..waiting.size { waiting[i] == queued[i + 1] }
   }
 
   steps

@@ -46,6 +46,13 @@ pub fn gather_by_strongbox(edit app: App) {
   walk_to(edit app, box.toward(:west))
 }
 
+// The closest to the stairs that she can get on foot.
+pub fn brink(game: Game) -> Point {
+  (cellar, her) = (game.cellar, game.apprentice)
+  on_foot = distances(her.at, point => cellar.is_walkable(point))
+  on_foot.keys().min_by(point => point.steps_to(cellar.stairs)) else her.at
+}
+
 // Makes one sensible move. She knows her way around, but all that she knows of the potions comes
 // from the notebook.
 pub fn make_move(edit app: App) {
@@ -71,10 +78,8 @@ pub fn make_move(edit app: App) {
   }
 
   match advice {
-    :sip(potion) => {
-      brink = on_foot.keys().min_by(point => point.steps_to(cellar.stairs)) else her.at
-      if her.at == brink { use(edit app, 's', [potion]) } else { step_toward(edit app, brink) }
-    }
+    :sip(potion) if her.at == brink(game) => use(edit app, 's', [potion])
+    :sip(_) => step_toward(edit app, brink(game))
     :mix_to_learn if most_telling_mix(game) is some(potions) => use(edit app, 'm', potions)
     :mix if most_useful_mix(game) is some(potions) => use(edit app, 'm', potions)
     :experiment if most_mysterious(game) is some(potion) => use(edit app, 's', [potion])
