@@ -39,6 +39,10 @@ pub type App {
   claim every method {
     (old @game.lab.notebook.observations).is_prefix_of(@game.lab.notebook.observations)
   }
+  // The last page shows the true law, so no key takes up an expedition that has ended.
+  claim every method {
+    if old @game.ending is not none { @game.ending == old @game.ending }
+  }
 
 pub fn App.new(seed: u64) -> App {
   var app = App { seed, game: Game.new(seed) }
@@ -66,7 +70,10 @@ pub fn App.press(edit self, key: Key) {
     } else {
       @mode = :exploring
     }
-    :confirming_quit => @mode = if key == :char('y') { :done } else { :exploring }
+    :confirming_quit => {
+      if key == :char('y') { @game.give_up() }
+      @mode = :exploring
+    }
     :done => {}
   }
 }

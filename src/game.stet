@@ -146,6 +146,8 @@ pub fn Game.splash_target(self) -> Size? {
 }
 
 pub fn Game.refusal(self, action: Action) -> Refusal? {
+  claim if @ending is not none { result == :expedition_over }
+
   // She can use or mix any doses that she has, wherever the rules allow it.
   claim if action.tried() is some(potion) {
     (result is none)
@@ -254,6 +256,13 @@ pub fn Game.act(edit self, action: Action) {
 
   @carry_out(action)
   @end_turn()
+}
+
+// Ends the expedition as lost. It isn't an action, since it takes no turn.
+pub fn Game.give_up(edit self) {
+  claim identical(self, Game { ..old self, ending: (old @ending) else :lost })
+
+  if @ending is none { @ending = :lost }
 }
 
 // Its claims are those of `act`, as they stand before the creatures move and she may faint.

@@ -10,18 +10,19 @@ with Env = FakeEnv.new(),
   Stdout, Console = FakeStdout.new(),
   Terminal = FakeTerminal.new()
 
-test "q and y quit, and the terminal is put back" {
+test "q and y show the last page, q then quits, and the terminal is put back" {
   // If the q were lost, the program would rightly keep running.
   run_as_written()
   Stdin.after(1s, "q")
   Stdin.after(2s, "y")
+  Stdin.after(3s, "q")
   expect main() == 0 and Terminal.mode is :normal
-  expect Stdout.out.contains("The Root Cellar")
+  expect Stdout.out.contains("The Root Cellar") and Stdout.out.contains("comes to fetch you")
 }
 
 test "Ctrl-C isn't a success" {
   run_as_written()
-  Stdin.after(1s, "\x03")
+  Stdin.after(1s, each("\x03", "q\x03", "qy\x03"))
   expect main() == 130
 }
 

@@ -1,4 +1,5 @@
 // A Session runs the view with no terminal.
+import random
 import ./game { Subject }
 import ./law { Effect }
 import ./player
@@ -26,13 +27,54 @@ test "the arrows and hjkl both walk" {
   expect screen_after("\x1b[C\x1b[B") == screen_after("lj")
 }
 
-test "quitting asks first" {
+test "giving up asks first, and any answer but y carries on" {
   var app = App.new(1)
-  expect app.screen_after("q").contains("abandon the expedition")
-  _ = app.screen_after("n")
-  expect app.mode == :exploring
-  _ = app.screen_after("qy")
+  text = app.screen_after("q")
+  expect text.contains("abandon the expedition") and not text.contains("The wizard comes")
+  expect app.screen_after(each("n", "q", "Y", "j", "\r")) == screen_after("")
+  _ = app.screen_after("j")
+  expect app.mode == :exploring and app.game.ending is none and app.game.turn == 1
+}
+
+test "giving up shows the last page, where she can only read the notebook and leave" {
+  var app = App.new(1)
+  page = app.screen_after("qy")
+  expect page.contains("The wizard comes to fetch you") and not page.contains("as you worked out")
+  expect page.contains("Expedition 1 took 0 turns and 0 trials.")
+  expect page.contains("pepper  glowing") and page.contains("anise   frost")
+  expect reader.effects_in(app.menu_after("").join(" ")).size == 8
+
+  for keys in ["j", ".", "s", "r", "y", "t", "p", "m"] { expect app.screen_after(keys) == page }
+  expect app.screen_after("n").contains("You haven't tried anything yet.")
+  expect app.screen_after("n") == page and app.mode == :exploring
+  _ = app.screen_after("q")
   expect app.mode == :done
+}
+
+test "she can give up when she's stuck, and the expedition doesn't end until she does" {
+  var app = App.new(1)
+  _ = app.screen_after("ryryry")
+  player.gather_by_strongbox(edit app)
+  while not app.game.satchel.bottles().is_empty() { _ = app.screen_after("p1") }
+  expect app.screen_after(".").contains("You're stuck") and app.game.ending is none
+
+  before = app.game
+  expect app.screen_after("qy").contains("took {before.turn} turns and {before.trials.size} trials")
+  expect app.game.ending == :lost and app.game.satchel == before.satchel
+  expect app.game.lab.notebook.observations == before.lab.notebook.observations
+}
+
+test "whatever she presses, there's no playing on once the last page has shown" (seed: u64) {
+  var app = App.new(seed), rng = random.new(seed), last_page: Game? = none
+  for _ in 0..rng.below(40) { player.make_move(edit app) }
+  keys = "qqqyyynrs1j.?".char_list()
+  for _ in 0..40 {
+    text = app.screen_after("{keys[rng.below(keys.size)]}")
+    if last_page is none and text.contains("Expedition {seed} took") { last_page = app.game }
+    if last_page is some(game) {
+      expect app.game.turn == game.turn and app.game.refusal(:wait) == :expedition_over
+    }
+  }
 }
 
 test "once every dose is gone, the screen says how to get out" {

@@ -1,5 +1,5 @@
 // Types into the built program, PROGRAM, on a terminal of its own, and checks what it draws.
-// It finds the first bottle, sips it, reads the notebook and quits.
+// It finds the first bottle, sips it, reads the notebook, gives up and quits.
 import exec
 import net
 import settings
@@ -35,6 +35,8 @@ fn main() {
   terminal.add("q".bytes)
   wait_for(terminal, edit screen, "abandon the expedition")
   terminal.add("y".bytes)
+  wait_for(terminal, edit screen, "Expedition 1 took 6 turns and 1 trial.")
+  terminal.add("q".bytes)
 
   // Read to the end, since it can't end while the terminal's buffer is full.
   while tasks.limit_waits(10s, () => terminal.next()) is not none {}
