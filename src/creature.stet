@@ -32,6 +32,8 @@ pub fn Creature.new(species: Species, at: Point) -> Creature {
 
 pub fn Creature.is_gone(self) -> Bool { @health == 0 }
 
+pub fn Creature.is_stopped(self) -> Bool { @stunned_turns > 0 }
+
 pub fn Creature.bite(self) -> Size {
   if @is_giant { 2 } else { 1 }
 }
@@ -62,7 +64,7 @@ pub fn Creature.decide(
   scent: Map<Point, Int>,
   is_free: fn(Point) -> Bool,
 ) -> Intent {
-  if @stunned_turns > 0 or not rng.chance(@species.focus) { return :rest }
+  if @is_stopped() or not rng.chance(@species.focus) { return :rest }
 
   var ways = Direction.all.map(direction => @at.toward(direction)).filter(way => is_free(way))
   if scent.get(@at) is some(steps) and steps <= scent_steps {

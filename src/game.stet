@@ -136,13 +136,25 @@ pub fn Game.fixture_in_reach(self) -> Point? {
   @apprentice.at.surroundings().first_where(point => @cellar.fixtures.has(point))
 }
 
-// A splash hits the nearest creature in sight. This returns its index.
+// A splash hits the nearest creature in sight, and a tie goes to one that's awake, and then to the
+// one that was generated first. This returns its index.
 pub fn Game.splash_target(self) -> Size? {
+  claim if result is some(index) {
+    index < @cellar.creatures.size and @in_sight().has(@cellar.creatures[index].at)
+  }
+
+  claim every other in 0..@cellar.creatures.size {
+    if @in_sight().has(@cellar.creatures[other].at) {
+      result is some(index) and @is_splashed_first(index, other)
+    }
+  }
+
   sight = @in_sight()
-  nearest = try @cellar.creatures
-    .filter(creature => sight.has(creature.at))
-    .min_by(creature => creature.at.steps_to(@apprentice.at))
-  @cellar.find_creature(nearest.at)
+  index = try @cellar.creatures.find_min_by(creature => {
+    (not sight.has(creature.at), creature.at.steps_to(@apprentice.at), creature.is_stopped())
+  })
+
+  if sight.has(@cellar.creatures[index].at) { index } else { none }
 }
 
 pub fn Game.refusal(self, action: Action) -> Refusal? {
@@ -419,6 +431,11 @@ fn Game.sip(edit self, potion: Potion) {
 }
 
 fn Game.splash(edit self, potion: Potion) {
+  claim every other in 0..(old @cellar.creatures).size {
+    (old self).splash_target() == other
+      or @cellar.creatures.get(other) == (old @cellar.creatures)[other]
+  }
+
   index = @splash_target() else panic("a splash at nothing is refused")
   effects = @try_on(:creature(@cellar.creatures[index].species), potion)
   @cellar.creatures[index].undergo(effects)

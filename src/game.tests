@@ -192,6 +192,36 @@ test "a splash hits the nearest creature, and shows only that creature's traits"
   expect game.cellar.creatures.map(creature => creature.species) == [:mop]
 }
 
+// The teapot, at x = 1, was generated first. Either would float away.
+fn between(teapot_turns: Size, mop_turns: Size, mop_x: Int = 3) -> Game {
+  var game = facing(:teapot, 1)
+  game.cellar.creatures.push(Creature.new(:mop, at(mop_x)))
+  game.cellar.creatures[0].stunned_turns = teapot_turns
+  game.cellar.creatures[1].stunned_turns = mop_turns
+  game
+}
+
+fn expect_splash_hits(take game: Game, species: Species) {
+  game.splash_new(:floating, :gloom)
+  expect game.trials[0].subject == :creature(species)
+  expect game.cellar.creatures.size == 1 and game.cellar.creatures[0].species != species
+}
+
+test "of two that are equally near, a splash hits the one that's awake" {
+  turns = each(1, stun_turns)
+  expect_splash_hits(between(turns, 0), :mop)
+  expect_splash_hits(between(0, turns), :teapot)
+}
+
+test "if both are awake or both are stopped, a splash hits the one that was generated first" {
+  (teapot_turns, mop_turns) = each((0, 0), (stun_turns, 1), (1, stun_turns))
+  expect_splash_hits(between(teapot_turns, mop_turns), :teapot)
+}
+
+test "a splash hits a stopped creature that's nearer than one that's awake" {
+  expect_splash_hits(between(stun_turns, 0, mop_x: 4), :teapot)
+}
+
 test "a splash needs a creature in sight" {
   var game = facing(:mop, 12)
   game.splash_new(:floating, :shrinking)

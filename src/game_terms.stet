@@ -23,6 +23,23 @@ spec fn Game.subject_of(self, action: Action) -> Subject? {
   }
 }
 
+// Of two creatures in sight, a splash wouldn't pass over this one for the other.
+spec fn Game.is_splashed_first(self, index: Int, other: Int) -> Bool {
+  (some(a), some(b)) =
+    (@cellar.creatures.get(index), @cellar.creatures.get(other)) else return false
+  her = @apprentice.at
+  lead = (b.at.x - her.x).abs()
+    + (b.at.y - her.y).abs()
+    - (a.at.x - her.x).abs()
+    - (a.at.y - her.y).abs()
+  if lead != 0 { return lead > 0 }
+  if (a.stunned_turns == 0) != (b.stunned_turns == 0) {
+    a.stunned_turns == 0
+  } else {
+    index <= other
+  }
+}
+
 // The doses of a potion that the action makes, less those that it takes.
 spec fn Action.change_in(self, potion: Potion) -> Int {
   if self is :mix(a, b, pairing) and a.can_mix_with(b) {

@@ -79,7 +79,7 @@ pub fn draw(edit frame: Frame, game: Game) {
   for index, creature in cellar.creatures {
     if not sight.has(creature.at) { continue }
     glyph = species_glyph(creature.species)
-    style = if creature.stunned_turns > 0 { ink(153) } else { creature_style }
+    style = if creature.is_stopped() { ink(153) } else { creature_style }
     put(
       edit frame,
       creature.at,

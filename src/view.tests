@@ -1,7 +1,9 @@
 // A Session runs the view with no terminal.
 import random
+import ./creature { Creature }
 import ./game { Subject }
 import ./law { Effect }
+import ./plan { Point }
 import ./player
 import ./potion { Ingredient }
 import ./reader
@@ -434,6 +436,51 @@ test "a menu says what each subject can show, and tries the bottle that she pick
   }
 
   expect tried.size == reader.subjects.size
+}
+
+// The squares of the map that are underlined. The map starts below the status line.
+fn App.underlined(self) -> List<Point> {
+  var session = ui.Session.new((80, 24)), browsing = copy self, points = List<Point>()
+  frame = session.render((edit provider) => with ui.View = edit provider { show(edit browsing) })
+  for row, runs in frame.runs() {
+    styles_in_row = runs.flat_map(run => List.filled(run.text.char_count(), run.style))
+    for x, style in styles_in_row {
+      if style.underline { points.push(Point { x, y: row - 1 }) }
+    }
+  }
+
+  points
+}
+
+fn expect_splash_is_shown(app: App, creature: Creature) {
+  expect app.underlined() == [creature.at]
+  expect_menu_keeps_its_word(app, "t", 1, :creature(creature.species))
+}
+
+test "a stopped creature is underlined, named and hit only if it's nearer than one that's awake" {
+  (seed, turn, steps_to_awake) = each((93, 113, 1), (80, 229, 2))
+  var app = App.new(u64(seed))
+  while app.game.turn < turn { player.make_move(edit app) }
+
+  at = app.game.apprentice.at
+  [first, second] = app.game.cellar.creatures.filter(creature => creature.at.steps_to(at) <= 2)
+    else panic("there aren't two creatures near her")
+  expect first.is_stopped() and first.at.steps_to(at) == 1 and first.species != second.species
+  expect not second.is_stopped() and second.at.steps_to(at) == steps_to_awake
+  expect_splash_is_shown(app, if steps_to_awake == 1 { second } else { first })
+}
+
+test "all through an expedition, a splash would hit the creature that's underlined" {
+  var app = App.new(50)
+  while app.game.ending is none {
+    if app.game.splash_target() is some(index) {
+      expect_splash_is_shown(app, app.game.cellar.creatures[index])
+    } else {
+      expect app.underlined().is_empty()
+    }
+
+    player.make_move(edit app)
+  }
 }
 
 test "a turn that overflows the log still shows its trial, and how it ended" {
