@@ -71,6 +71,14 @@ pub fn advise(game: Game) -> Advice {
     effect => carried.any(ingredient => notebook.known_effect(ingredient) == effect)
   )
   can_mix = potions.any(a => potions.any(b => a.can_mix_with(b)))
+  prove every a in game.satchel.bottles() {
+    every b in game.satchel.bottles() {
+      if game.ending is none and a.potion.can_mix_with(b.potion) {
+        game.refusal(:mix(a.potion, b.potion, :straight)) is none
+      }
+    }
+  }
+
   if has_all and can_mix { return :mix }
 
   // She may know what each bottle does, and still not which of its ingredients does what.
