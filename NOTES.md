@@ -10,6 +10,9 @@
 7. When I'm told that the way is open, I can walk to the stairs without another sip, unless a creature holds me up.
 8. A splash hits the creature that's underlined.
 9. I'm never shown the true effects while I can still play on.
+10. A journey always ends, and leaves the game exactly as typing its steps would.
+11. Neither a journey nor its menu gives away anything that isn't on my map or in sight.
+12. On a journey she never swats, uses a dose, or takes the stairs unless I chose that.
 
 ## Other rules
 - A bottle's smell tells her its two ingredients. What she doesn't know is their effects.
@@ -26,6 +29,12 @@
 - At no hearts she faints, which turns the hourglass, or ends the expedition if it can't. Bites are a matter of chance, so she can lose without making a mistake.
 - "The way is open!" shows exactly when she could walk to the stairs without another sip, by the shortest way around walls and objects, explored or not, and whatever creatures are about. With N turns showing she has N steps, counting the step into the barrier. Otherwise she gets the advice that she'd get under no effect.
 - The advice goes by the notebook, and doesn't know what a strongbox holds. When her potions won't do, it sends her to the bottles that are still lying about, then to a full strongbox that she might be able to open, and only then to the hourglass.
+- A journey is a run of ordinary steps, each a turn. She goes by her map alone, which is whatever she has seen or the lantern has shown, with the bottles that lie there now. She takes the shortest way around walls and objects, taking no account of creatures, and works it out again after each step. Where first steps tie, even toward different goals, she prefers north, then south, west and east. She enters a barrier only if her sip will last, counted as for "The way is open!", and steps on the stairs only if I chose them.
+- A journey stops when she arrives or has nowhere to go, after a step that puts anything in the log or leaves an awake creature in sight, and before any creature's square. If an awake creature is in sight at the start she takes one step at most, and if it's beside her she takes none. "Beside" never means diagonally.
+- A journey with no steps is refused, and the log says why. If she has nowhere to go and a creature is beside her too, it says the first. A journey that took a step adds nothing of its own to the log, even if it ends with nothing more to explore.
+- `o` heads for the nearest bottle, or the wine, that's on her map and that she can reach. Failing that, it heads for the nearest square beside one that isn't on her map, and then the next. It never steps from the floor into a barrier, but from inside one it may leave by either side.
+- `g` lists whichever of the stairs, the wine, the barrier, the cauldron, the lantern and the strongbox are on her map, in that order, even an object whose reward is gone. She goes onto the stairs or the wine, and to the nearest floor square beside the others. Two barriers count as one place.
+- Each place shows the length of her way, or else `here` or `no way yet`, and choosing one of those closes the menu and is refused. The last stairs have no way until she has the wine. The stairs' line counts the bottles on her map that she'd leave, and not what a strongbox holds.
 - The stairs go one way, and bottles that she leaves behind are out of reach. The last stairs need the wine.
 - If a turn is too long for the log, its middle is left out, so that the trial and the end of the turn still show.
 - An action that's refused, and reading or choosing, take no time.
