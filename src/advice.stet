@@ -106,11 +106,9 @@ fn is_way_open(game: Game) -> Bool {
   reach.has(game.cellar.stairs)
 }
 
-// Her sip covers as many steps as it has turns left, and doesn't wear off inside a barrier.
 fn can_step(game: Game, from: Point, to: Point, step: Int) -> Bool {
-  (cellar, her) = (game.cellar, game.apprentice)
-  has_worn_off = step > her.turns_left and cellar.plan.tile(from).needs is none
-  cellar.plan.tile(to).admits(if has_worn_off { [] } else { her.effects[..] })
+  cellar = game.cellar
+  game.apprentice.can_step(cellar.plan.tile(from), cellar.plan.tile(to), step)
     and not cellar.fixtures.has(to)
 }
 

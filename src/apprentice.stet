@@ -1,6 +1,6 @@
 // The player's body, and what the last sip is doing to it.
 import ./law { Effect }
-import ./plan { Point }
+import ./plan { Point, Tile }
 
 pub const max_hearts = 6
 pub const sip_turns = 30
@@ -22,6 +22,13 @@ pub fn Apprentice.sight_radius(self) -> Int {
 
 pub fn Apprentice.swat_damage(self) -> Size {
   if @is_under(:growth) { 4 } else if @is_under(:heaviness) { 2 } else { 1 }
+}
+
+// Returns true if she could go from one tile to the other on this step of a walk. Her sip covers as
+// many steps as it has turns left, and doesn't wear off inside a barrier.
+pub fn Apprentice.can_step(self, from: Tile, to: Tile, step: Int) -> Bool {
+  has_worn_off = step > @turns_left and from.needs is none
+  to.admits(if has_worn_off { [] } else { @effects[..] })
 }
 
 // A sip washes out the one before it, so two effects at once have to come from one bottle.

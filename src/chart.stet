@@ -1,0 +1,85 @@
+// Her map, and the ways that she can find on it. A Chart holds nothing that she hasn't been shown,
+// so a way that's worked out from one can't give anything away.
+import ./apprentice { Apprentice }
+import ./cellar { Cellar }
+import ./fixture { FixtureKind }
+import ./plan { Direction, Point, Tile, distances_by }
+
+// In the order of the menu.
+pub type Place = stairs | wine | barrier | cauldron | lantern | strongbox
+
+pub type Journey = go_to(Place)
+
+pub type Way = here | no_way | away(steps: Int, first: Direction)
+
+data Square { tile: Tile, place: Place? }
+
+pub type Chart { squares: Map<Point, Square>, her: Apprentice, lacks_wine: Bool }
+
+pub fn Chart.new(cellar: Cellar, her: Apprentice) -> Chart {
+  var squares = Map<Point, Square>()
+  for at in cellar.explored {
+    squares[at] = Square { tile: cellar.plan.tile(at), place: place_at(cellar, at) }
+  }
+
+  Chart { squares, her, lacks_wine: cellar.wine is not none }
+}
+
+table place_of(kind: FixtureKind) -> Place {
+  :cauldron  => :cauldron
+  :lantern   => :lantern
+  :strongbox => :strongbox
+}
+
+fn place_at(cellar: Cellar, at: Point) -> Place? {
+  if at == cellar.stairs { return :stairs }
+  if cellar.fixtures.get(at) is some(fixture) { return place_of(fixture.kind) }
+  if cellar.plan.tile(at).needs is not none { return :barrier }
+  if cellar.wine == at { :wine } else { none }
+}
+
+pub fn Chart.places(self) -> List<Place> {
+  Place.all.filter(place => @squares.any((_, square) => square.place == place))
+}
+
+pub fn Chart.way(self, journey: Journey) -> Way {
+  match journey {
+    :go_to(place) => @way_to_nearest(journey, at => @is_arrival(at, place))
+  }
+}
+
+// She goes onto the stairs and the wine, and to the floor beside anything else.
+fn Chart.is_arrival(self, at: Point, place: Place) -> Bool {
+  square = @squares.get(at) else return false
+  if place is :stairs | :wine { return square.place == place }
+  square.tile == :floor and Direction.all.any(side => @squares.get(at.toward(side))?.place == place)
+}
+
+// It searches onward from each first step, since a search back from the goals couldn't count down
+// her sip. A tie goes to the direction that's declared first.
+fn Chart.way_to_nearest(self, journey: Journey, is_goal: fn(Point) -> Bool) -> Way {
+  if is_goal(@her.at) { return :here }
+
+  var best = Way.no_way
+  for first in Direction.all {
+    next = @her.at.toward(first)
+    if not @can_step(journey, @her.at, next, 1) { continue }
+    onward = distances_by(next, (from, to, step) => @can_step(journey, from, to, step + 1))
+    goal = onward.keys().first_where(at => is_goal(at)) else continue
+    steps = onward[goal] + 1
+    if best is :away(fewest, _) and fewest <= steps { continue }
+    best = :away(steps, first)
+  }
+
+  best
+}
+
+fn Chart.can_step(self, journey: Journey, from: Point, to: Point, step: Int) -> Bool {
+  left = @squares.get(from) else return false
+  entered = @squares.get(to) else return false
+  @her.can_step(left.tile, entered.tile, step) and match entered.place {
+    some(:stairs) => journey == :go_to(:stairs) and not @lacks_wine
+    some(:cauldron | :lantern | :strongbox) => false
+    some(:wine | :barrier) | none => true
+  }
+}

@@ -1,0 +1,75 @@
+import ./fixture { Fixture }
+import ./law { Effect }
+import ./plan { Plan }
+
+// Her chart of a cellar that's drawn as on the screen, with # for a wall and L for the lantern. A ?
+// is floor that she hasn't seen, and she stands in a chasm at &.
+fn drawn(rows: [Str], effects: [Effect] = [], turns: Size = 0) -> Chart {
+  nowhere = Point { x: -9, y: -9 }
+  var cellar = Cellar { plan: Plan.solid(), needs: [], entrance: nowhere, stairs: nowhere }
+  var her = Apprentice { at: nowhere, effects: copy effects, turns_left: turns }
+  for y, row in rows {
+    for x, glyph in row.char_list() {
+      at = Point { x: x + 1, y: y + 1 }
+      cellar.plan.set(at, tile_for(glyph))
+      cellar.explored.extend(at.surroundings())
+      match glyph {
+        '@' | '&' => her.at = at
+        '>' => cellar.stairs = at
+        'W' => cellar.wine = at
+        'U' => cellar.fixtures[at] = Fixture { kind: :cauldron, reward: :meal }
+        'L' => cellar.fixtures[at] = Fixture { kind: :lantern, reward: none }
+        '$' => cellar.fixtures[at] = Fixture { kind: :strongbox, reward: none }
+        else => {}
+      }
+    }
+  }
+
+  cellar.explored.retain(at => rows.get(at.y - 1)?.get(at.x - 1) != '?')
+  Chart.new(cellar, her)
+}
+
+table tile_for(glyph: Char) -> Tile {
+  '#'        => :wall
+  '>'        => :stairs
+  ':' or '&' => :chasm
+  '='        => :crack
+  else       => :floor
+}
+
+test "the places come in order, with or without a reward, and two barriers are one" {
+  expect drawn(["$L@U:=W>"]).places() == [:stairs, :wine, :barrier, :cauldron, :lantern, :strongbox]
+  expect drawn(["@.?"]).places().is_empty()
+}
+
+test "her way goes around walls, objects, the stairs and what she hasn't seen" {
+  obstacle = each("#", "U", ">", "?")
+  expect drawn(["@{obstacle}W", "..."]).way(:go_to(:wine)) == :away(4, :south)
+  expect drawn(["@{obstacle}W"]).way(:go_to(:wine)) == :no_way
+}
+
+test "of first steps that tie, she prefers north, then south, west and east" {
+  expect drawn([":::", "#.#", ".@.", "#.#", ":::"]).way(:go_to(:barrier)) == :away(1, :north)
+  expect drawn([":.@.:", "##.##", "##:##"]).way(:go_to(:barrier)) == :away(1, :south)
+  expect drawn([":.@.:"]).way(:go_to(:barrier)) == :away(1, :west)
+  expect drawn([":..@.:"]).way(:go_to(:barrier)) == :away(1, :east)
+}
+
+test "she goes to the floor beside an object or a barrier, and a corner won't do" {
+  expect drawn(["@U"]).way(:go_to(:cauldron)) == :here
+  expect drawn(["@.", ".U"]).way(:go_to(:cauldron)) == :away(1, :south)
+  expect drawn(["..:&."], [:floating], 1).way(:go_to(:barrier)) == :away(1, :east)
+}
+
+test "she enters a barrier only if her sip lasts that far, and heads straight in if she has to" {
+  hall = ["@.::.", "..::>"]
+  expect drawn(hall, [:floating], 3).way(:go_to(:stairs)) == :away(5, :south)
+  expect drawn(hall, [:floating], 2).way(:go_to(:stairs)) == :away(5, :east)
+  expect drawn(hall, [:floating], 1).way(:go_to(:stairs)) == :no_way
+  expect drawn(["@:=>"], [:floating], 9).way(:go_to(:stairs)) == :no_way
+  expect drawn(["@:=>"], [:floating, :shrinking], 1).way(:go_to(:stairs)) == :away(3, :east)
+}
+
+test "there's no way to the last stairs without the wine" {
+  expect drawn(["W@>"]).way(:go_to(:stairs)) == :no_way
+}
