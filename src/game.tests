@@ -1,6 +1,8 @@
 import ./advice { advise }
 import ./apprentice { sip_turns }
 import ./creature { stun_turns }
+import ./journey { travel }
+import ./narration
 import ./plan { Plan, all_points, points_in }
 import ./solver
 
@@ -463,4 +465,80 @@ test "in any cellar, the way is open just when she can really walk it" (seed: u6
     and game.gets_to(cellar.wine else game.apprentice.at)
     and game.gets_to(cellar.stairs)
   expect is_open == arrives
+}
+
+// The room is all on her map, with the stairs at x = 11. A passage has only its middle row.
+fn mapped_room(is_passage: Bool = false) -> Game {
+  var game = in_room()
+  for point in all_points() {
+    if is_passage and point.y != 3 { game.cellar.plan.set(point, :wall) }
+  }
+
+  game.cellar.reveal_all()
+  game
+}
+
+fn Game.add_mop(edit self, point: Point, stunned_turns: Size = 0) {
+  @cellar.creatures.push(Creature { ..Creature.new(:mop, point), stunned_turns })
+}
+
+fn east(steps: Int) -> List<Direction> { List.filled(steps, Direction.east) }
+
+test "a journey to the stairs takes her down them, and no further" {
+  var game = mapped_room()
+  expect travel(edit game, :go_to(:stairs)) == east(9)
+  expect game.turn == 9 and game.news == [:arrived(1)]
+}
+
+test "a journey stops at a find, and when her sip wears off" {
+  var game = mapped_room()
+  game.cellar.bottles[at(4)] = prize
+  game.put_under([:floating], 5)
+  expect travel(edit game, :go_to(:stairs)) == east(2) and game.news == [:found(prize)]
+  expect travel(edit game, :go_to(:stairs)) == east(3) and game.news == [:wore_off]
+}
+
+test "a journey stops beside a stopped creature that's in the way, even if she's tiny" {
+  var game = mapped_room(is_passage: true)
+  game.add_mop(at(6), stunned_turns: 10)
+  if each(false, true) { game.put_under([:shrinking], sip_turns) }
+  expect travel(edit game, :go_to(:stairs)) == east(3)
+
+  expect travel(edit game, :go_to(:stairs)) fails :blocked_by(:mop)
+  expect narration.explain_halt(:blocked_by(:mop)) == "The rabid mop is in the way."
+  expect game.turn == 3 and game.apprentice.at == at(5)
+  expect game.cellar.creatures == [Creature { ..Creature.new(:mop, at(6)), stunned_turns: 7 }]
+}
+
+test "a journey passes a stopped creature beside its way, but stops when that wakes" {
+  var game = mapped_room()
+  (turns, steps) = each((stun_turns, 9), (4, 4))
+  game.add_mop(at(2).toward(:north), turns)
+  expect travel(edit game, :go_to(:stairs)) == east(steps)
+}
+
+test "an awake creature at a corner allows one step, and one that's beside her allows none" {
+  var game = mapped_room(), cornered = mapped_room()
+  game.add_mop(at(1).toward(:north))
+  expect travel(edit game, :go_to(:stairs)) == east(1)
+
+  cornered.add_mop(at(2).toward(each(Direction.all)))
+  expect travel(edit cornered, :go_to(:stairs)) fails :threatened_by(:mop)
+  expect cornered.turn == 0
+}
+
+test "she takes only one step, even if it leaves the creature out of sight" {
+  var game = mapped_room(is_passage: true)
+  game.apprentice.at = at(4)
+  game.put_under([:gloom], sip_turns)
+  game.add_mop(at(1))
+  game.cellar.fixtures[at(2)] = Fixture.new(:cauldron, prize)  // This pens it in.
+  expect travel(edit game, :go_to(:stairs)) == east(1) and game.splash_target() is none
+  expect travel(edit game, :go_to(:stairs)) == east(6)
+}
+
+test "however dim her sight, it reaches the squares beside her" {
+  var game = in_room([each(Tile.all)])
+  game.put_under([each(Effect.all)], sip_turns)
+  expect game.in_sight().has(at(2).toward(each(Direction.all)))
 }

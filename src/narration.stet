@@ -2,6 +2,7 @@
 import extra/tui { Run }
 import ./fixture { Fixture, FixtureKind, Reward }
 import ./game { Event, Game, Refusal, Subject, Trial }
+import ./journey { Halt }
 import ./law { Effect }
 import ./notebook { Lesson }
 import ./plan { Tile }
@@ -100,6 +101,15 @@ pub fn excuse(reason: Refusal) -> Text {
     :nothing_to_splash => "There's no creature in sight to splash."
     :nothing_to_pour_on => "Stand next to a cauldron, a lantern or a strongbox to pour on it."
     :inside_barrier => "This is no place to change what you are. Get to ordinary floor first."
+  }
+}
+
+pub fn explain_halt(reason: Halt) -> Text {
+  match reason {
+    :already_there(place) => "You're already at the {place.name}."
+    :no_way(place) => "There's no way to the {place.name} yet."
+    :threatened_by(species) => "Not with the {species.title} right beside you."
+    :blocked_by(species) => "The {species.title} is in the way."
   }
 }
 
