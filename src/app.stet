@@ -1,6 +1,8 @@
 // What each key does, and what the screen needs to remember between keys.
 import extra/tui { Key, Run }
+import ./chart { Journey }
 import ./game { Action, Game }
+import ./journey { chart_of, travel }
 import ./narration
 import ./plan { Direction }
 import ./potion { Pairing, Potion, mix }
@@ -21,6 +23,7 @@ pub type Menu =
 pub type Mode =
   | exploring
   | choosing(Menu, selected: Size)
+  | choosing_place(selected: Size)
   | reading_notebook(scrolled: Size)
   | reading_help
   | confirming_hourglass
@@ -63,6 +66,7 @@ pub fn App.press(edit self, key: Key) {
     :exploring if @game.ending is not none => @linger(key)
     :exploring => @explore(key)
     :choosing(menu, selected) => @choose(menu, selected, key)
+    :choosing_place(selected) => @choose_place(selected, key)
     :reading_notebook(scrolled) => @read_notebook(scrolled, key)
     :reading_help => @mode = :exploring
     :confirming_hourglass => if key == :char('y') {
@@ -82,6 +86,7 @@ fn App.explore(edit self, key: Key) {
   if direction_of(key) is some(direction) { return @act(:walk(direction)) }
   match key {
     :char('.') => @act(:wait)
+    :char('g') => @open_places()
     :char('i') => @open(:satchel)
     :char('s') => @open(:sip)
     :char('t') => @open(:splash)
@@ -160,16 +165,26 @@ fn action_for(menu: Menu, potion: Potion) -> Action? {
   }
 }
 
-fn App.choose(edit self, menu: Menu, selected: Size, key: Key) {
-  count = @choices(menu).size
+type MenuMove = select(Size) | pick(Size) | close
+
+// What a key does in any menu of `count` lines.
+fn menu_move(key: Key, selected: Size, count: Size) -> MenuMove? {
   match key {
-    :up | :char('k') => @mode = :choosing(menu, (selected - 1).floor_mod(count))
-    :down | :char('j') => @mode = :choosing(menu, (selected + 1) % count)
-    :enter => @pick(menu, selected)
-    :escape | :char('q') => @mode = :exploring
-    :char(char) if char.to_digit(10) is some(number) and 1 <= number <= count =>
-      @pick(menu, number - 1)
-    else => {}
+    :up | :char('k') => :select((selected - 1).floor_mod(count))
+    :down | :char('j') => :select((selected + 1) % count)
+    :enter => :pick(selected)
+    :escape | :char('q') => :close
+    :char(char) if char.to_digit(10) is some(number) and 1 <= number <= count => :pick(number - 1)
+    else => none
+  }
+}
+
+fn App.choose(edit self, menu: Menu, selected: Size, key: Key) {
+  move = menu_move(key, selected, @choices(menu).size) else return
+  match move {
+    :select(index) => @mode = :choosing(menu, index)
+    :pick(index) => @pick(menu, index)
+    :close => @mode = :exploring
   }
 }
 
@@ -184,6 +199,33 @@ fn App.pick(edit self, menu: Menu, index: Size) {
     :mix_second(first) => @open(:mix_result(first, potion))
     :mix_result(a, b) => @act(:mix(a, b, way_to_make(potion, a, b).0))
   }
+}
+
+fn App.open_places(edit self) {
+  if chart_of(@game).places().is_empty() {
+    return @write_log(narration.aside("There's no place on your map to go to yet."))
+  }
+
+  @mode = :choosing_place(0)
+}
+
+fn App.choose_place(edit self, selected: Size, key: Key) {
+  places = chart_of(@game).places()
+  move = menu_move(key, selected, places.size) else return
+  match move {
+    :select(index) => @mode = :choosing_place(index)
+    :pick(index) => @set_out(:go_to(places[index]))
+    :close => @mode = :exploring
+  }
+}
+
+fn App.set_out(edit self, journey: Journey) {
+  @mode = :exploring
+  _ = travel(edit @game, journey) catch reason {
+    return @write_log(narration.aside(narration.explain_halt(reason)))
+  }
+
+  @write_log(narration.tell_news(@game))
 }
 
 fn App.act(edit self, action: Action) {

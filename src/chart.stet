@@ -12,14 +12,18 @@ pub type Journey = go_to(Place)
 
 pub type Way = here | no_way | away(steps: Int, first: Direction)
 
-data Square { tile: Tile, place: Place? }
+data Square { tile: Tile, place: Place?, has_bottle: Bool }
 
 pub type Chart { squares: Map<Point, Square>, her: Apprentice, lacks_wine: Bool }
 
 pub fn Chart.new(cellar: Cellar, her: Apprentice) -> Chart {
   var squares = Map<Point, Square>()
   for at in cellar.explored {
-    squares[at] = Square { tile: cellar.plan.tile(at), place: place_at(cellar, at) }
+    squares[at] = Square {
+      tile: cellar.plan.tile(at),
+      place: place_at(cellar, at),
+      has_bottle: cellar.bottles.has(at),
+    }
   }
 
   Chart { squares, her, lacks_wine: cellar.wine is not none }
@@ -41,6 +45,8 @@ fn place_at(cellar: Cellar, at: Point) -> Place? {
 pub fn Chart.places(self) -> List<Place> {
   Place.all.filter(place => @squares.any((_, square) => square.place == place))
 }
+
+pub fn Chart.bottle_count(self) -> Size { @squares.count((_, square) => square.has_bottle) }
 
 pub fn Chart.way(self, journey: Journey) -> Way {
   match journey {

@@ -149,3 +149,16 @@ fn most_telling_mix(game: Game) -> List<Potion>? {
     game.cellar.needs.count(effect => game.lab.notebook.forecast(potions[2], :possible).has(effect))
   })
 }
+
+// A Game has no `==`, because of its dice. Those show in what the creatures do on the next turn.
+pub fn expect_same_game(a: Game, b: Game) {
+  expect (a.turn, a.depth, a.ending, a.hourglass_left)
+    == (b.turn, b.depth, b.ending, b.hourglass_left)
+  expect a.apprentice == b.apprentice and a.satchel == b.satchel and a.cellar == b.cellar
+  expect a.trials == b.trials and a.news == b.news
+
+  var later_a = copy a, later_b = copy b
+  later_a.act(:wait)
+  later_b.act(:wait)
+  expect later_a.cellar.creatures == later_b.cellar.creatures
+}

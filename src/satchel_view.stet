@@ -86,7 +86,7 @@ pub fn menu(app: App, open: Menu, selected: Size) {
 }
 
 // The first nine choices can be picked by their number.
-fn marker(index: Size, selected: Size) -> Run {
+pub fn marker(index: Size, selected: Size) -> Run {
   number = if index < 9 { "{index + 1}" } else { " " }
   if index == selected {
     Run { text: "{number} > ", style: Style { ..heading, reverse: true } }

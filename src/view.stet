@@ -7,9 +7,11 @@ import ./apprentice { max_hearts }
 import ./ending_view
 import ./game { Game }
 import ./help_view
+import ./journey
 import ./map_view
 import ./narration { cellar_names, effect_list }
 import ./notebook_view
+import ./places_view
 import ./plan
 import ./satchel_view
 import ./styles { bad, faint, good, heading, insight, plain }
@@ -57,6 +59,8 @@ fn expedition(app: App) {
     ui.column(width: :fixed(plan.width), () => {
       if app.mode is :choosing(menu, selected) {
         satchel_view.menu(app, menu, selected)
+      } else if app.mode is :choosing_place(selected) {
+        places_view.menu(journey.chart_of(app.game), selected)
       } else {
         ui.canvas(height: :fixed(plan.height), (edit frame) => map_view.draw(edit frame, app.game))
       }
@@ -148,7 +152,8 @@ fn key_line(app: App) {
       ("?", "help"),
       ("q", "quit"),
     ])
-    :choosing(_, _) => keys([("↑↓", "select"), ("Enter or 1-9", "choose"), ("Esc", "go back")])
+    :choosing(_, _) | :choosing_place(_) =>
+      keys([("↑↓", "select"), ("Enter or 1-9", "choose"), ("Esc", "go back")])
     :reading_notebook(_) => keys([("↑↓", "scroll"), ("Esc", "go back")])
     :reading_help => keys([("any key", "go back")])
     :confirming_hourglass =>

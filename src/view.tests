@@ -1,5 +1,6 @@
 // A Session runs the view with no terminal.
 import random
+import extra/tui { Key }
 import ./creature { Creature }
 import ./game { Subject }
 import ./law { Effect }
@@ -493,4 +494,106 @@ test "a turn that overflows the log still shows its trial, and how it ended" {
   expect log.ends_with(
     "You faint. The hourglass turns, and you've only just arrived. Your notebook remembers."
   )
+}
+
+// The lines of the menu of places, without their numbers and padding.
+fn App.places(self) -> List<Text> {
+  @menu_after("g")
+    .filter(line => not line.is_blank())
+    .map(line => line.words().list()[1..].filter(word => word != ">").join(" "))
+}
+
+// Presses the keys, and expects all to be as if she had typed the steps.
+fn App.expect_walk(edit self, keys: Str, steps: Str) {
+  var typist = copy self
+  expect @screen_after(keys) == typist.screen_after(steps)
+  expect @log == typist.log
+  player.expect_same_game(@game, typist.game)
+}
+
+fn App.expect_refusal(edit self, keys: Str, reason: Str) {
+  before = @game
+  expect @screen_after(keys).contains(reason) and @mode == :exploring
+  player.expect_same_game(@game, before)
+}
+
+fn app_after(keys: Str) -> App {
+  var app = App.new(1)
+  _ = app.screen_after(keys)
+  app
+}
+
+test "g lists the places on her map, and refuses the one that she's at" {
+  var app = App.new(1)
+  expect screen_after("g").contains("Go where?") and app.places() == ["cauldron here"]
+  app.expect_refusal("g1", "You're already at the cauldron.")
+  _ = app.screen_after(first_bottle)
+  expect app.places() == ["cauldron 3 steps"]
+  app.expect_walk("g1", "kkh")
+}
+
+test "with no place on her map, g says so" {
+  var app = App.new(2)
+  app.expect_refusal("g", "There's no place on your map to go to yet.")
+}
+
+test "the menu of places is worked like the bottle menus" {
+  var app = app_after(to_the_darkness), by_number = copy app
+  expect app.menu_after("gjj")[2].trim().starts_with("3 > cauldron")
+  expect app.lines_after("g06oq") == app.lines_after("")
+  _ = by_number.screen_after("g4")
+  _ = app.screen_after(each("gkk\r", "gjjj\r", "g\x1b[A\x1b[B\x1b[A\x1b[A\r"))
+  player.expect_same_game(app.game, by_number.game)
+
+  for key in [Key.char('g'), :escape] { app.press(key) }
+  expect app.mode == :exploring and app.game.turn == by_number.game.turn
+}
+
+test "a journey to the strongbox stops as the potion wears off, and can be taken up again" {
+  var app = app_after(to_the_darkness)
+  expect app.places() == [
+    "stairs 8 steps", "barrier here", "cauldron 43 steps", "lantern 54 steps", "strongbox 48 steps",
+  ]
+
+  app.expect_walk("g5", "lllljjlllllllllllkllklllkkkll")
+  expect app.screen_after("").contains("The potion wears off.")
+  expect app.places()[0] == "stairs no way yet" and app.places()[4] == "strongbox 19 steps"
+
+  turn = app.game.turn
+  _ = app.screen_after("g5")
+  expect app.game.cellar.fixtures[app.game.apprentice.at.toward(:west)].kind == :strongbox
+  expect app.game.turn == turn + 19
+}
+
+test "with just enough turns, a journey to the stairs heads straight into the darkness" {
+  var app = app_after(to_the_darkness + ".".repeat(26) + "l")
+  expect app.screen_after("").contains("heavy+glow 2 ") and app.places()[0] == "stairs 9 steps"
+  app.expect_walk("g1", "hhjhhhh")
+  expect app.game.news == [:wore_off]
+  app.expect_walk("g1", "hh")
+  expect app.screen_after("").contains("2/5 The Pickling Vaults")
+  expect app.game.apprentice.at == app.game.cellar.entrance
+}
+
+test "with one turn too few, a journey to the stairs is refused" {
+  var app = app_after(to_the_darkness + ".".repeat(27) + "l")
+  expect app.places()[..2] == ["stairs no way yet", "barrier 1 step"]
+  app.expect_refusal("g1", "There's no way to the stairs yet.")
+  expect app.screen_after("").contains("heavy+glow 1 ")
+}
+
+test "the line for the stairs counts the bottles on her map that she'd leave" {
+  var app = app_after(to_the_darkness + "ry")
+  expect app.places() == [
+    "stairs no way yet leaves 4 bottles",
+    "barrier 43 steps",
+    "cauldron here",
+    "lantern 11 steps",
+    "strongbox 25 steps",
+  ]
+
+  _ = app.screen_after(first_bottle)
+  expect app.places()[0] == "stairs no way yet leaves 3 bottles"
+  for at in app.game.cellar.bottles.keys()[1..] { player.walk_to(edit app, at) }
+  expect app.places()[0] == "stairs no way yet leaves 1 bottle"
 }
