@@ -86,6 +86,7 @@ fn App.explore(edit self, key: Key) {
   if direction_of(key) is some(direction) { return @act(:walk(direction)) }
   match key {
     :char('.') => @act(:wait)
+    :char('o') => @set_out(:explore)
     :char('g') => @open_places()
     :char('i') => @open(:satchel)
     :char('s') => @open(:sip)

@@ -8,7 +8,7 @@ import ./plan { Direction, Point, Tile, distances_by }
 // In the order of the menu.
 pub type Place = stairs | wine | barrier | cauldron | lantern | strongbox
 
-pub type Journey = go_to(Place)
+pub type Journey = explore | go_to(Place)
 
 pub type Way = here | no_way | away(steps: Int, first: Direction)
 
@@ -51,7 +51,19 @@ pub fn Chart.bottle_count(self) -> Size { @squares.count((_, square) => square.h
 pub fn Chart.way(self, journey: Journey) -> Way {
   match journey {
     :go_to(place) => @way_to_nearest(journey, at => @is_arrival(at, place))
+    :explore => match @way_to_nearest(journey, at => @has_find(at)) {
+      :no_way => @way_to_nearest(journey, at => @is_at_edge(at))
+      way => way
+    }
   }
+}
+
+fn Chart.has_find(self, at: Point) -> Bool {
+  @squares.get(at) is some(square) and (square.has_bottle or square.place == :wine)
+}
+
+fn Chart.is_at_edge(self, at: Point) -> Bool {
+  Direction.all.any(side => not @squares.has(at.toward(side)))
 }
 
 // She goes onto the stairs and the wine, and to the floor beside anything else.
@@ -86,6 +98,7 @@ fn Chart.can_step(self, journey: Journey, from: Point, to: Point, step: Int) -> 
   @her.can_step(left.tile, entered.tile, step) and match entered.place {
     some(:stairs) => journey == :go_to(:stairs) and not @lacks_wine
     some(:cauldron | :lantern | :strongbox) => false
-    some(:wine | :barrier) | none => true
+    some(:barrier) => journey != :explore or left.place == :barrier
+    some(:wine) | none => true
   }
 }

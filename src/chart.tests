@@ -1,6 +1,8 @@
 import ./fixture { Fixture }
 import ./law { Effect }
 import ./plan { Plan }
+import ./potion { Potion }
+import ./satchel { Bottle }
 
 // Her chart of a cellar that's drawn as on the screen, with # for a wall and L for the lantern. A ?
 // is floor that she hasn't seen, and she stands in a chasm at &.
@@ -16,6 +18,7 @@ fn drawn(rows: [Str], effects: [Effect] = [], turns: Size = 0) -> Chart {
       match glyph {
         '@' | '&' => her.at = at
         '>' => cellar.stairs = at
+        '!' => cellar.bottles[at] = Bottle { potion: Potion.of(:mint, :clove), doses: 2 }
         'W' => cellar.wine = at
         'U' => cellar.fixtures[at] = Fixture { kind: :cauldron, reward: :meal }
         'L' => cellar.fixtures[at] = Fixture { kind: :lantern, reward: none }
@@ -72,4 +75,23 @@ test "she enters a barrier only if her sip lasts that far, and heads straight in
 
 test "there's no way to the last stairs without the wine" {
   expect drawn(["W@>"]).way(:go_to(:stairs)) == :no_way
+}
+
+test "exploring heads for the nearest bottle or the wine, before any edge of her map" {
+  find = each("!", "W")
+  expect drawn(["?.@..{find}"]).way(:explore) == :away(3, :east)
+  expect drawn(["!..@.{find}"]).way(:explore) == :away(2, :east)
+  expect drawn(["{find}.@.!"]).way(:explore) == :away(2, :west)
+}
+
+test "exploring heads for the nearest edge when she can't reach a bottle" {
+  expect drawn(["?...@.?.!"]).way(:explore) == :away(1, :east)
+  expect drawn(["?...@{each("#", "U", ">", ":")}!"], [:floating], 9).way(:explore)
+    == :away(3, :west)
+}
+
+test "exploring never steps from the floor into a barrier, but goes on from inside one" {
+  expect drawn(["@::.?"], [:floating], 9).way(:explore) == :no_way
+  expect drawn([".&:.?"], [:floating], 1).way(:explore) == :away(2, :east)
+  expect drawn(["&.:!"], [:floating], 9).way(:explore) == :no_way
 }

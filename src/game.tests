@@ -542,3 +542,12 @@ test "however dim her sight, it reaches the squares beside her" {
   game.put_under([each(Effect.all)], sip_turns)
   expect game.in_sight().has(at(2).toward(each(Direction.all)))
 }
+
+test "exploring goes on from one edge of her map to the next, and ends without a word" {
+  var game = in_room([:floor, :floor, :floor, :floor, :floor, :floor, :floor, :floor, :floor])
+  game.put_under([:gloom], 99)
+  game.look_around()
+  expect travel(edit game, :explore).size > 9 and game.news.is_empty() and game.depth == 0
+  expect points_in(1, 1, 12, 5).all(point => game.cellar.explored.has(point))
+  expect travel(edit game, :explore) fails :nothing_to_explore
+}

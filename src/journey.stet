@@ -5,7 +5,12 @@ import ./game { Game }
 import ./plan { Direction }
 
 // Why she won't take a step.
-pub type Halt = already_there(Place) | no_way(Place) | threatened_by(Species) | blocked_by(Species)
+pub type Halt =
+  | nothing_to_explore
+  | already_there(Place)
+  | no_way(Place)
+  | threatened_by(Species)
+  | blocked_by(Species)
 
 pub fn chart_of(game: Game) -> Chart { Chart.new(game.cellar, game.apprentice) }
 
@@ -27,6 +32,7 @@ pub fn travel(edit game: Game, journey: Journey) -> List<Direction> {
 fn next_step(game: Game, journey: Journey) -> Direction {
   direction = match (chart_of(game).way(journey), journey) {
     (:away(_, first), _) => first
+    (:here | :no_way, :explore) => fail Halt.nothing_to_explore
     (:here, :go_to(place)) => fail Halt.already_there(place)
     (:no_way, :go_to(place)) => fail Halt.no_way(place)
   }

@@ -106,6 +106,7 @@ pub fn excuse(reason: Refusal) -> Text {
 
 pub fn explain_halt(reason: Halt) -> Text {
   match reason {
+    :nothing_to_explore => "There's nothing more to explore on this side."
     :already_there(place) => "You're already at the {place.name}."
     :no_way(place) => "There's no way to the {place.name} yet."
     :threatened_by(species) => "Not with the {species.title} right beside you."

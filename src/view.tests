@@ -47,7 +47,10 @@ test "giving up shows the last page, where she can only read the notebook and le
   expect page.contains("pepper  glowing") and page.contains("anise   frost")
   expect reader.effects_in(app.menu_after("").join(" ")).size == 8
 
-  for keys in ["j", ".", "s", "r", "y", "t", "p", "m"] { expect app.screen_after(keys) == page }
+  for keys in ["j", ".", "s", "r", "y", "t", "p", "m", "o", "g"] {
+    expect app.screen_after(keys) == page
+  }
+
   expect app.screen_after("n").contains("You haven't tried anything yet.")
   expect app.screen_after("n") == page and app.mode == :exploring
   _ = app.screen_after("q")
@@ -527,9 +530,14 @@ test "g lists the places on her map, and refuses the one that she's at" {
   var app = App.new(1)
   expect screen_after("g").contains("Go where?") and app.places() == ["cauldron here"]
   app.expect_refusal("g1", "You're already at the cauldron.")
-  _ = app.screen_after(first_bottle)
+  app.expect_walk("o", "jjlll")
+  expect app.screen_after("").contains("smells of lemon and anise")
   expect app.places() == ["cauldron 3 steps"]
   app.expect_walk("g1", "kkh")
+
+  page = app.screen_after("qy")
+  expect page.contains("Expedition 1 took 8 turns and 0 trials.")
+  expect app.screen_after(each("o", "g")) == page
 }
 
 test "with no place on her map, g says so" {
@@ -592,8 +600,47 @@ test "the line for the stairs counts the bottles on her map that she'd leave" {
     "strongbox 25 steps",
   ]
 
-  _ = app.screen_after(first_bottle)
+  app.expect_walk("o", "jjlll")
   expect app.places()[0] == "stairs no way yet leaves 3 bottles"
   for at in app.game.cellar.bottles.keys()[1..] { player.walk_to(edit app, at) }
   expect app.places()[0] == "stairs no way yet leaves 1 bottle"
+}
+
+test "o explores until a creature is in sight, then takes single steps, and never swats" {
+  var app = App.new(1)
+  app.expect_walk("o", "jjlll")
+  app.expect_walk("o", "hhhjjjllj")
+  cheese = app.game.cellar.creatures[app.game.splash_target() else panic("nothing is in sight")]
+  for step in ["j", "j", "h"] { app.expect_walk("o", step) }
+  expect app.screen_after("").contains("smells of lemon and garlic")
+  app.expect_walk("o", "l")
+  app.expect_refusal("o", "Not with the feral cheese right beside you.")
+
+  expect cheese.species == :cheese and app.game.apprentice.hearts == 6
+  expect app.game.cellar.creatures.all(creature => creature.health == creature.species.health)
+  expect app.screen_after("qy").contains("took 18 turns")
+}
+
+test "o doesn't explore beyond the darkness, though she's glowing" {
+  var app = app_after(to_the_darkness)
+  app.expect_refusal("o", "There's nothing more to explore on this side.")
+}
+
+test "beyond the last barriers, she has to fetch the wine before the stairs have a way" {
+  var app = App.new(1)
+  while app.game.depth < 4 { player.make_move(edit app) }
+  cellar = app.game.cellar
+  far_side = plan.distances(cellar.stairs, point => cellar.is_walkable(point))
+  while not far_side.has(app.game.apprentice.at) { player.make_move(edit app) }
+  while not app.game.apprentice.effects.is_empty() { app.press(:char('.')) }
+  wine = app.game.cellar.wine else panic("she has the wine already")
+  expect app.places()[0] == "stairs no way yet" and app.places()[1].starts_with("wine ")
+  app.expect_refusal("g1", "There's no way to the stairs yet.")
+
+  expect app.screen_after(each("o", "g2")).contains("It says WINE.")
+  expect app.game.apprentice.at == wine and app.places()[1].starts_with("barrier ")
+  steps = wine.steps_to(app.game.cellar.stairs)
+  expect app.places()[0] == "stairs {steps.with_noun("step", "steps")}"
+  expect app.screen_after("g1").contains("You bring up the wine")
+  expect app.game.apprentice.at == app.game.cellar.stairs
 }
