@@ -15,6 +15,8 @@ const side_effects = "When sipped, gloom hides you, shrinking slips you past cre
 
 const commands = [
   ("arrows, hjkl", "Walk, pick up a bottle, or swat a creature. A full stop waits."),
+  ("o  explore", "Walks to a bottle or somewhere new, until something happens."),
+  ("g  go", "Walks to a place on your map, until something happens."),
   ("s  sip", "Shows every effect, and ends the last sip. Heat and frost hurt."),
   ("t  splash", "Hits the underlined creature, and often gets rid of it."),
   ("p  pour", "Tests an object beside you. The right effect wins a reward."),
@@ -25,7 +27,7 @@ const commands = [
 ]
 
 pub fn page() {
-  ui.column(height: :fill, gap: 1, padding: (0, 1), () => {
+  ui.column(height: :fill, gap: 1, () => {
     ui.text("{introduction}\n{side_effects}")
     ui.column(
       () => for (key, meaning) in commands {

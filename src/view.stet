@@ -142,16 +142,22 @@ fn wrap_within(runs: [Run], columns: Size, room: Size) -> List<List<Run>> {
 fn key_line(app: App) {
   match app.mode {
     :exploring if app.game.ending is not none => keys([("n", "notebook"), ("q", "quit")])
-    :exploring | :done => keys([
-      ("s", "sip"),
-      ("t", "splash"),
-      ("p", "pour"),
-      ("m", "mix"),
-      ("n", "notebook"),
-      ("r", "hourglass"),
-      ("?", "help"),
-      ("q", "quit"),
-    ])
+    // These fill the line, so there's room for only one space between them.
+    :exploring | :done => keys(
+      [
+        ("o", "explore"),
+        ("g", "go"),
+        ("s", "sip"),
+        ("t", "splash"),
+        ("p", "pour"),
+        ("m", "mix"),
+        ("n", "notebook"),
+        ("r", "hourglass"),
+        ("?", "help"),
+        ("q", "quit"),
+      ],
+      gap: " ",
+    )
     :choosing(_, _) | :choosing_place(_) =>
       keys([("↑↓", "select"), ("Enter or 1-9", "choose"), ("Esc", "go back")])
     :reading_notebook(_) => keys([("↑↓", "scroll"), ("Esc", "go back")])
@@ -162,11 +168,11 @@ fn key_line(app: App) {
   }
 }
 
-fn keys(hints: [(Str, Str)]) {
+fn keys(hints: [(Str, Str)], gap: Str = "  ") {
   ui.styled_text(
     hints.flat_map(((key, meaning)) => [
       Run { text: key, style: heading },
-      Run { text: " {meaning}  ", style: faint },
+      Run { text: " {meaning}{gap}", style: faint },
     ]),
     wraps: false,
   )

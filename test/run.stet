@@ -1,5 +1,5 @@
 // Types into the built program, PROGRAM, on a terminal of its own, and checks what it draws.
-// It finds the first bottle, sips it, reads the notebook, gives up and quits.
+// It finds the first bottle, sips it, reads the notebook, goes to the cauldron, gives up and quits.
 import exec
 import net
 import settings
@@ -32,10 +32,12 @@ fn main() {
   wait_for(terminal, edit screen, "smells of lemon and anise")
   terminal.add("s\r".bytes)
   wait_for(terminal, edit screen, "heaviness or frost")
-  terminal.add("q".bytes)
+  terminal.add("g".bytes)
+  wait_for(terminal, edit screen, "cauldron  3 steps")
+  terminal.add("1q".bytes)
   wait_for(terminal, edit screen, "abandon the expedition")
   terminal.add("y".bytes)
-  wait_for(terminal, edit screen, "Expedition 1 took 6 turns and 1 trial.")
+  wait_for(terminal, edit screen, "Expedition 1 took 9 turns and 1 trial.")
   terminal.add("q".bytes)
 
   // Read to the end, since it can't end while the terminal's buffer is full.
