@@ -551,3 +551,35 @@ test "exploring goes on from one edge of her map to the next, and ends without a
   expect points_in(1, 1, 12, 5).all(point => game.cellar.explored.has(point))
   expect travel(edit game, :explore) fails :nothing_to_explore
 }
+
+// Redraws all that isn't on her map, and takes away the creatures that she can't see.
+fn Game.scramble_unseen(edit self, edit rng: Rng) {
+  sight = @in_sight()
+  @cellar.creatures.retain(creature => sight.has(creature.at))
+  for point in all_points().filter(point => not @cellar.explored.has(point)) {
+    @cellar.plan.set(point, Tile.all[rng.below(Tile.all.size)])
+    _ = @cellar.bottles.swap_remove(point)
+    _ = @cellar.fixtures.swap_remove(point)
+    match rng.below(8) {
+      0 => @cellar.bottles[point] = prize
+      1 => @cellar.fixtures[point] = Fixture.new(FixtureKind.all[rng.below(3)], prize)
+      2 => if not @cellar.explored.has(@cellar.stairs) { @cellar.stairs = point }
+      3 => if @cellar.wine is some(wine) and not @cellar.explored.has(wine) { @cellar.wine = point }
+      else => {}
+    }
+  }
+}
+
+test "her chart is the same whatever lies off her map" (seed: u64) {
+  var game = Game.new(seed), rng = random.new(seed)
+  game.depth = rng.below(game.cellars.size)
+  game.enter_cellar()
+  game.look_around()
+  for _ in 0..rng.below(6) {
+    _ = travel(edit game, :explore) catch _ { break }
+  }
+
+  var other = copy game
+  other.scramble_unseen(edit rng)
+  expect journey.chart_of(other) == journey.chart_of(game)
+}

@@ -6,7 +6,7 @@ import ./game { Game, Subject }
 import ./plan { Direction, Point, distances }
 import ./potion { Pairing, Potion, mix }
 
-table arrow(direction: Direction) -> Key {
+pub table arrow(direction: Direction) -> Key {
   :north => :up
   :south => :down
   :west  => :left
