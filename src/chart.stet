@@ -17,16 +17,37 @@ data Square { tile: Tile, place: Place?, has_bottle: Bool }
 pub type Chart { squares: Map<Point, Square>, her: Apprentice, lacks_wine: Bool }
 
 pub fn Chart.new(cellar: Cellar, her: Apprentice) -> Chart {
-  var squares = Map<Point, Square>()
-  for at in cellar.explored {
-    squares[at] = Square {
-      tile: cellar.plan.tile(at),
-      place: place_at(cellar, at),
-      has_bottle: cellar.bottles.has(at),
-    }
+  claim result.her == her and result.lacks_wine == (cellar.wine is not none)
+  claim every at: Point {
+    result.squares.get(at) == if cellar.explored.has(at) { square_at(cellar, at) } else { none }
   }
 
+  var squares = Map<Point, Square>()
+  for at in cellar.explored { squares[at] = square_at(cellar, at) }
   Chart { squares, her, lacks_wine: cellar.wine is not none }
+}
+
+// Two cellars that look alike on her map give the same chart. She knows if she has yet to find the
+// wine, wherever it lies.
+pub proof fn hides_what_is_off_her_map(a: Cellar, b: Cellar, her: Apprentice) {
+  require a.explored == b.explored and (a.wine is none) == (b.wine is none)
+  require every at in a.explored {
+    a.plan.tile(at) == b.plan.tile(at)
+      and a.bottles.has(at) == b.bottles.has(at)
+      and a.fixtures.get(at)?.kind == b.fixtures.get(at)?.kind
+      and (a.stairs == at) == (b.stairs == at)
+      and (a.wine == at) == (b.wine == at)
+  }
+
+  claim Chart.new(a, her) == Chart.new(b, her)
+}
+
+fn square_at(cellar: Cellar, at: Point) -> Square {
+  Square {
+    tile: cellar.plan.tile(at),
+    place: place_at(cellar, at),
+    has_bottle: cellar.bottles.has(at),
+  }
 }
 
 table place_of(kind: FixtureKind) -> Place {
@@ -49,6 +70,8 @@ pub fn Chart.places(self) -> List<Place> {
 pub fn Chart.bottle_count(self) -> Size { @squares.count((_, square) => square.has_bottle) }
 
 pub fn Chart.way(self, journey: Journey) -> Way {
+  claim if result is :away(_, first) { @can_step(journey, @her.at, @her.at.toward(first), 1) }
+
   match journey {
     :go_to(place) => @way_to_nearest(journey, at => @is_arrival(at, place))
     :explore => match @way_to_nearest(journey, at => @has_find(at)) {
@@ -76,6 +99,8 @@ fn Chart.is_arrival(self, at: Point, place: Place) -> Bool {
 // It searches onward from each first step, since a search back from the goals couldn't count down
 // her sip. A tie goes to the direction that's declared first.
 fn Chart.way_to_nearest(self, journey: Journey, is_goal: fn(Point) -> Bool) -> Way {
+  claim if result is :away(_, first) { @can_step(journey, @her.at, @her.at.toward(first), 1) }
+
   if is_goal(@her.at) { return :here }
 
   var best = Way.no_way

@@ -3,6 +3,9 @@ import ./chart { Chart, Journey, Place }
 import ./creature { Creature, Species }
 import ./game { Game }
 import ./plan { Direction }
+import ./potion { Potion }
+
+part journey_terms
 
 // Why she won't take a step.
 pub type Halt =
@@ -18,9 +21,35 @@ pub fn chart_of(game: Game) -> Chart { Chart.new(game.cellar, game.apprentice) }
 //
 // It always ends, since each step adds to her map, or else shortens her way by one.
 pub fn travel(edit game: Game, journey: Journey) -> List<Direction> {
+  // A journey that's refused changes nothing, and any other is just its steps.
+  claim if fails {
+    identical(game, old game)
+  } else {
+    not result.is_empty() and identical(game, walked(old game, result))
+  }
+
+  // No step is toward a creature, so she neither swats one nor slips past it.
+  claim before Game.act(walker, action) {
+    action is :walk(direction) and is_clear(walker, direction)
+  }
+
+  // She tries no potion, and loses no dose unless she faints.
+  claim game.trials == old game.trials and identical(game.lab.notebook, old game.lab.notebook)
+  claim game.news.has(:fainted) or keeps_doses(old game, game)
+
+  // She takes the stairs only if they were chosen.
+  claim if journey != :go_to(:stairs) {
+    game.depth == old game.depth and (game.ending != :won or old game.ending == :won)
+  }
+
   is_wary = sees_awake_creature(game)
   var steps = List<Direction>(), direction = next_step(game, journey)
   loop {
+    invariant identical(game, walked(old game, steps)) and keeps_doses(old game, game)
+    invariant if journey != :go_to(:stairs) {
+      game.depth == old game.depth and game.apprentice.at.toward(direction) != game.cellar.stairs
+    }
+
     game.act(:walk(direction))
     steps.push(direction)
     is_eventful = not game.news.is_empty() or game.ending is not none
@@ -30,6 +59,11 @@ pub fn travel(edit game: Game, journey: Journey) -> List<Direction> {
 }
 
 fn next_step(game: Game, journey: Journey) -> Direction {
+  claim if succeeds {
+    next = game.apprentice.at.toward(result)
+    is_clear(game, result) and (next != game.cellar.stairs or journey == :go_to(:stairs))
+  }
+
   direction = match (chart_of(game).way(journey), journey) {
     (:away(_, first), _) => first
     (:here | :no_way, :explore) => fail Halt.nothing_to_explore

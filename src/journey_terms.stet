@@ -1,0 +1,23 @@
+// The terms that the claims in journey.stet use. None of this is built into the program.
+part of journey
+
+spec fn is_clear(game: Game, direction: Direction) -> Bool {
+  every creature in game.cellar.creatures { creature.at != game.apprentice.at.toward(direction) }
+}
+
+spec fn keeps_doses(before: Game, after: Game) -> Bool {
+  after.satchel.doses_used == before.satchel.doses_used and every potion: Potion {
+    after.satchel.doses_of(potion) >= before.satchel.doses_of(potion)
+  }
+}
+
+// The game after these steps have been typed.
+spec fn walked(game: Game, steps: [Direction]) -> Game {
+  last = steps.last() else return game
+  after_step(walked(game, steps[..steps.size - 1]), last)
+}
+
+fn after_step(take game: Game, direction: Direction) -> Game {
+  game.act(:walk(direction))
+  game
+}
