@@ -83,7 +83,7 @@ fn expect_everyone_in_place(game: Game) {
 test "the rules hold however carelessly she plays" (seed: u64) {
   var app = App.new(seed), rng = random.new(seed)
   law = app.game.lab.law
-  careless_keys = "hjklhjkl.ssttppmmin?r11223349".char_list()
+  careless_keys = "hjklhjkl.ssttppmmin?rog11223349".char_list()
   for _ in 0..600 {
     before = app.game
     if before.ending is not none { break }
