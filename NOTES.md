@@ -1,5 +1,8 @@
 # Notes
 
+## Open question
+- Should `u` take back a faint that ends the expedition, because the hourglass has no sand, or the step that wins it? The ticket for `u` takes back fainting and the stairs, but the last page has shown the true effects by then, so rule 9 forbids playing on. Rule 9 is kept, and `u` does nothing on the last page. To allow it, the last page would have to wait for another key.
+
 ## Rules that must always hold
 1. An ingredient behaves the same way throughout an expedition.
 2. The notebook crosses out a possibility only when something that I saw contradicts it.
@@ -13,6 +16,8 @@
 10. A journey always ends, and leaves the game exactly as typing its steps would.
 11. Neither a journey nor its menu gives away anything that isn't on my map or in sight.
 12. On a journey she never swats, uses a dose, or takes the stairs unless I chose that.
+13. After a turn is taken back, the game goes on exactly as if that turn had never been taken.
+14. A sip, a splash or a pour is never taken back.
 
 ## Other rules
 - A bottle's smell tells her its two ingredients. What she doesn't know is their effects.
@@ -35,8 +40,11 @@
 - `o` heads for the nearest bottle, or the wine, that's on her map and that she can reach. Failing that, it heads for the nearest square beside one that isn't on her map, and then the next. It never steps from the floor into a barrier, but from inside one it may leave by either side.
 - `g` lists whichever of the stairs, the wine, the barrier, the cauldron, the lantern and the strongbox are on her map, in that order, even an object whose reward is gone. She goes onto the stairs or the wine, and to the nearest floor square beside the others. Two barriers count as one place.
 - Each place shows the length of her way, or else `here` or `no way yet`, and choosing one of those closes the menu and is refused. The last stairs have no way until she has the wine. The stairs' line counts the bottles on her map that she'd leave, and not what a strongbox holds.
-- The stairs go one way, and bottles that she leaves behind are out of reach. The last stairs need the wine.
+- The stairs go one way, unless that step is taken back, and bottles that she leaves behind are out of reach. The last stairs need the wine.
+- `u` takes back the last turn, if it was a step, a swat, a wait, a mix or a turn of the hourglass, with whatever came of it: a find, the stairs or fainting. She, the creatures, the cellar, her map, the satchel, the hourglass, the count of turns and her luck are as they were before it. After a journey, the last turn is its last step.
+- `u` looks past reading, menus and refused actions, and goes back one turn and no further. Before the first turn, or with no turn since the last was taken back, it's refused with "There's nothing to take back." After a sip, a splash or a pour, even one that made her faint, it's refused with "What's been tried can't be taken back."
+- The log keeps what it said of a turn that's taken back, and adds "You take that back." each time. A refusal that's repeated shows once.
 - If a turn is too long for the log, its middle is left out, so that the trial and the end of the turn still show.
-- An action that's refused, and reading or choosing, take no time.
+- An action that's refused, taking a turn back, and reading or choosing, take no time.
 - An expedition doesn't end by itself when she's stuck. Stuck or not, `q` and then `y` ends it as lost and shows the last page. That takes no turn, and changes no dose and nothing in the notebook. Any other answer carries on.
 - Nothing is saved, and Ctrl-C leaves at once.
