@@ -38,6 +38,8 @@ pub type Refusal =
   | too_alike
   | no_sand
   | forgot_wine
+  | nothing_to_take_back
+  | trial_is_final
 
 pub type Subject = apprentice | creature(Species) | fixture(FixtureKind)
 
@@ -69,8 +71,24 @@ pub type Event =
   | found_wine
   | fainted
   | went_back
+  | took_back
 
 pub type Ending = won | lost
+
+// All that a turn can change, unless it's a trial or ends the expedition.
+type Snapshot {
+  satchel: Satchel,
+  apprentice: Apprentice,
+  cellar: Cellar,
+  depth: Size,
+  turn: Size,
+  hourglass_left: Size,
+  satchel_on_arrival: Satchel,
+  rng: Rng,
+}
+
+// The snapshot is shared, since the screen copies the whole game at each key.
+type LastTurn = nothing | trial | began_at(Frozen<Snapshot>)
 
 pub type Game {
   pub readonly lab: Lab,
@@ -86,6 +104,8 @@ pub type Game {
   pub readonly hourglass_left: Size = hourglass_turns,
   satchel_on_arrival: Satchel = Satchel.new(),
   rng: Rng,
+  // What there is to take back.
+  last_turn: LastTurn = :nothing,
   // What the latest action led to.
   pub readonly news: List<Event> = [],
 }
@@ -266,8 +286,57 @@ pub fn Game.act(edit self, action: Action) {
   prove @worked_fixture(action) == before.worked_fixture(action)
   prove @subject_of(action) == before.subject_of(action)
 
+  last_turn: LastTurn = match action {
+    :sip(_) | :splash(_) | :pour(_) => :trial
+    :walk(_) | :wait | :mix(_, _, _) | :turn_hourglass => :began_at(Frozen.of(@snapshot()))
+  }
+
   @carry_out(action)
   @end_turn()
+  @last_turn = last_turn
+}
+
+// Takes back the last turn. It isn't an action, since it takes no turn.
+pub fn Game.take_back(edit self) {
+  // The last page has shown the true law, so there's no going back from it.
+  if @ending is not none {
+    @news = [:refused(:expedition_over)]
+    return
+  }
+
+  match copy @last_turn {
+    :nothing => @news = [:refused(:nothing_to_take_back)]
+    :trial => @news = [:refused(:trial_is_final)]
+    :began_at(snapshot) => {
+      @restore(snapshot.value)
+      @last_turn = :nothing
+      @news = [:took_back]
+    }
+  }
+}
+
+fn Game.snapshot(self) -> Snapshot {
+  Snapshot {
+    satchel: @satchel,
+    apprentice: @apprentice,
+    cellar: @cellar,
+    depth: @depth,
+    turn: @turn,
+    hourglass_left: @hourglass_left,
+    satchel_on_arrival: @satchel_on_arrival,
+    rng: @rng,
+  }
+}
+
+fn Game.restore(edit self, snapshot: Snapshot) {
+  @satchel = snapshot.satchel
+  @apprentice = snapshot.apprentice
+  @cellar = snapshot.cellar
+  @depth = snapshot.depth
+  @turn = snapshot.turn
+  @hourglass_left = snapshot.hourglass_left
+  @satchel_on_arrival = snapshot.satchel_on_arrival
+  @rng = snapshot.rng
 }
 
 // Ends the expedition as lost. It isn't an action, since it takes no turn.

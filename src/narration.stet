@@ -82,6 +82,7 @@ fn tell(event: Event) -> List<Run> {
         style: heading,
       },
     ]
+    :took_back => [say("You take that back.")]
     :wore_off => [say("The potion wears off.")]
   }
 }
@@ -101,6 +102,8 @@ pub fn excuse(reason: Refusal) -> Text {
     :nothing_to_splash => "There's no creature in sight to splash."
     :nothing_to_pour_on => "Stand next to a cauldron, a lantern or a strongbox to pour on it."
     :inside_barrier => "This is no place to change what you are. Get to ordinary floor first."
+    :nothing_to_take_back => "There's nothing to take back."
+    :trial_is_final => "What's been tried can't be taken back."
   }
 }
 
