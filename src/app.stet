@@ -86,6 +86,7 @@ fn App.explore(edit self, key: Key) {
   if direction_of(key) is some(direction) { return @act(:walk(direction)) }
   match key {
     :char('.') => @act(:wait)
+    :char('u') => @take_back()
     :char('o') => @set_out(:explore)
     :char('g') => @open_places()
     :char('i') => @open(:satchel)
@@ -235,9 +236,21 @@ fn App.act(edit self, action: Action) {
   @write_log(narration.tell_news(@game))
 }
 
+fn App.take_back(edit self) {
+  @game.take_back()
+  paragraph = narration.tell_news(@game)
+
+  // A second slip from the same turn would look like a repeat, but it's news.
+  if @game.news.has(:took_back) { @add_to_log(paragraph) } else { @write_log(paragraph) }
+}
+
 fn App.write_log(edit self, take paragraph: List<Run>) {
   is_repeat = @game.turn == @logged_turn and @log.last() == paragraph
   if is_repeat or paragraph.all(run => run.text.is_blank()) { return }
+  @add_to_log(paragraph)
+}
+
+fn App.add_to_log(edit self, take paragraph: List<Run>) {
   @logged_turn = @game.turn
   @log.push(paragraph)
   if @log.size > paragraphs_kept { _ = @log.remove(0) }

@@ -47,7 +47,7 @@ test "giving up shows the last page, where she can only read the notebook and le
   expect page.contains("pepper  glowing") and page.contains("anise   frost")
   expect reader.effects_in(app.menu_after("").join(" ")).size == 8
 
-  for keys in ["j", ".", "s", "r", "y", "t", "p", "m", "o", "g"] {
+  for keys in ["j", ".", "s", "r", "y", "t", "p", "m", "o", "g", "u"] {
     expect app.screen_after(keys) == page
   }
 
@@ -73,7 +73,7 @@ test "she can give up when she's stuck, and the expedition doesn't end until she
 test "whatever she presses, there's no playing on once the last page has shown" (seed: u64) {
   var app = App.new(seed), rng = random.new(seed), last_page: Game? = none
   for _ in 0..rng.below(40) { player.make_move(edit app) }
-  keys = "qqqyyynrs1j.?".char_list()
+  keys = "qqqyyynrs1j.?u".char_list()
   for _ in 0..40 {
     text = app.screen_after("{keys[rng.below(keys.size)]}")
     if last_page is none and text.contains("Expedition {seed} took") { last_page = app.game }
@@ -653,4 +653,128 @@ test "beyond the last barriers, she has to fetch the wine before the stairs have
   expect app.places()[0] == "stairs {steps.with_noun("step", "steps")}"
   expect app.screen_after("g1").contains("You bring up the wine")
   expect app.game.apprentice.at == app.game.cellar.stairs
+}
+
+const taken_back = "You take that back."
+const nothing_to_take_back = "There's nothing to take back."
+
+fn App.log_text(self) -> List<Text> {
+  @log.map(paragraph => "{paragraph.map(run => run.text).join("").trim()}")
+}
+
+// Presses `u`, and expects the log to keep what it said and add `words`. Returns the screen.
+fn App.expect_u_says(edit self, words: Str) -> Text {
+  said = @log_text()
+  text = @screen_after("u")
+  expect text.contains(words) and @log_text() == (said + ["{words}"]).last_items(@log.size)
+  expect @log.size >= said.size
+  text
+}
+
+fn App.above_log(self) -> List<Text> { copy @lines_after("")[..18] }
+
+test "u takes back a find, and no more, and the bottle can be found again" {
+  var app = App.new(1)
+  _ = app.expect_u_says(nothing_to_take_back)
+  expect app.screen_after(first_bottle).contains("smells of lemon and anise")
+  bottle = app.game.apprentice.at
+
+  expect app.expect_u_says(taken_back).contains("0 left, 0 used")
+  expect app.game.apprentice.at == bottle.toward(:west)
+    and app.lines_after("")[bottle.y + 1].contains("@!")
+  _ = app.expect_u_says(nothing_to_take_back)
+
+  expect app.screen_after("l").contains("2 left, 0 used")
+  expect app.log_text().last() == app.log_text()[2]
+  expect app.screen_after("qy").contains("took 5 turns")
+}
+
+test "u looks past a bump, reading and menus" {
+  var app = app_after(first_bottle + each("lnx?x", "iqsqgqrnqn", "mtp"))
+  expect app.expect_u_says(taken_back).contains("0 left, 0 used")
+  expect app.screen_after("qy").contains("took 4 turns")
+}
+
+test "u only closes the notebook, the help or a question, and does nothing in a menu" {
+  expect screen_after("{first_bottle}nu").contains("2 left, 0 used")
+  for key in "n?rq".chars {
+    expect screen_after("{first_bottle}{key}u") == screen_after(first_bottle)
+  }
+
+  for key in "isg".chars {
+    expect screen_after("{first_bottle}{key}u") == screen_after("{first_bottle}{key}")
+  }
+}
+
+test "u doesn't take back a sip, even after the wait that follows it" {
+  var app = app_after("{first_bottle}s1")
+  expect app.expect_u_says("What's been tried can't be taken back.")
+    .contains(each("heavy+frost 29", "♥♥♥♥♥·", "1 left, 1 used", "1,440 theories"))
+  expect app.screen_after(".").contains("heavy+frost 28")
+  expect app.expect_u_says(taken_back).contains("heavy+frost 29")
+  expect app.expect_u_says(nothing_to_take_back).contains("1 left, 1 used")
+}
+
+test "u takes back a mix, and the bottles keep their order" {
+  var app = app_after(to_the_darkness + "m111")
+  made = app.log_text().last() else ""
+  expect made.contains("pepper+garlic") and made.contains("lemon+anise")
+  expect app.expect_u_says(taken_back).contains("heavy+glow 29")
+
+  rows = app.menu_after("i").filter(line => line.contains("×"))
+  expect rows.map(
+    row => row.words().filter(word => word.contains("+") or word.contains("×"))[..2].join(" ")
+  ) == ["garlic+anise ×2", "pepper+lemon ×2", "lemon+garlic ×1", "lemon+anise ×1"]
+}
+
+test "u takes back the stairs, and the hourglass then starts the cellar above again" {
+  var app = app_after(to_the_darkness)
+  below = app.screen_after("hjhhhhhh")
+  expect below.contains("2/5 The Pickling Vaults") and below.contains("♥♥♥♥♥♥")
+  expect app.expect_u_says(taken_back)
+    .contains(each("1/5 The Root Cellar", "heavy+glow 22", "♥♥♥♥··"))
+  expect app.game.apprentice.at == app.game.cellar.stairs.toward(:east)
+
+  expect app.screen_after("ry").contains("0 left, 0 used") and app.game.depth == 0
+  expect app.game.apprentice.at == app.game.cellars[0].entrance
+}
+
+test "u takes back a turn of the hourglass" {
+  var app = app_after(to_the_darkness)
+  before = app.above_log()
+  expect app.screen_after("ry").contains("hourglass ×2")
+  expect app.expect_u_says(taken_back).contains("hourglass ×3") and app.above_log() == before
+  expect app.screen_after("qy").contains("took 170 turns and 3 trials")
+}
+
+// In expedition 1, these keys leave her beside the feral cheese.
+const to_the_cheese = "jjlllhhhjjjlljjjhl"
+
+test "u takes back fainting, and the same key gets the same bite" {
+  var app = app_after(to_the_cheese + ".".repeat(16))
+  before = app.above_log()
+  expect app.screen_after(".").contains("hourglass ×2") and app.game.news.has(:fainted)
+  expect app.expect_u_says(taken_back).contains(each("♥·····", "hourglass ×3", "4 left, 0 used"))
+  expect app.above_log() == before
+    and app.game.cellar.creatures.any(
+      creature => creature.species == :cheese and creature.at.steps_to(app.game.apprentice.at) == 1
+    )
+
+  expect app.screen_after(".").contains("hourglass ×2") and app.game.news.has(:fainted)
+  expect app.screen_after("qy").contains("took 35 turns")
+}
+
+test "u does nothing once fainting has ended the expedition and shown the true effects" {
+  var app = app_after("ryryry" + to_the_cheese)
+  while app.game.ending is none { app.press(:char('.')) }
+  page = app.screen_after("")
+  expect page.contains("You faint.") and page.contains("pepper  glowing")
+  expect app.screen_after("u") == page
+}
+
+test "the log tells of each turn that's taken back, and of a repeated refusal once" {
+  expect app_after("jujuju").log_text()[1..] == [taken_back, taken_back, taken_back]
+  expect app_after("juuuss").log_text()[1..]
+    == [taken_back, nothing_to_take_back, "Your satchel is empty."]
+  expect app_after("juss").log_text()[1..] == [taken_back, "Your satchel is empty."]
 }
