@@ -24,19 +24,20 @@ const commands = [
   ("n  notebook", "Shows what's still possible, and every trial so far."),
   ("i  satchel", "Shows what each bottle might do."),
   ("r  hourglass", "Starts this cellar again, doses and all. So does fainting."),
+  ("u  take back", "Undoes just the last turn, but never a sip, a splash or a pour."),
 ]
 
 pub fn page() {
   ui.column(height: :fill, gap: 1, () => {
-    ui.text("{introduction}\n{side_effects}")
-    ui.column(
-      () => for (key, meaning) in commands {
+    ui.column(() => {
+      ui.text("{introduction}\n{side_effects}")
+      for (key, meaning) in commands {
         ui.styled_text([
           Run { text: key.pad_end(15), style: heading },
           Run { text: meaning, style: plain },
         ])
       }
-    )
+    })
 
     ui.row(() => {
       ui.column(width: :fill, () => {

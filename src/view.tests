@@ -237,13 +237,14 @@ test "the help fits on the screen" {
   expect screen_after("?x") == screen_after("")
 }
 
-test "the key line and the help show every key" {
+test "the key line and the help show every key between them" {
   app = App.new(1)
   expect app.lines_after("")[23]
     == "o explore g go s sip t splash p pour m mix n notebook r hourglass ? help q quit"
 
   help = app.lines_after("?")
-  expect help[7..17].map(line => "{line.cut(' ').0}").join(" ") == "arrows, o g s t p m n i r"
+  expect help[6..17].map(line => "{line.cut(' ').0}").join(" ") == "arrows, o g s t p m n i r u"
+  expect help[5].ends_with("but it slows you down.") and help[16].ends_with("a splash or a pour.")
   expect help[22].contains("$ strongbox") and help[23] == "any key go back"
 }
 

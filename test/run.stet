@@ -1,5 +1,6 @@
 // Types into the built program, PROGRAM, on a terminal of its own, and checks what it draws.
-// It finds the first bottle, sips it, reads the notebook, goes to the cauldron, gives up and quits.
+// It finds the first bottle, sips it, reads the notebook, goes to the cauldron, waits a turn and
+// takes that back, gives up and quits.
 import exec
 import net
 import settings
@@ -34,7 +35,9 @@ fn main() {
   wait_for(terminal, edit screen, "heaviness or frost")
   terminal.add("g".bytes)
   wait_for(terminal, edit screen, "cauldron  3 steps")
-  terminal.add("1q".bytes)
+  terminal.add("1.u".bytes)
+  wait_for(terminal, edit screen, "You take that back.")
+  terminal.add("q".bytes)
   wait_for(terminal, edit screen, "abandon the expedition")
   terminal.add("y".bytes)
   wait_for(terminal, edit screen, "Expedition 1 took 9 turns and 1 trial.")
