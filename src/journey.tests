@@ -125,6 +125,12 @@ fn make_journey(edit app: App, edit rng: Rng) {
 
   player.expect_same_game(app.game, typist.game)
   expect app.mode == :exploring and (steps == 0 or app.log == typist.log)
+
+  // So `u` takes back just its last step.
+  var regretful = copy app
+  regretful.press(:char('u'))
+  typist.press(:char('u'))
+  player.expect_same_game(regretful.game, typist.game)
 }
 
 // The player's own moves get her into fights, barriers and deeper cellars between the journeys.
