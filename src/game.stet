@@ -116,8 +116,8 @@ pub type Game {
   // The notebook has been told just the trials that its page lists, as far as each subject shows.
   claim @lab.notebook.observations == @trials.map(trial => trial.observation)
   claim every trial in @trials { trial.observation.watched == trial.subject.watched() }
-  // Only a trial puts a trial in the news.
-  claim every method except [act, carry_out, sip, splash, pour, try_on] {
+  // Only a trial puts a trial in the news. `take_back` starts the news afresh, as `act` does.
+  claim every method except [act, take_back, carry_out, sip, splash, pour, try_on] {
     trials_in(@news) == trials_in(old @news)
   }
   // No dose appears or vanishes. The two helpers that are left out each do half of a move.
@@ -128,6 +128,7 @@ pub type Game {
 pub fn Game.new(seed: u64) -> Game {
   claim result.satchel.doses_found == 0 and result.is_as_on_arrival() and result.has_every_dose()
   claim result.lab.notebook.observations.is_empty() and result.is_at_entrance()
+  claim result.last_turn is :nothing
 
   var rng = random.new(seed)
   law = Law.draw(edit rng)
@@ -278,6 +279,15 @@ pub fn Game.act(edit self, action: Action) {
     before.destination(action) == before.cellar.stairs and before.cellar.wine is none
   }
 
+  // A trial can't be taken back, and any other turn keeps the game as it found it.
+  claim if not is_refused {
+    if action.tried() is none {
+      @last_turn is :began_at(snapshot) and identical(snapshot.value, before.snapshot())
+    } else {
+      @last_turn is :trial
+    }
+  }
+
   @news.clear()
   if @refusal(action) is some(reason) { return @news.push(:refused(reason)) }
 
@@ -286,18 +296,28 @@ pub fn Game.act(edit self, action: Action) {
   prove @worked_fixture(action) == before.worked_fixture(action)
   prove @subject_of(action) == before.subject_of(action)
 
-  last_turn: LastTurn = match action {
+  @last_turn = match action {
     :sip(_) | :splash(_) | :pour(_) => :trial
     :walk(_) | :wait | :mix(_, _, _) | :turn_hourglass => :began_at(Frozen.of(@snapshot()))
   }
 
   @carry_out(action)
   @end_turn()
-  @last_turn = last_turn
 }
 
 // Takes back the last turn. It isn't an action, since it takes no turn.
 pub fn Game.take_back(edit self) {
+  spec before = old self
+
+  claim if before.ending is none and before.last_turn is :began_at(_) {
+    @news == [:took_back] and @last_turn is :nothing
+  } else {
+    @news is [:refused(_)] and is_same_but_for_news(self, before)
+  }
+
+  // She never unlearns anything, or takes up an expedition that has ended.
+  claim identical(@lab, before.lab) and @trials == before.trials and @ending == before.ending
+
   // The last page has shown the true law, so there's no going back from it.
   if @ending is not none {
     @news = [:refused(:expedition_over)]
@@ -308,7 +328,14 @@ pub fn Game.take_back(edit self) {
     :nothing => @news = [:refused(:nothing_to_take_back)]
     :trial => @news = [:refused(:trial_is_final)]
     :began_at(snapshot) => {
-      @restore(snapshot.value)
+      @satchel = snapshot.satchel
+      @apprentice = snapshot.apprentice
+      @cellar = snapshot.cellar
+      @depth = snapshot.depth
+      @turn = snapshot.turn
+      @hourglass_left = snapshot.hourglass_left
+      @satchel_on_arrival = snapshot.satchel_on_arrival
+      @rng = snapshot.rng
       @last_turn = :nothing
       @news = [:took_back]
     }
@@ -328,15 +355,32 @@ fn Game.snapshot(self) -> Snapshot {
   }
 }
 
-fn Game.restore(edit self, snapshot: Snapshot) {
-  @satchel = snapshot.satchel
-  @apprentice = snapshot.apprentice
-  @cellar = snapshot.cellar
-  @depth = snapshot.depth
-  @turn = snapshot.turn
-  @hourglass_left = snapshot.hourglass_left
-  @satchel_on_arrival = snapshot.satchel_on_arrival
-  @rng = snapshot.rng
+// Whatever she does, taking it back leaves the whole game as it was, with no more to take back.
+pub proof fn a_turn_is_taken_back_whole(game: Game, action: Action) {
+  require game.refusal(action) is none and action.tried() is none
+
+  claim if after(game, action) returns played {
+    if played.ending is none {
+      identical(taken_back(played), with_nothing_to_take_back(game))
+    }
+  }
+}
+
+pub proof fn a_trial_is_never_taken_back(game: Game, action: Action) {
+  require game.refusal(action) is none and action.tried() is not none
+
+  claim if after(game, action) returns played { is_same_but_for_news(taken_back(played), played) }
+}
+
+// So the two fields in which a game differs once a turn is taken back don't change what follows.
+pub proof fn the_next_turn_ignores_the_last(game: Game, action: Action) {
+  require game.refusal(action) is none
+
+  claim if after(game, action) returns played {
+    if after(with_nothing_to_take_back(game), action) returns replayed {
+      identical(replayed, played)
+    }
+  }
 }
 
 // Ends the expedition as lost. It isn't an action, since it takes no turn.

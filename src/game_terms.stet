@@ -119,10 +119,20 @@ spec fn doses_lying_in(cellar: Cellar) -> Int {
 
 // Each dose that she had found when she arrived, or that was put in this cellar, has been found or
 // is still lying here. The satchel's own claim says that a dose that was found is carried or used.
-spec fn Game.has_every_dose(self) -> Bool {
-  @cellars.get(@depth) is some(generated)
+spec fn Snapshot.has_every_dose(self, cellars: [Cellar]) -> Bool {
+  cellars.get(@depth) is some(generated)
     and @satchel.doses_found + doses_lying_in(@cellar)
       == @satchel_on_arrival.doses_found + doses_lying_in(generated)
+}
+
+// The doses add up now, and would if she took back her last turn.
+spec fn Game.has_every_dose(self) -> Bool {
+  @snapshot().has_every_dose(@cellars.value)
+    and if @last_turn is :began_at(snapshot) {
+      snapshot.has_every_dose(@cellars.value)
+    } else {
+      true
+    }
 }
 
 // One trial has been added. It's what the law gives for this potion on this subject, and it names
@@ -160,4 +170,20 @@ spec fn Game.is_at_entrance(self) -> Bool {
     and has_same_map(@cellar, generated)
     and @apprentice.at == generated.entrance
     and @apprentice.effects.is_empty()
+}
+
+spec fn is_same_but_for_news(a: Game, b: Game) -> Bool { identical(a, Game { ..b, news: a.news }) }
+
+spec fn with_nothing_to_take_back(game: Game) -> Game {
+  Game { ..game, last_turn: :nothing, news: [:took_back] }
+}
+
+fn after(take game: Game, action: Action) -> Game {
+  game.act(action)
+  game
+}
+
+fn taken_back(take game: Game) -> Game {
+  game.take_back()
+  game
 }
