@@ -20,3 +20,20 @@
 
 ### What's called proved
 In a scratch copy, `stet prove` still passed with three slips: journeys knew of stairs that she hadn't seen, a chasm refused her while she floated, and a splashed creature underwent only the first of two effects. README.md now says that these jobs are only tested. It also says that the proofs of the advice leave out the wine and her hearts, and don't show that a mix will help.
+
+## 2027-01-08, second review, at 8ec6d31
+I found no new bug. The code hasn't changed since the review above, so its bug is still open.
+
+### For the owner to decide
+Each of these was seen in the built program, and none breaks a written rule. The worst comes first.
+- **Should `o`, inside a barrier, walk her back to the side that she came from?** In expedition 196, `oooos1s1s1jllllkkkkkkklljjlllll` leaves her in the darkness on her last glowing dose. The way is open, and `g1` takes her down. But `o` walks eight steps back, until the sip wears off, and `u` undoes only the last, which leaves the way shut. NOTES.md says that `o` "may leave by either side".
+- **Should the advice say to mix when the notebook is sure of a mix?** In expedition 302, after `ooooohooos1ooooooooooom111t3o`, it says "Try your bottles to learn what's in them." Yet `m11` offers lemon+anise, known to be `heavy+shrink`, and the stairs need shrinking. Trying the first bottle, with `s1`, uses her last shrinking too far from the crack.
+- **Should a menu show that it has more than nine bottles, and should a potion that she has just made come first?** One that she has had before keeps its old place: in expedition 11, `ooom111m111m111` makes clove+lemon, which is listed last. In a game with 13 bottles, the advice named the potion that she'd just mixed, but it was neither beside the map nor among the nine in the sip menu, which gives no sign of the rest.
+- **Should the advice stop sending her to a strongbox that can't help?** From the third cellar on, it holds only one of the two effects that are needed. If she's out of the other, she's still told "The strongbox may have what you need.", and walks there for nothing. NOTES.md says that the advice doesn't know what it holds.
+- **Should a pour reach diagonally?** In expedition 1, after `jjlllkkhj`, `g` has the cauldron at `1 step`, but `p` offers to pour on it. README.md and the help say "beside you", which for journeys never means diagonally.
+
+### Tried, with no fault found
+The first two used the program's modules from a scratch copy.
+- All 1,000,000 expeditions that can be dealt at random pass the checks of src/cellar.tests, so each cellar can be finished and has no shortcut.
+- A script played 3,500 expeditions, of 1.7 million turns, often squandering doses. It checked the hearts from bites, the stairs and the hourglass, a sip's countdown, hiding in gloom and where creatures stand. A solver of its own, which pays the dose that opens a strongbox, never found a way on when she was told to go back or give up. A second run of 1,200 also checked the effects of 38,000 sips, which of 2,000 pours won a reward, and that 8,600 menus showed the selected bottle with no text cut short.
+- In a real terminal: Ctrl-Z and `fg`, other control keys, Esc and an arrow sent together, the terminal's state after Ctrl-C, `NO_COLOR`, `TERM=dumb`, `TERM=vt100` and `LANG=C`.
