@@ -1,12 +1,12 @@
 // A Session runs the view with no terminal.
 import random
-import extra/tui { Key }
+import extra/tui { Color, Key }
 import ./creature { Creature }
 import ./game { Subject }
 import ./law { Effect }
 import ./plan { Point }
 import ./player
-import ./potion { Ingredient }
+import ./potion { Ingredient, Potion }
 import ./reader
 
 fn App.screen_after(edit self, keys: Str, size: (Int, Int) = (80, 24)) -> Text {
@@ -531,8 +531,8 @@ fn App.expect_refusal(edit self, keys: Str, reason: Str) {
   player.expect_same_game(@game, before)
 }
 
-fn app_after(keys: Str) -> App {
-  var app = App.new(1)
+fn app_after(keys: Str, expedition: u64 = 1) -> App {
+  var app = App.new(expedition)
   _ = app.screen_after(keys)
   app
 }
@@ -778,4 +778,43 @@ test "the log tells of each turn that's taken back, and of a repeated refusal on
   expect app_after("juuuss").log_text()[1..]
     == [taken_back, nothing_to_take_back, "Your satchel is empty."]
   expect app_after("juss").log_text()[1..] == [taken_back, "Your satchel is empty."]
+}
+
+// The words of the advice, which is the last line above the log, and their color.
+fn App.advice(self) -> (Text, Color) {
+  var session = ui.Session.new((80, 24)), browsing = copy self
+  frame = session.render((edit provider) => with ui.View = edit provider { show(edit browsing) })
+  run = frame.runs()[17][0]
+  ("{run.text.trim()}", run.style.color)
+}
+
+test "the advice names a harmless bottle over one with frost, however many hearts she has" {
+  (last_sips, hearts) = each(("s4s4", 1), ("s3", 3))
+  var app = app_after("ryryryooooooooooooooo.....jjjoog1s4s3s2m213m311{last_sips}")
+  expect app.game.apprentice.hearts == hearts
+  expect app.screen_after("").contains(each("hourglass ×0", "grow+glow", "glow+frost"))
+  expect app.advice() == ("Sip pepper+garlic when you're close.", good.color)
+  if hearts == 1 {
+    expect app.screen_after("s1g1").contains("2/5 The Pickling Vaults")
+  }
+}
+
+test "on her last heart she's warned of a sip that surely hurts, and can still take it" {
+  var app = app_after("ls1hkkkhhkkkhks1", expedition: 13)
+  expect app.game.apprentice.hearts == 4
+  expect app.advice() == ("Sip pepper+anise when you're close.", good.color)
+
+  expect app.screen_after("lllkllljls1s2").contains(each("♥·····", "shrink+heat"))
+  expect app.advice() == ("Sipping pepper+anise will make you faint.", bad.color)
+  expect app.screen_after("s1").contains(each("You faint.", "hourglass ×2"))
+}
+
+test "the warning says may when the notebook doesn't know of the heat that's there" {
+  var app = app_after("lhkkkhhkkkhklllp1klllj" + ".".repeat(23), expedition: 13)
+  expect app.screen_after("").contains(each("♥♥····", "shrink+?"))
+  expect app.advice() == ("Sip pepper+anise when you're close.", good.color)
+
+  expect app.screen_after(".").contains("♥·····")
+  expect app.advice() == ("Sipping pepper+anise may make you faint.", bad.color)
+  expect app.game.lab.law.gives(Potion.of(:pepper, :anise), :heat)
 }
