@@ -1,7 +1,7 @@
 // Suggests what to do next, going by the notebook and never by the true law.
 import ./fixture { is_worked_by }
 import ./game { Game }
-import ./law { Effect }
+import ./law { Effect, Trait }
 import ./plan { Point, distances_by, has_no_shortcut, is_traced }
 import ./potion { Potion, potions_of }
 
@@ -28,6 +28,20 @@ pub fn advise(game: Game) -> Advice {
   claim if result is :sip(potion) {
     game.satchel.doses_of(potion) > 0
       and every effect in game.cellar.needs { game.lab.law.gives(potion, effect) }
+  }
+
+  // It doesn't cost her a heart if she has a bottle that's sure to do, and sure to be harmless.
+  claim if result is :sip(potion) {
+    every bottle in game.satchel.bottles() {
+      if surely_does(game, bottle.potion) and is_surely_harmless(game, bottle.potion) {
+        hearts_after_sip(game, potion) == game.apprentice.hearts
+      }
+    }
+  }
+
+  // A sip that she isn't warned of never takes her last heart.
+  claim if result is :sip(potion) and game.apprentice.hearts > 0 {
+    hearts_after_sip(game, potion) > 0
   }
 
   // She's never told to do what the game would refuse, or to look for what isn't there.

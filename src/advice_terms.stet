@@ -1,6 +1,25 @@
 // The terms and lemmas that the claims in advice.stet use. None of this is built into the program.
 part of advice
 
+// The notebook is sure that the potion does all that the stairs need.
+spec fn surely_does(game: Game, potion: Potion) -> Bool {
+  every effect in game.cellar.needs {
+    game.lab.notebook.verdict(:potion_gives(potion, effect)) == :certain
+  }
+}
+
+spec fn is_surely_harmless(game: Game, potion: Potion) -> Bool {
+  game.lab.notebook.verdict(:potion_gives(potion, :heat)) == :ruled_out
+    and game.lab.notebook.verdict(:potion_gives(potion, :frost)) == :ruled_out
+}
+
+// What the potion would really leave her, before any creature bites.
+fn hearts_after_sip(game: Game, potion: Potion) -> Int {
+  var her = game.apprentice
+  her.drink(game.lab.law.observe(potion, Trait.all).seen)
+  her.hearts
+}
+
 // She can get to this square in just this many steps, were no creature about. With N turns showing
 // she has N steps in which to enter a barrier, and the sip then lasts for as long as she's inside.
 spec fn can_walk(game: Game, to: Point, steps: Int) -> Bool {
