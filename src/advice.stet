@@ -1,7 +1,8 @@
 // Suggests what to do next, going by the notebook and never by the true law.
 import ./fixture { is_worked_by }
 import ./game { Game }
-import ./law { Effect, Trait }
+import ./law { Effect, Law, Trait }
+import ./notebook { Verdict, fits }
 import ./plan { Point, distances_by, has_no_shortcut, is_traced }
 import ./potion { Potion, potions_of }
 
@@ -12,7 +13,8 @@ pub type Advice =
   | experiment
   | mix_to_learn
   | mix
-  | sip(Potion)
+  // With the notebook's verdict on whether the potion will take her last heart.
+  | sip(Potion, faints: Verdict)
   | go
   | strongbox
   // The cellar can't be finished. She has to go back, or give up if she's `stuck` with no sand.
@@ -25,13 +27,29 @@ pub fn advise(game: Game) -> Advice {
   claim (result is :go) == any steps: Int { can_walk(game, game.cellar.stairs, steps) }
 
   // A bottle that she's told to sip is one that she has, and it really does all that's needed.
-  claim if result is :sip(potion) {
+  claim if result is :sip(potion, _) {
     game.satchel.doses_of(potion) > 0
       and every effect in game.cellar.needs { game.lab.law.gives(potion, effect) }
   }
 
+  // Unless the way is open, she's advised to sip whenever a bottle is sure to do, and the notebook
+  // knows of no safer one than the bottle that's named.
+  claim every bottle in game.satchel.bottles() {
+    if surely_does(game, bottle.potion) and result is not :go {
+      result is :sip(potion, _)
+        and surely_does(game, potion)
+        and is_as_safe(game, potion, bottle.potion)
+    }
+  }
+
+  // She's warned just when she has one heart, and as strongly as the notebook allows.
+  claim if result is :sip(potion, faints) {
+    (faints == :ruled_out) == (game.apprentice.hearts != 1 or is_surely_harmless(game, potion))
+      and (faints == :certain) == (game.apprentice.hearts == 1 and surely_hurts(game, potion))
+  }
+
   // It doesn't cost her a heart if she has a bottle that's sure to do, and sure to be harmless.
-  claim if result is :sip(potion) {
+  claim if result is :sip(potion, _) {
     every bottle in game.satchel.bottles() {
       if surely_does(game, bottle.potion) and is_surely_harmless(game, bottle.potion) {
         hearts_after_sip(game, potion) == game.apprentice.hearts
@@ -40,7 +58,7 @@ pub fn advise(game: Game) -> Advice {
   }
 
   // A sip that she isn't warned of never takes her last heart.
-  claim if result is :sip(potion) and game.apprentice.hearts > 0 {
+  claim if result is :sip(potion, :ruled_out) and game.apprentice.hearts > 0 {
     hearts_after_sip(game, potion) > 0
   }
 
@@ -57,7 +75,7 @@ pub fn advise(game: Game) -> Advice {
       :strongbox => game.cellar.fixtures.any((_, fixture) => fixture.reward is some(:bottle(_)))
       :out_of(_) | :cannot_mix => game.refusal(:turn_hourglass) is none
       :stuck => game.refusal(:turn_hourglass) == :no_sand
-      :sip(_) | :go => true
+      :sip(_, _) | :go => true
     }
   }
 
@@ -65,11 +83,13 @@ pub fn advise(game: Game) -> Advice {
 
   (cellar, notebook) = (game.cellar, game.lab.notebook)
   potions = game.satchel.bottles().map(bottle => bottle.potion)
-  ready = potions.first_where(potion => {
-    cellar.needs.all(effect => notebook.forecast(potion, :certain).has(effect))
-  })
-
-  if ready is some(potion) { return :sip(potion) }
+  ready = potions.filter(potion => is_sure_to_do(game, potion))
+  if safest(game, ready) is some(potion) {
+    return :sip(
+      potion,
+      if game.apprentice.hearts == 1 { harm_of(game, potion) } else { :ruled_out },
+    )
+  }
 
   carried = potions.flat_map(potion => [potion.first, potion.second])
   lacking = cellar.needs.first_where(effect => {
@@ -101,6 +121,36 @@ pub fn advise(game: Game) -> Advice {
   if not cellar.bottles.is_empty() { return :explore }
   if can_mix { return :mix_to_learn }
   if has_mystery { :experiment } else { last_resort(game, potions, :cannot_mix) }
+}
+
+fn is_sure_to_do(game: Game, potion: Potion) -> Bool {
+  claim result == surely_does(game, potion)
+
+  game.cellar.needs.all(effect => game.lab.notebook.forecast(potion, :certain).has(effect))
+}
+
+// A tie goes to the first.
+fn safest(game: Game, potions: [Potion]) -> Potion? {
+  claim if result is some(potion) {
+    potions.has(potion) and every other in potions { is_as_safe(game, potion, other) }
+  } else {
+    potions.is_empty()
+  }
+
+  potions.min_by(potion => risk(harm_of(game, potion)))
+}
+
+fn harm_of(game: Game, potion: Potion) -> Verdict {
+  claim (result == :ruled_out) == is_surely_harmless(game, potion)
+  claim (result == :certain) == surely_hurts(game, potion)
+
+  game.lab.notebook.verdict(:potion_hurts(potion))
+}
+
+table risk(hurts: Verdict) -> Int {
+  :ruled_out => 0
+  :possible  => 1
+  :certain   => 2
 }
 
 fn is_way_open(game: Game) -> Bool {

@@ -20,7 +20,7 @@ test "the advice follows her from an empty satchel to the stairs, and to running
   game.act(:sip(key.potion))
   expect advise(game) == :go
   game.act(:sip(spare.potion))
-  expect advise(game) == :sip(key.potion)
+  expect advise(game) == :sip(key.potion, :ruled_out)
 
   for potion in [key.potion, key.potion, spare.potion] { game.act(:sip(potion)) }
   expect advise(game) == :strongbox
@@ -40,7 +40,7 @@ test "she isn't sent back while she can get more from the strongbox" {
   expect advise(game) == :strongbox
 
   game.act(:pour(opener))
-  expect advise(game) == :sip(key)
+  expect advise(game) == :sip(key, :ruled_out)
 
   // Now the strongbox is empty, so it doesn't matter that she has more growth.
   for _ in 0..2 { game.act(:pour(key)) }

@@ -13,6 +13,20 @@ spec fn is_surely_harmless(game: Game, potion: Potion) -> Bool {
     and game.lab.notebook.verdict(:potion_gives(potion, :frost)) == :ruled_out
 }
 
+// Every law that's left gives it heat or frost, though they needn't agree on which.
+spec fn surely_hurts(game: Game, potion: Potion) -> Bool {
+  every law: Law {
+    if fits(law, game.lab.notebook.observations) {
+      law.gives(potion, :heat) or law.gives(potion, :frost)
+    }
+  }
+}
+
+spec fn is_as_safe(game: Game, potion: Potion, other: Potion) -> Bool {
+  (is_surely_harmless(game, potion) or not is_surely_harmless(game, other))
+    and (surely_hurts(game, other) or not surely_hurts(game, potion))
+}
+
 // What the potion would really leave her, before any creature bites.
 fn hearts_after_sip(game: Game, potion: Potion) -> Int {
   var her = game.apprentice

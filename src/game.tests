@@ -3,6 +3,7 @@ import ./apprentice { sip_turns }
 import ./creature { stun_turns }
 import ./journey { travel }
 import ./narration
+import ./notebook { Verdict }
 import ./plan { Plan, all_points, points_in }
 import ./player
 import ./solver
@@ -419,6 +420,47 @@ test "the way around an object takes a step more" {
   expect advise(game) != :go
   game.put_under([:floating], 5)
   expect advise(game) == :go
+}
+
+// Shows the notebook all that this potion does, and leaves her none of it.
+fn Game.study(edit self, a: Effect, b: Effect) {
+  potion = @give(a, b)
+  while @satchel.doses_of(potion) > 0 { _ = @try_on(:apprentice, potion) }
+}
+
+// She can't tell growth from frost, so each of those only might hurt.
+test "the advice names the bottle that the notebook finds safest, and the older of two that tie" {
+  (partners, safest, faints) = each(
+    ([Effect.heat, :growth, :floating], Effect.floating, Verdict.ruled_out),
+    ([Effect.frost, :floating, :shrinking], Effect.floating, Verdict.ruled_out),
+    ([Effect.heat, :frost, :growth], Effect.frost, Verdict.possible),
+    ([Effect.growth, :heat, :frost], Effect.growth, Verdict.possible),
+  )
+
+  var game = in_room([:darkness])
+  game.cellar.needs = [:glowing]
+  for partner in [Effect.gloom, :heat, :floating, :shrinking] { game.study(:glowing, partner) }
+  for partner in partners { _ = game.give(:glowing, partner) }
+  named = game.give(:glowing, safest)
+
+  for hearts in 1..=max_hearts {
+    game.apprentice.hearts = hearts
+    expect advise(game) == :sip(named, if hearts == 1 { faints } else { :ruled_out })
+  }
+}
+
+test "a sip will make her faint even if she can't tell whether it has heat or frost" {
+  var game = in_room([:darkness])
+  game.cellar.needs = [:glowing]
+  for partner in [Effect.gloom, :floating, :heaviness, :shrinking, :growth] {
+    game.study(:glowing, partner)
+  }
+
+  older = game.give(:glowing, :frost)
+  _ = game.give(:glowing, :heat)
+  game.apprentice.hearts = 1
+  expect game.lab.notebook.forecast(older, :possible) == [:heat, :frost]
+  expect advise(game) == :sip(older, :certain)
 }
 
 // The barrier that's the fewest steps from her, and how many those are.

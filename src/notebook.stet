@@ -3,7 +3,11 @@
 import ./law { Effect, Law, Observation, all_laws }
 import ./potion { Ingredient, Potion, potions_of }
 
-pub type Guess = ingredient_has(Ingredient, Effect) | potion_gives(Potion, Effect)
+pub type Guess =
+  | ingredient_has(Ingredient, Effect)
+  | potion_gives(Potion, Effect)
+  // This can be certain before she knows whether it's by heat or by frost.
+  | potion_hurts(Potion)
 
 pub type Verdict = certain | possible | ruled_out
 
@@ -11,6 +15,7 @@ pub fn Guess.is_true_in(self, law: Law) -> Bool {
   match self {
     :ingredient_has(ingredient, effect) => law.effect_of(ingredient) == effect
     :potion_gives(potion, effect) => law.gives(potion, effect)
+    :potion_hurts(potion) => law.gives(potion, :heat) or law.gives(potion, :frost)
   }
 }
 
@@ -141,7 +146,16 @@ fn weigh_all(theories: [Law]) -> Map<Guess, Verdict> {
 fn all_guesses() -> List<Guess> {
   claim every guess: Guess { result.has(guess) }
 
-  Effect.all.flat_map(effect => guesses_about(effect))
+  of_effects = Effect.all.flat_map(effect => guesses_about(effect))
+  of_harm = potions_of(Ingredient.all).map(potion => Guess.potion_hurts(potion))
+
+  prove every potion: Potion { potions_of(Ingredient.all).has(potion) }
+  prove every potion: Potion { of_harm.has(:potion_hurts(potion)) }
+  prove every guess: Guess {
+    if guess.effect() is some(effect) { guesses_about(effect).has(guess) and of_effects.has(guess) }
+  }
+
+  of_effects + of_harm
 }
 
 fn guesses_about(effect: Effect) -> List<Guess> {
@@ -157,8 +171,9 @@ fn guesses_about(effect: Effect) -> List<Guess> {
   of_ingredients + of_potions
 }
 
-spec fn Guess.effect(self) -> Effect {
+spec fn Guess.effect(self) -> Effect? {
   match self {
     :ingredient_has(_, effect) | :potion_gives(_, effect) => effect
+    :potion_hurts(_) => none
   }
 }

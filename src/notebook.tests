@@ -7,7 +7,7 @@ fn Notebook.sip(edit self, a: Ingredient, b: Ingredient, seen: [Effect]) {
 
 test "a new notebook allows everything" {
   notebook = Notebook.new()
-  expect all_guesses().size == (8 + 28) * 8
+  expect all_guesses().size == (8 + 28) * 8 + 28
   expect all_guesses().all(guess => notebook.verdict(guess) == :possible)
 }
 
@@ -38,6 +38,18 @@ test "an effect that didn't show isn't ruled out if it may have been canceled" {
   notebook.record(Observation { potion: Potion.of(:clove, :mint), watched: [:weight], seen: [] })
   expect notebook.candidates(:clove) == Effect.all
   expect notebook.forecast(Potion.of(:clove, :mint), :ruled_out) == [:floating, :heaviness]
+}
+
+test "a potion can surely hurt before she knows whether it has heat or frost" {
+  var notebook = Notebook.new()
+  notebook.sip(:clove, :mint, [:floating, :gloom])
+  notebook.sip(:honey, :lemon, [:heaviness, :growth])
+  notebook.sip(:pepper, :brine, [:shrinking, :glowing])
+
+  potion = Potion.of(:clove, :anise)
+  expect notebook.verdict(:potion_gives(potion, each(Effect.heat, Effect.frost))) == :possible
+  expect notebook.verdict(:potion_hurts(potion)) == :certain
+  expect notebook.verdict(:potion_hurts(Potion.of(:garlic, :anise))) == :ruled_out
 }
 
 test "seeing the same thing twice changes nothing" {

@@ -78,8 +78,8 @@ pub fn make_move(edit app: App) {
   }
 
   match advice {
-    :sip(potion) if her.at == brink(game) => use(edit app, 's', [potion])
-    :sip(_) => step_toward(edit app, brink(game))
+    :sip(potion, _) if her.at == brink(game) => use(edit app, 's', [potion])
+    :sip(_, _) => step_toward(edit app, brink(game))
     :mix_to_learn if most_telling_mix(game) is some(potions) => use(edit app, 'm', potions)
     :mix if most_useful_mix(game) is some(potions) => use(edit app, 'm', potions)
     :experiment if most_mysterious(game) is some(potion) => use(edit app, 's', [potion])

@@ -103,7 +103,9 @@ fn goal(game: Game) {
     :experiment => ui.label("Try your bottles to learn what's in them.", style: faint)
     :mix_to_learn => ui.label("Mix something new, and try that.", style: faint)
     :mix => ui.label("You have the ingredients. Now mix them.", style: good)
-    :sip(potion) => ui.label("Sip {potion.recipe()} when you're close.", style: good)
+    :sip(potion, :ruled_out) => ui.label("Sip {potion.recipe()} when you're close.", style: good)
+    :sip(potion, :possible) => ui.label("Sipping {potion.recipe()} may make you faint.", style: bad)
+    :sip(potion, :certain) => ui.label("Sipping {potion.recipe()} will make you faint.", style: bad)
     :go => ui.label("The way is open!", style: good)
     :strongbox => ui.label("The strongbox may have what you need.", style: bad)
     :out_of(effect) => ui.label("You're out of {effect.name}. Press r to go back.", style: bad)
