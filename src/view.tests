@@ -818,3 +818,24 @@ test "the warning says may when the notebook doesn't know of the heat that's the
   expect app.advice() == ("Sipping pepper+anise may make you faint.", bad.color)
   expect app.game.lab.law.gives(Potion.of(:pepper, :anise), :heat)
 }
+
+const step_out = "Step out of the barrier first, or press g."
+
+// In expedition 196, these keys leave her inside the darkness on her last glowing dose.
+const into_the_darkness = "oooos1s1s1jllllkkkkkkklljjlllll"
+
+test "o is refused inside the darkness, and g still takes her down" {
+  var app = app_after(into_the_darkness, expedition: 196)
+  before = app.above_log()
+  app.expect_refusal("o", step_out)
+  expect app.above_log() == before
+  expect app.screen_after("").contains(each("heavy+glow 8 ", "The way is open!"))
+  expect app.screen_after("g1").contains("2/5 The Pickling Vaults")
+}
+
+test "u looks past that refusal, and on the floor beyond the darkness o is as ever" {
+  var app = app_after("{into_the_darkness}o", expedition: 196)
+  expect app.expect_u_says(taken_back).contains("heavy+glow 9 ")
+  expect app.screen_after("lll").contains("heavy+glow 6 ")
+  app.expect_refusal("o", "There's nothing more to explore on this side.")
+}
