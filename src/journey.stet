@@ -33,6 +33,9 @@ pub fn travel(edit game: Game, journey: Journey) -> List<Direction> {
     action is :walk(direction) and is_clear(walker, direction)
   }
 
+  // Exploring never moves her inside a barrier, where a step the wrong way can waste her sip.
+  claim before Game.act(walker, _) { journey != :explore or not stands_in_barrier(walker) }
+
   // She tries no potion, and loses no dose unless she faints.
   claim game.trials == old game.trials and identical(game.lab.notebook, old game.lab.notebook)
   claim game.news.has(:fainted) or keeps_doses(old game, game)

@@ -5,6 +5,10 @@ spec fn is_clear(game: Game, direction: Direction) -> Bool {
   every creature in game.cellar.creatures { creature.at != game.apprentice.at.toward(direction) }
 }
 
+spec fn stands_in_barrier(game: Game) -> Bool {
+  game.cellar.plan.tile(game.apprentice.at) is :chasm | :crack | :darkness
+}
+
 spec fn keeps_doses(before: Game, after: Game) -> Bool {
   after.satchel.doses_used == before.satchel.doses_used and every potion: Potion {
     after.satchel.doses_of(potion) >= before.satchel.doses_of(potion)
