@@ -19,6 +19,7 @@
 13. After a turn is taken back, the game goes on exactly as if that turn had never been taken.
 14. A sip, a splash or a pour is never taken back.
 15. The advice never names a sip that could hurt when a surely harmless one is sure to do, and warns me if the potion could take her last heart.
+16. `o` never moves her while she's inside a barrier.
 
 ## Other rules
 - A bottle's smell tells her its two ingredients. What she doesn't know is their effects.
@@ -40,7 +41,7 @@
 - A journey is a run of ordinary steps, each a turn. She goes by her map alone, which is whatever she has seen or the lantern has shown, with the bottles that lie there now. She takes the shortest way around walls and objects, taking no account of creatures, and works it out again after each step. Where first steps tie, even toward different goals, she prefers north, then south, west and east. She enters a barrier only if her sip will last, counted as for "The way is open!", and steps on the stairs only if I chose them.
 - A journey stops when she arrives or has nowhere to go, after a step that puts anything in the log or leaves an awake creature in sight, and before any creature's square. If an awake creature is in sight at the start she takes one step at most, and if it's beside her she takes none. "Beside" never means diagonally.
 - A journey with no steps is refused, and the log says why. If she has nowhere to go and a creature is beside her too, it says the first. A journey that took a step adds nothing of its own to the log, even if it ends with nothing more to explore.
-- `o` heads for the nearest bottle, or the wine, that's on her map and that she can reach. Failing that, it heads for the nearest square beside one that isn't on her map, and then the next. It never steps from the floor into a barrier, but from inside one it may leave by either side.
+- `o` heads for the nearest bottle, or the wine, that's on her map and that she can reach. Failing that, it heads for the nearest square beside one that isn't on her map, and then the next. It never steps into a barrier. While she stands in one, it's refused with "Step out of the barrier first, or press g.", before any other refusal.
 - `g` lists whichever of the stairs, the wine, the barrier, the cauldron, the lantern and the strongbox are on her map, in that order, even an object whose reward is gone. She goes onto the stairs or the wine, and to the nearest floor square beside the others. Two barriers count as one place.
 - Each place shows the length of her way, or else `here` or `no way yet`, and choosing one of those closes the menu and is refused. The last stairs have no way until she has the wine. The stairs' line counts the bottles on her map that she'd leave, and not what a strongbox holds.
 - The stairs go one way, unless that step is taken back, and bottles that she leaves behind are out of reach. The last stairs need the wine.

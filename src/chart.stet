@@ -123,7 +123,7 @@ fn Chart.can_step(self, journey: Journey, from: Point, to: Point, step: Int) -> 
   @her.can_step(left.tile, entered.tile, step) and match entered.place {
     some(:stairs) => journey == :go_to(:stairs) and not @lacks_wine
     some(:cauldron | :lantern | :strongbox) => false
-    some(:barrier) => journey != :explore or left.place == :barrier
+    some(:barrier) => journey != :explore
     some(:wine) | none => true
   }
 }

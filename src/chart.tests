@@ -90,8 +90,8 @@ test "exploring heads for the nearest edge when she can't reach a bottle" {
     == :away(3, :west)
 }
 
-test "exploring never steps from the floor into a barrier, but goes on from inside one" {
+test "exploring never steps into a barrier" {
   expect drawn(["@::.?"], [:floating], 9).way(:explore) == :no_way
-  expect drawn([".&:.?"], [:floating], 1).way(:explore) == :away(2, :east)
+  expect drawn([".&:.?"], [:floating], 1).way(:explore) == :no_way
   expect drawn(["&.:!"], [:floating], 9).way(:explore) == :no_way
 }

@@ -151,7 +151,7 @@ pub fn Game.in_sight(self) -> Set<Point> {
   @cellar.plan.in_sight(@apprentice.at, @apprentice.sight_radius())
 }
 
-fn Game.is_in_barrier(self) -> Bool { @cellar.plan.tile(@apprentice.at).needs is not none }
+pub fn Game.is_in_barrier(self) -> Bool { @cellar.plan.tile(@apprentice.at).needs is not none }
 
 pub fn Game.fixture_in_reach(self) -> Point? {
   @apprentice.at.surroundings().first_where(point => @cellar.fixtures.has(point))

@@ -595,6 +595,20 @@ test "exploring goes on from one edge of her map to the next, and ends without a
   expect travel(edit game, :explore) fails :nothing_to_explore
 }
 
+test "exploring is refused in any barrier, before its other refusals, and going to a place isn't" {
+  barrier = each(Tile.chasm, Tile.crack, Tile.darkness)
+  var game = mapped_room()
+  game.cellar.plan.set(at(2), barrier)
+  game.put_under([barrier.needs else panic("it's a barrier")], sip_turns)
+  (has_bottle, has_mop) = (each(false, true), each(false, true))
+  if has_bottle { game.cellar.bottles[at(1)] = prize }
+  if has_mop { game.add_mop(at(3)) }
+
+  expect travel(edit game, :explore) fails :inside_barrier
+  expect game.turn == 0
+  if not has_mop { expect travel(edit game, :go_to(:stairs)) == east(9) }
+}
+
 // Redraws all that isn't on her map, and takes away the creatures that she can't see.
 fn Game.scramble_unseen(edit self, edit rng: Rng) {
   sight = @in_sight()

@@ -9,6 +9,7 @@ part journey_terms
 
 // Why she won't take a step.
 pub type Halt =
+  | inside_barrier
   | nothing_to_explore
   | already_there(Place)
   | no_way(Place)
@@ -35,6 +36,7 @@ pub fn travel(edit game: Game, journey: Journey) -> List<Direction> {
 
   // Exploring never moves her inside a barrier, where a step the wrong way can waste her sip.
   claim before Game.act(walker, _) { journey != :explore or not stands_in_barrier(walker) }
+  claim (fails Halt.inside_barrier) == (journey == :explore and stands_in_barrier(old game))
 
   // She tries no potion, and loses no dose unless she faints.
   claim game.trials == old game.trials and identical(game.lab.notebook, old game.lab.notebook)
@@ -66,6 +68,8 @@ fn next_step(game: Game, journey: Journey) -> Direction {
     next = game.apprentice.at.toward(result)
     is_clear(game, result) and (next != game.cellar.stairs or journey == :go_to(:stairs))
   }
+
+  if journey is :explore and game.is_in_barrier() { fail Halt.inside_barrier }
 
   direction = match (chart_of(game).way(journey), journey) {
     (:away(_, first), _) => first

@@ -65,6 +65,7 @@ fn model_way(game: Game, journey: Journey) -> Way {
     })
   }
 
+  if shows(game, game.apprentice.at, :barrier) { return :no_way }
   way = model_search(game, journey, at => cellar.bottles.has(at) or cellar.wine == at)
   if way != :no_way { return way }
   model_search(game, journey, at => compass.any(side => not cellar.explored.has(at.toward(side))))

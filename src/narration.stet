@@ -109,6 +109,7 @@ pub fn excuse(reason: Refusal) -> Text {
 
 pub fn explain_halt(reason: Halt) -> Text {
   match reason {
+    :inside_barrier => "Step out of the barrier first, or press g."
     :nothing_to_explore => "There's nothing more to explore on this side."
     :already_there(place) => "You're already at the {place.name}."
     :no_way(place) => "There's no way to the {place.name} yet."
