@@ -839,3 +839,21 @@ test "u looks past that refusal, and on the floor beyond the darkness o is as ev
   expect app.screen_after("lll").contains("heavy+glow 6 ")
   app.expect_refusal("o", "There's nothing more to explore on this side.")
 }
+
+test "she's told to mix once a mix is sure, though she can't say which ingredient does what" {
+  var app = app_after("ooooohooos1ooooooooooom111t3o", expedition: 302)
+  expect app.screen_after("")
+    .contains(each("lemon   heaviness or shrinking", "anise   heaviness or shrinking"))
+  rows = app.menu_after("i").filter(line => line.contains("×"))
+  expect rows.size == 4 and rows.all(row => row.words().last() == "?")
+  expect app.advice() == ("You have the ingredients. Now mix them.", good.color)
+
+  _ = app.screen_after("m112")
+  expect app.advice().0 == "Sip lemon+anise when you're close."
+}
+
+test "with an empty notebook she's told to try her bottles, whatever they'd really make" {
+  app = app_after("ooom111m111m111", expedition: 11)
+  expect app.game.trials.is_empty()
+  expect app.advice().0 == "Try your bottles to learn what's in them."
+}
