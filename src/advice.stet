@@ -4,7 +4,7 @@ import ./game { Game }
 import ./law { Effect, Law, Trait }
 import ./notebook { Verdict, fits }
 import ./plan { Point, distances_by, has_no_shortcut, is_traced }
-import ./potion { Potion, potions_of }
+import ./potion { Pairing, Potion, mix, potions_of }
 
 part advice_terms
 
@@ -61,6 +61,9 @@ pub fn advise(game: Game) -> Advice {
   claim if result is :sip(potion, :ruled_out) and game.apprentice.hearts > 0 {
     hearts_after_sip(game, potion) > 0
   }
+
+  // She's never sent to experiment, search or go back when the notebook is sure of a mix.
+  claim if has_sure_mix(game) { result is :go | :sip(_, _) | :mix }
 
   // She's never told to do what the game would refuse, or to look for what isn't there.
   claim if game.ending is none {

@@ -8,6 +8,18 @@ spec fn surely_does(game: Game, potion: Potion) -> Bool {
   }
 }
 
+// One mix of two of her bottles would make a potion that's sure to do.
+spec fn has_sure_mix(game: Game) -> Bool {
+  any a in game.satchel.bottles() {
+    any b in game.satchel.bottles() {
+      a.potion.can_mix_with(b.potion) and any pairing: Pairing {
+        made = mix(a.potion, b.potion, pairing)
+        surely_does(game, made.0) or surely_does(game, made.1)
+      }
+    }
+  }
+}
+
 spec fn is_surely_harmless(game: Game, potion: Potion) -> Bool {
   game.lab.notebook.verdict(:potion_gives(potion, :heat)) == :ruled_out
     and game.lab.notebook.verdict(:potion_gives(potion, :frost)) == :ruled_out
