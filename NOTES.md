@@ -20,6 +20,7 @@
 14. A sip, a splash or a pour is never taken back.
 15. The advice never names a sip that could hurt when a surely harmless one is sure to do, and warns me if the potion could take her last heart.
 16. `o` never moves her while she's inside a barrier.
+17. I'm never told to experiment, search or go back when the notebook is sure that one mix would make what the stairs need.
 
 ## Other rules
 - A bottle's smell tells her its two ingredients. What she doesn't know is their effects.
@@ -37,6 +38,7 @@
 - "The way is open!" shows exactly when she could walk to the stairs without another sip, by the shortest way around walls and objects, explored or not, and whatever creatures are about. With N turns showing she has N steps, counting the step into the barrier. Otherwise she gets the advice that she'd get under no effect.
 - Among her bottles that surely do all that the stairs need, the advice names one that surely has neither heat nor frost, or else one that might be harmless, and only then one that surely hurts. That goes by the notebook alone, however many hearts she has, and a tie goes to the oldest bottle, which is the last of them in the menu. A bottle surely hurts if it must have heat or frost, even if the notebook can't say which.
 - With one heart, the advice is "Sipping … will make you faint." if that bottle surely hurts, and "Sipping … may make you faint." if it only might. Both have the color of bad news, and she can still sip it.
+- If the way isn't open and no bottle is sure to do, the advice is "You have the ingredients. Now mix them." when one mix would make a potion that's sure to do, even if the notebook can't say which ingredient does what. It's the same when she carries an ingredient that's known to have each effect that's needed, and any two of her bottles will mix.
 - The advice goes by the notebook, and doesn't know what a strongbox holds. When her potions won't do, it sends her to the bottles that are still lying about, then to a full strongbox that she might be able to open, and only then to the hourglass.
 - A journey is a run of ordinary steps, each a turn. She goes by her map alone, which is whatever she has seen or the lantern has shown, with the bottles that lie there now. She takes the shortest way around walls and objects, taking no account of creatures, and works it out again after each step. Where first steps tie, even toward different goals, she prefers north, then south, west and east. She enters a barrier only if her sip will last, counted as for "The way is open!", and steps on the stairs only if I chose them.
 - A journey stops when she arrives or has nowhere to go, after a step that puts anything in the log or leaves an awake creature in sight, and before any creature's square. If an awake creature is in sight at the start she takes one step at most, and if it's beside her she takes none. "Beside" never means diagonally.

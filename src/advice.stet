@@ -4,7 +4,7 @@ import ./game { Game }
 import ./law { Effect, Law, Trait }
 import ./notebook { Verdict, fits }
 import ./plan { Point, distances_by, has_no_shortcut, is_traced }
-import ./potion { Pairing, Potion, mix, potions_of }
+import ./potion { Pairing, Potion, mix }
 
 part advice_terms
 
@@ -63,7 +63,11 @@ pub fn advise(game: Game) -> Advice {
   }
 
   // She's never sent to experiment, search or go back when the notebook is sure of a mix.
-  claim if has_sure_mix(game) { result is :go | :sip(_, _) | :mix }
+  claim every a in game.satchel.bottles() {
+    every b in game.satchel.bottles() {
+      if is_sure_mix(game, a.potion, b.potion) { result is :go | :sip(_, _) | :mix }
+    }
+  }
 
   // She's never told to do what the game would refuse, or to look for what isn't there.
   claim if game.ending is none {
@@ -94,6 +98,16 @@ pub fn advise(game: Game) -> Advice {
     )
   }
 
+  prove every a in game.satchel.bottles() {
+    every b in game.satchel.bottles() {
+      if game.ending is none and a.potion.can_mix_with(b.potion) {
+        game.refusal(:mix(a.potion, b.potion, :straight)) is none
+      }
+    }
+  }
+
+  if is_one_mix_away(game, potions) { return :mix }
+
   carried = potions.flat_map(potion => [potion.first, potion.second])
   lacking = cellar.needs.first_where(effect => {
     not carried.any(ingredient => notebook.candidates(ingredient).has(effect))
@@ -108,14 +122,6 @@ pub fn advise(game: Game) -> Advice {
     effect => carried.any(ingredient => notebook.known_effect(ingredient) == effect)
   )
   can_mix = potions.any(a => potions.any(b => a.can_mix_with(b)))
-  prove every a in game.satchel.bottles() {
-    every b in game.satchel.bottles() {
-      if game.ending is none and a.potion.can_mix_with(b.potion) {
-        game.refusal(:mix(a.potion, b.potion, :straight)) is none
-      }
-    }
-  }
-
   if has_all and can_mix { return :mix }
 
   // She may know what each bottle does, and still not which of its ingredients does what.
@@ -130,6 +136,14 @@ fn is_sure_to_do(game: Game, potion: Potion) -> Bool {
   claim result == surely_does(game, potion)
 
   game.cellar.needs.all(effect => game.lab.notebook.forecast(potion, :certain).has(effect))
+}
+
+fn is_one_mix_away(game: Game, potions: [Potion]) -> Bool {
+  claim result == any a in potions {
+    any b in potions { is_sure_mix(game, a, b) }
+  }
+
+  can_make(potions, made => is_sure_to_do(game, made))
 }
 
 // A tie goes to the first.
@@ -179,6 +193,16 @@ fn can_step(game: Game, from: Point, to: Point, step: Int) -> Bool {
     and not cellar.fixtures.has(to)
 }
 
+// Returns true if one mix of two of these potions makes one that's wanted.
+fn can_make(potions: [Potion], is_wanted: fn(Potion) -> Bool) -> Bool {
+  potions.any(a => potions.any(b => {
+    a.can_mix_with(b) and Pairing.all.any(pairing => {
+      (first, second) = mix(a, b, pairing)
+      is_wanted(first) or is_wanted(second)
+    })
+  }))
+}
+
 // What's left when her potions won't do, and no bottle is lying about.
 fn last_resort(game: Game, potions: [Potion], going_back: Advice) -> Advice {
   if may_open_strongbox(game, potions) { return :strongbox }
@@ -189,16 +213,14 @@ fn last_resort(game: Game, potions: [Potion], going_back: Advice) -> Advice {
 // of these potions, or with a mix of two. One mix is enough to free an effect that's canceled.
 fn may_open_strongbox(game: Game, potions: [Potion]) -> Bool {
   is_full = game.cellar.fixtures.any((_, fixture) => fixture.reward is some(:bottle(_)))
-  mixed = potions.flat_map(a => {
-    potions
-      .filter(b => a.can_mix_with(b))
-      .flat_map(b => potions_of([a.first, a.second, b.first, b.second]))
-  })
+  is_full
+    and (potions.any(potion => may_open(game, potion))
+      or can_make(potions, made => may_open(game, made)))
+}
 
-  is_full and (potions + mixed).any(potion => {
-    Effect.all.any(effect => {
-      is_worked_by(:strongbox, effect)
-        and game.lab.notebook.verdict(:potion_gives(potion, effect)) != :ruled_out
-    })
+fn may_open(game: Game, potion: Potion) -> Bool {
+  Effect.all.any(effect => {
+    is_worked_by(:strongbox, effect)
+      and game.lab.notebook.verdict(:potion_gives(potion, effect)) != :ruled_out
   })
 }

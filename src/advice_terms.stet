@@ -8,15 +8,11 @@ spec fn surely_does(game: Game, potion: Potion) -> Bool {
   }
 }
 
-// One mix of two of her bottles would make a potion that's sure to do.
-spec fn has_sure_mix(game: Game) -> Bool {
-  any a in game.satchel.bottles() {
-    any b in game.satchel.bottles() {
-      a.potion.can_mix_with(b.potion) and any pairing: Pairing {
-        made = mix(a.potion, b.potion, pairing)
-        surely_does(game, made.0) or surely_does(game, made.1)
-      }
-    }
+// One mix of these two would make a potion that's sure to do.
+spec fn is_sure_mix(game: Game, a: Potion, b: Potion) -> Bool {
+  a.can_mix_with(b) and any pairing: Pairing {
+    made = mix(a, b, pairing)
+    surely_does(game, made.0) or surely_does(game, made.1)
   }
 }
 

@@ -463,6 +463,31 @@ test "a sip will make her faint even if she can't tell whether it has heat or fr
   expect advise(game) == :sip(older, :certain)
 }
 
+test "she's told to mix when she knows the ingredients, even if it takes two mixes" {
+  var game = in_room([:darkness, :chasm])
+  game.cellar.needs = [:glowing, :floating]
+  for needed in [Effect.glowing, :floating] { game.study(needed, :growth) }
+  for needed in [Effect.glowing, :floating] { _ = game.give(needed, :growth) }
+  expect advise(game) == :cannot_mix
+
+  _ = game.give(:heat, :gloom)
+  expect solver.way_through(game.satchel, game.lab.law, game.cellar.needs, 1) is none
+  expect advise(game) == :mix
+}
+
+// She can't tell glowing from floating, but together they'd do.
+test "the makings of a sure potion count only if their bottles will mix" {
+  var game = in_room([:darkness, :chasm])
+  game.cellar.needs = [:glowing, :floating]
+  game.study(:glowing, :floating)
+  _ = game.give(:glowing, :growth)
+  _ = game.give(:floating, :growth)
+  expect advise(game) == :experiment
+
+  _ = game.give(:floating, :heat)
+  expect advise(game) == :mix
+}
+
 // The barrier that's the fewest steps from her, and how many those are.
 fn Game.nearest_barrier(self) -> (Point, Int)? {
   steps = @distances_to(@apprentice.at)
