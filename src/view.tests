@@ -857,3 +857,30 @@ test "with an empty notebook she's told to try her bottles, whatever they'd real
   expect app.game.trials.is_empty()
   expect app.advice().0 == "Try your bottles to learn what's in them."
 }
+
+// The title in the top border of the menu that these keys leave open.
+fn App.title_after(self, keys: Str) -> Text {
+  border = @lines_after(keys)[1].char_list()[1..plan.width - 1]
+  "{border.filter(char => char != '─').map(char => "{char}").join("").trim()}"
+}
+
+// In expedition 55, these keys leave her with nine bottles, and `o` then finds a tenth.
+const nine_bottles = "ooohoohoohooog1s4s3s1g1oooooolooojjoololoog1s3m611s1g1ooohhh"
+
+test "a menu of ten bottles says which it's showing, and one of nine doesn't" {
+  var app = app_after(nine_bottles, expedition: 55)
+  expect app.choices(:sip).size == 9 and app.title_after("s") == "Sip which?"
+  for key in [Key.char('s'), :escape, :char('o')] { app.press(key) }
+
+  expect app.title_after("s") == "Sip which? 1-9 of 10"
+  expect app.title_after("sk") == "Sip which? 2-10 of 10"
+  expect app.menu_after("sk")[8].contains(each(" > ", "clove+lemon"))
+}
+
+test "each menu counts just the bottles that it lists" {
+  app = app_after("{nine_bottles}o", expedition: 55)
+  expect app.title_after("i") == "Your satchel 1-9 of 10"
+  expect app.title_after("m") == "Mix which? 1-9 of 10"
+  expect app.title_after("m1") == "Mix lemon+garlic with which?"
+  expect app.menu_after("m1").count(line => line.contains("×")) == 3
+}
