@@ -884,3 +884,72 @@ test "each menu counts just the bottles that it lists" {
   expect app.title_after("m1") == "Mix lemon+garlic with which?"
   expect app.menu_after("m1").count(line => line.contains("×")) == 3
 }
+
+// Scrolls through the menu that these keys open, if they do. The title has to own up to any
+// bottles that aren't on the screen.
+fn expect_menu_hides_nothing(take app: App, keys: Str) {
+  for char in keys.chars {
+    app.press(if char == '\r' { :enter } else { :char(char) })
+  }
+
+  :choosing(menu, _) = app.mode else return
+  listed = app.choices(menu)
+  name: Text = match menu {
+    :satchel => "Your satchel"
+    :sip => "Sip which?"
+    :splash => "Splash which?"
+    :pour => "Pour which?"
+    :mix_first => "Mix which?"
+    :mix_second(first) => "Mix {first.recipe()} with which?"
+    :mix_result(_, _) => "To make what?"
+  }
+
+  for selected in listed {
+    shown = app.menu_after("").filter(row => row.contains("×")).map(row => reader.potion_in(row))
+    first = listed.find(shown[0]) else panic("the menu shows a bottle that it doesn't list")
+    expect shown == listed[first..].first_items(9) and shown.has(selected)
+    expect app.title_after("")
+      == if shown == listed {
+        name
+      } else {
+        "{name} {first + 1}-{first + shown.size} of {listed.size}"
+      }
+
+    app.press(:down)
+  }
+}
+
+// Tries a random mix, and keeps it if it leaves her with more bottles.
+fn App.branch_out(edit self, edit rng: random.Rng) {
+  var mixer = copy self
+  mixer.press(:char('m'))
+  while mixer.mode is :choosing(menu, _) {
+    for _ in 0..rng.below(mixer.choices(menu).size) { mixer.press(:down) }
+    mixer.press(:enter)
+  }
+
+  if mixer.choices(:satchel).size > @choices(:satchel).size { self = mixer }
+}
+
+test "any menu shows all of its bottles, or else says which it's showing" (seed: u64) {
+  var app = App.new(seed), rng = random.new(seed)
+  depth = 1 + rng.below(4)
+  for _ in 0..1500 {
+    if app.game.depth >= depth and subjects_at_hand(app.game).size > 1 { break }
+    if app.game.ending is none { player.make_move(edit app) }
+  }
+
+  for _ in 0..rng.below(100) { app.branch_out(edit rng) }
+  for keys in ["i", "s", "t", "p", "m", "m1", "mk\r", "m11"] {
+    expect_menu_hides_nothing(app, keys)
+  }
+}
+
+// No name is longer than pepper+garlic, and no bottle mixes with more than fifteen others.
+test "the longest title isn't cut short" {
+  var app = App.new(6), rng = random.new(0)
+  while app.game.depth < 4 { player.make_move(edit app) }
+  for _ in 0..200 { app.branch_out(edit rng) }
+  expect app.title_after("m2k") == "Mix pepper+garlic with which? 5-13 of 13"
+  expect_menu_hides_nothing(app, each("m2", "i"))
+}
