@@ -50,6 +50,7 @@
 - `u` takes back the last turn, if it was a step, a swat, a wait, a mix or a turn of the hourglass, with whatever came of it: a find, the stairs or fainting. She, the creatures, the cellar, her map, the satchel, the hourglass, the count of turns and her luck are as they were before it. After a journey, the last turn is its last step.
 - `u` looks past reading, menus and refused actions, and goes back one turn and no further. Before the first turn, or with no turn since the last was taken back, it's refused with "There's nothing to take back." After a sip, a splash or a pour, even one that made her faint, it's refused with "What's been tried can't be taken back."
 - The log keeps what it said of a turn that's taken back, and adds "You take that back." each time. A refusal that's repeated shows once.
+- A menu shows nine bottles at a time. If it lists more, its title says which it's showing, as in `Sip which? 1-9 of 10`. That follows the scrolling, and is never cut short at 80 by 24.
 - If a turn is too long for the log, its middle is left out, so that the trial and the end of the turn still show.
 - An action that's refused, taking a turn back, and reading or choosing, take no time.
 - An expedition doesn't end by itself when she's stuck. Stuck or not, `q` and then `y` ends it as lost and shows the last page. That takes no turn, and changes no dose and nothing in the notebook. Any other answer carries on.

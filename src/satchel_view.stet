@@ -57,9 +57,11 @@ fn title(menu: Menu) -> Text {
 
 pub fn menu(app: App, open: Menu, selected: Size) {
   potions = app.choices(open)
-  ui.panel(title(open), height: :fill, border_style: heading, () => {
-    first = max(selected + 1 - menu_rows, 0)
-    for index in first..min(first + menu_rows, potions.size) {
+  first = max(selected + 1 - menu_rows, 0)
+  end = min(first + menu_rows, potions.size)
+  showing = if potions.size > menu_rows { " {first + 1}-{end} of {potions.size}" } else { "" }
+  ui.panel("{title(open)}{showing}", height: :fill, border_style: heading, () => {
+    for index in first..end {
       potion = potions[index]
       color = Run { text: potion.color().name.pad_end(8), style: styles.of_color(potion.color()) }
       ui.styled_text([marker(index, selected), color] + bottle_row(app.game, potion), wraps: false)
