@@ -1,7 +1,8 @@
 # Notes
 
-## Open question
-- Should `u` take back a faint that ends the expedition, because the hourglass has no sand, or the step that wins it? The ticket for `u` takes back fainting and the stairs, but the last page has shown the true effects by then, so rule 9 forbids playing on. Rule 9 is kept, and `u` does nothing on the last page. To allow it, the last page would have to wait for another key.
+## Open questions
+- Should rule 17 cover a mix that's sure to make what the stairs need, when the notebook can't say which of its two potions that will be? It happens when she knows that a dud holds glowing and gloom, but not which ingredient is which. For now it takes one particular potion that's sure to do, so there she can still be told to try her bottles.
+- Should "Try your bottles to learn what's in them." warn her on her last heart? A bottle that she tries by sipping can make her faint. For now rule 15 covers only the advice that names a bottle.
 
 ## Rules that must always hold
 1. An ingredient behaves the same way throughout an expedition.
@@ -41,7 +42,7 @@
 - If the way isn't open and no bottle is sure to do, the advice is "You have the ingredients. Now mix them." when one mix would make a potion that's sure to do, even if the notebook can't say which ingredient does what. It's the same when she carries an ingredient that's known to have each effect that's needed, and any two of her bottles will mix.
 - The advice goes by the notebook, and doesn't know what a strongbox holds. When her potions won't do, it sends her to the bottles that are still lying about, then to a full strongbox that she might be able to open, and only then to the hourglass.
 - A journey is a run of ordinary steps, each a turn. She goes by her map alone, which is whatever she has seen or the lantern has shown, with the bottles that lie there now. She takes the shortest way around walls and objects, taking no account of creatures, and works it out again after each step. Where first steps tie, even toward different goals, she prefers north, then south, west and east. She enters a barrier only if her sip will last, counted as for "The way is open!", and steps on the stairs only if I chose them.
-- A journey stops when she arrives or has nowhere to go, after a step that puts anything in the log or leaves an awake creature in sight, and before any creature's square. If an awake creature is in sight at the start she takes one step at most, and if it's beside her she takes none. "Beside" never means diagonally.
+- A journey stops when she arrives or has nowhere to go, after a step that puts anything in the log or leaves an awake creature in sight, and before any creature's square. If an awake creature is in sight at the start she takes one step at most, and if it's beside her she takes none. For a journey, "beside" never means diagonally.
 - A journey with no steps is refused, and the log says why. If she has nowhere to go and a creature is beside her too, it says the first. A journey that took a step adds nothing of its own to the log, even if it ends with nothing more to explore.
 - `o` heads for the nearest bottle, or the wine, that's on her map and that she can reach. Failing that, it heads for the nearest square beside one that isn't on her map, and then the next. It never steps into a barrier. While she stands in one, it's refused with "Step out of the barrier first, or press g.", before any other refusal.
 - `g` lists whichever of the stairs, the wine, the barrier, the cauldron, the lantern and the strongbox are on her map, in that order, even an object whose reward is gone. She goes onto the stairs or the wine, and to the nearest floor square beside the others. Two barriers count as one place.
@@ -49,6 +50,7 @@
 - The stairs go one way, unless that step is taken back, and bottles that she leaves behind are out of reach. The last stairs need the wine.
 - `u` takes back the last turn, if it was a step, a swat, a wait, a mix or a turn of the hourglass, with whatever came of it: a find, the stairs or fainting. She, the creatures, the cellar, her map, the satchel, the hourglass, the count of turns and her luck are as they were before it. After a journey, the last turn is its last step.
 - `u` looks past reading, menus and refused actions, and goes back one turn and no further. Before the first turn, or with no turn since the last was taken back, it's refused with "There's nothing to take back." After a sip, a splash or a pour, even one that made her faint, it's refused with "What's been tried can't be taken back."
+- `u` does nothing on the last page, and that page doesn't wait for another key.
 - The log keeps what it said of a turn that's taken back, and adds "You take that back." each time. A refusal that's repeated shows once.
 - A menu shows nine bottles at a time. If it lists more, its title says which it's showing, as in `Sip which? 1-9 of 10`. That follows the scrolling, and is never cut short at 80 by 24.
 - If a turn is too long for the log, its middle is left out, so that the trial and the end of the turn still show.

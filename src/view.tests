@@ -189,6 +189,12 @@ test "pouring says what the object can show, and the notebook's page keeps that"
   expect app.screen_after("n").contains("on the lantern (light, warmth)")
 }
 
+test "a pour reaches diagonally, though a journey there still has a step to go" {
+  var app = app_after("{first_bottle}kkhj")
+  expect app.places() == ["cauldron 1 step"]
+  expect app.screen_after("p1").contains("You pour the")
+}
+
 test "bumping into something again doesn't fill the log" {
   expect screen_after("lll").count("A cauldron of cold stew") == 1
 }
