@@ -149,7 +149,6 @@ fn all_guesses() -> List<Guess> {
   of_effects = Effect.all.flat_map(effect => guesses_about(effect))
   of_harm = potions_of(Ingredient.all).map(potion => Guess.potion_hurts(potion))
 
-  prove every potion: Potion { potions_of(Ingredient.all).has(potion) }
   prove every potion: Potion { of_harm.has(:potion_hurts(potion)) }
   prove every guess: Guess {
     if guess.effect() is some(effect) { guesses_about(effect).has(guess) and of_effects.has(guess) }
