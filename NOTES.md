@@ -1,9 +1,5 @@
 # Notes
 
-## Open questions
-- Should rule 17 cover a mix that's sure to make what the stairs need, when the notebook can't say which of its two potions that will be? It happens when she knows that a dud holds glowing and gloom, but not which ingredient is which. For now it takes one particular potion that's sure to do, so there she can still be told to try her bottles.
-- Should "Try your bottles to learn what's in them." warn her on her last heart? A bottle that she tries by sipping can make her faint. For now rule 15 covers only the advice that names a bottle.
-
 ## Rules that must always hold
 1. An ingredient behaves the same way throughout an expedition.
 2. The notebook crosses out a possibility only when something that I saw contradicts it.
@@ -21,7 +17,7 @@
 14. A sip, a splash or a pour is never taken back.
 15. The advice never names a sip that could hurt when a surely harmless one is sure to do, and warns me if the potion could take her last heart.
 16. `o` never moves her while she's inside a barrier.
-17. I'm never told to experiment, search or go back when the notebook is sure that one mix would make what the stairs need.
+17. I'm never told to experiment, search or go back when one mix is sure. A mix is sure only when one particular potion that it makes is sure to do all that the stairs need.
 
 ## Other rules
 - A bottle's smell tells her its two ingredients. What she doesn't know is their effects.
@@ -38,7 +34,7 @@
 - At no hearts she faints, which turns the hourglass, or ends the expedition if it can't. Bites are a matter of chance, so she can lose without making a mistake.
 - "The way is open!" shows exactly when she could walk to the stairs without another sip, by the shortest way around walls and objects, explored or not, and whatever creatures are about. With N turns showing she has N steps, counting the step into the barrier. Otherwise she gets the advice that she'd get under no effect.
 - Among her bottles that surely do all that the stairs need, the advice names one that surely has neither heat nor frost, or else one that might be harmless, and only then one that surely hurts. That goes by the notebook alone, however many hearts she has, and a tie goes to the oldest bottle, which is the last of them in the menu. A bottle surely hurts if it must have heat or frost, even if the notebook can't say which.
-- With one heart, the advice is "Sipping … will make you faint." if that bottle surely hurts, and "Sipping … may make you faint." if it only might. Both have the color of bad news, and she can still sip it.
+- With one heart, the advice is "Sipping … will make you faint." if that bottle surely hurts, and "Sipping … may make you faint." if it only might. Both have the color of bad news, and she can still sip it. "Try your bottles to learn what's in them." gives no warning, even on her last heart.
 - If the way isn't open and no bottle is sure to do, the advice is "You have the ingredients. Now mix them." when one mix would make a potion that's sure to do, even if the notebook can't say which ingredient does what. It's the same when she carries an ingredient that's known to have each effect that's needed, and any two of her bottles will mix.
 - The advice goes by the notebook, and doesn't know what a strongbox holds. When her potions won't do, it sends her to the bottles that are still lying about, then to a full strongbox that she might be able to open, and only then to the hourglass.
 - A journey is a run of ordinary steps, each a turn. She goes by her map alone, which is whatever she has seen or the lantern has shown, with the bottles that lie there now. She takes the shortest way around walls and objects, taking no account of creatures, and works it out again after each step. Where first steps tie, even toward different goals, she prefers north, then south, west and east. She enters a barrier only if her sip will last, counted as for "The way is open!", and steps on the stairs only if I chose them.
