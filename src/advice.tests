@@ -49,7 +49,7 @@ test "she isn't sent back while she can get more from the strongbox" {
 
 test "she isn't told to turn an hourglass that has no sand" {
   var app = App.new(1)
-  for char in "ryryry".chars { app.press(:char(char)) }
+  player.press(edit app, "ryryry")
   player.gather_by_strongbox(edit app)
 
   var game = app.game
@@ -78,9 +78,7 @@ test "she isn't told to mix when no two of her bottles will" {
 // she starts by using up the hourglass.
 fn somewhere_below(edit rng: Rng) -> Game {
   var app = App.new(u64(rng.below(1_000_000)))
-  if rng.chance(0.2) {
-    for char in "ryryry".chars { app.press(:char(char)) }
-  }
+  if rng.chance(0.2) { player.press(edit app, "ryryry") }
 
   (depth, left_lying) = (rng.below(5), if rng.chance(0.2) { 1 } else { 0 })
   for _ in 0..1500 {

@@ -101,9 +101,9 @@ test "the rules hold however carelessly she plays" (seed: u64) {
 
 // Plays on in both games by the same keys. The hourglass shows what each would go back to.
 fn expect_same_future(take a: App, take b: App) {
-  for key in ".ry.".chars {
-    a.press(:char(key))
-    b.press(:char(key))
+  for key in [".", "r", "y", "."] {
+    player.press(edit a, key)
+    player.press(edit b, key)
     player.expect_same_game(a.game, b.game)
   }
 }

@@ -2,14 +2,18 @@
 import ./satchel { Satchel }
 import ./solver
 
-// Where she can get under these effects. Objects are in her way, and the stairs lead no further.
+// How far she'd walk to each square under these effects. Objects are in her way, and the stairs
+// lead no further.
+pub fn steps_from(cellar: Cellar, start: Point, effects: [Effect]) -> Map<Point, Int> {
+  distances(start, point => {
+    cellar.plan.tile(point).admits(effects)
+      and not cellar.fixtures.has(point)
+      and point != cellar.stairs
+  })
+}
+
 fn Cellar.reach(self, effects: [Effect]) -> Set<Point> {
-  Set.of(
-    distances(
-      @entrance,
-      point => @plan.tile(point).admits(effects) and not @fixtures.has(point) and point != @stairs,
-    ).keys()
-  )
+  Set.of(steps_from(self, @entrance, effects).keys())
 }
 
 fn Cellar.leads_to_stairs(self, reach: Set<Point>) -> Bool {

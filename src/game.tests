@@ -331,47 +331,30 @@ test "the last stairs lead home, but not without the wine" {
   expect game.ending == :won
 }
 
-// How far it is to the goal from each square, for as long as her effects last.
-fn Game.distances_to(self, goal: Point) -> Map<Point, Int> {
-  distances(
-    goal,
-    point => @cellar.plan.tile(point).admits(@apprentice.effects)
-      and not @cellar.fixtures.has(point)
-      and point != @cellar.stairs,
-  )
-}
-
-// Takes a step of the shortest way, which is a swat if a creature is there.
-fn Game.step_toward(edit self, goal: Point) {
-  steps = @distances_to(goal)
-  left = steps.get(@apprentice.at) else panic("there's no way to {goal}")
-  direction = Direction.all.first_where(way => steps.get(@apprentice.at.toward(way)) == left - 1)
-    else panic("she's there already")
-  @act_unrefused(:walk(direction))
-}
-
 fn Game.act_unrefused(edit self, action: Action) {
   expect @refusal(action) is none
   @act(action)
 }
 
 fn Game.go_to(edit self, goal: Point) {
-  while @apprentice.at != goal { @step_toward(goal) }
+  depth = @depth
+  while @apprentice.at != goal and @depth == depth {
+    @act_unrefused(:walk(player.direction_to(self, goal)))
+  }
 }
 
 // She knows the law, and the creatures sleep where they were put, so that luck plays no part.
 fn Game.finish_cellar(edit self) {
-  (cellar, depth) = (@cellar, @depth)
+  cellar = @cellar
   for edit creature in @cellar.creatures { creature.stunned_turns = 10_000 }
   for at in cellar.bottles.keys() { @go_to(at) }
 
-  on_foot = distances(cellar.entrance, point => cellar.is_walkable(point)).keys()
-  @go_to(on_foot.min_by(point => point.steps_to(cellar.stairs)) else cellar.entrance)
+  @go_to(player.brink(self))
   actions = solver.way_through(@satchel, @lab.law, cellar.needs, 2) else panic("it can't be solved")
   for action in actions { @act_unrefused(action) }
 
   if cellar.wine is some(wine) { @go_to(wine) }
-  while @depth == depth and @ending is none { @step_toward(cellar.stairs) }
+  @go_to(cellar.stairs)
 }
 
 test "each cellar can be played to its end with nothing but its own bottles" (seed: u64) {
@@ -490,7 +473,7 @@ test "the makings of a sure potion count only if their bottles will mix" {
 
 // The barrier that's the fewest steps from her, and how many those are.
 fn Game.nearest_barrier(self) -> (Point, Int)? {
-  steps = @distances_to(@apprentice.at)
+  steps = player.distances_to(self, @apprentice.at)
   nearest = try steps.keys().first_where(point => @cellar.plan.tile(point).needs is not none)
   (nearest, steps[nearest])
 }
@@ -500,8 +483,8 @@ fn Game.gets_to(edit self, goal: Point) -> Bool {
   depth = @depth
   while @apprentice.at != goal and @depth == depth {
     if not @cellar.plan.tile(goal).admits(@apprentice.effects) { return false }
-    if not @distances_to(goal).has(@apprentice.at) { return false }
-    @step_toward(goal)
+    if not player.distances_to(self, goal).has(@apprentice.at) { return false }
+    @act_unrefused(:walk(player.direction_to(self, goal)))
   }
 
   true
@@ -521,7 +504,7 @@ test "in any cellar, the way is open just when she can really walk it" (seed: u6
   }
 
   game.put_under(cellar.needs, sip_turns)
-  reach = game.distances_to(cellar.entrance)
+  reach = player.distances_to(game, cellar.entrance)
   game.apprentice.at = rng.choice(spots.filter(spot => reach.has(spot))) else panic("no room")
   (barrier, steps) = game.nearest_barrier() else panic("no barrier")
   game.put_under(cellar.needs, if steps == 0 { 1 } else { steps - each(0, 1) })

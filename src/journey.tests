@@ -122,7 +122,7 @@ fn make_journey(edit app: App, edit rng: Rng) {
   var typist = copy app
   steps = type_journey(edit typist, journey)
   keys: Text = if journey is :explore { "o" } else { "g{index + 1}" }
-  for char in keys.chars { app.press(:char(char)) }
+  player.press(edit app, keys)
 
   player.expect_same_game(app.game, typist.game)
   expect app.mode == :exploring and (steps == 0 or app.log == typist.log)

@@ -2,6 +2,7 @@
 import extra/tui { Key }
 import ./advice { advise }
 import ./app { App }
+import ./cellar { steps_from }
 import ./game { Game, Subject }
 import ./plan { Direction, Point, distances }
 import ./potion { Pairing, Potion, mix }
@@ -13,18 +14,31 @@ pub table arrow(direction: Direction) -> Key {
   :east  => :right
 }
 
-// Takes one step of the shortest way, or swats what's standing there.
-pub fn step_toward(edit app: App, goal: Point) {
-  (cellar, her) = (app.game.cellar, app.game.apprentice)
-  steps = distances(
-    goal,
-    point => cellar.plan.tile(point).admits(her.effects) and not cellar.fixtures.has(point),
-  )
-  left = steps.get(her.at) else panic("there's no way there")
-  direction = Direction.all.first_where(way => steps.get(her.at.toward(way)) == left - 1)
-    else panic("she's there already")
-  app.press(arrow(direction))
+table key_for(char: Char) -> Key {
+  '\r'   => :enter
+  '\x1b' => :escape
+  else   => :char(char)
 }
+
+// Presses a key for each character, and draws no screen.
+pub fn press(edit app: App, keys: Str) {
+  for char in keys.chars { app.press(key_for(char)) }
+}
+
+// How far it is to the goal from each square, for as long as her effects last.
+pub fn distances_to(game: Game, goal: Point) -> Map<Point, Int> {
+  steps_from(game.cellar, goal, game.apprentice.effects)
+}
+
+// The first step of her shortest way, which is a swat if a creature is standing there.
+pub fn direction_to(game: Game, goal: Point) -> Direction {
+  (steps, at) = (distances_to(game, goal), game.apprentice.at)
+  left = steps.get(at) else panic("there's no way to {goal}")
+  Direction.all.first_where(way => steps.get(at.toward(way)) == left - 1)
+    else panic("she's there already")
+}
+
+pub fn step_toward(edit app: App, goal: Point) { app.press(arrow(direction_to(app.game, goal))) }
 
 pub fn walk_to(edit app: App, goal: Point) {
   while app.game.apprentice.at != goal {
@@ -83,7 +97,7 @@ pub fn make_move(edit app: App) {
     :mix_to_learn if most_telling_mix(game) is some(potions) => use(edit app, 'm', potions)
     :mix if most_useful_mix(game) is some(potions) => use(edit app, 'm', potions)
     :experiment if most_mysterious(game) is some(potion) => use(edit app, 's', [potion])
-    else => for char in "ry".chars { app.press(:char(char)) }
+    else => press(edit app, "ry")
   }
 }
 

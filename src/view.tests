@@ -1,6 +1,6 @@
 // A Session runs the view with no terminal.
 import random
-import extra/tui { Color, Key }
+import extra/tui { Color }
 import ./creature { Creature }
 import ./game { Subject }
 import ./law { Effect }
@@ -570,7 +570,7 @@ test "the menu of places is worked like the bottle menus" {
   _ = app.screen_after(each("gkk\r", "gjjj\r", "g\x1b[A\x1b[B\x1b[A\x1b[A\r"))
   player.expect_same_game(app.game, by_number.game)
 
-  for key in [Key.char('g'), :escape] { app.press(key) }
+  player.press(edit app, "g\x1b")
   expect app.mode == :exploring and app.game.turn == by_number.game.turn
 }
 
@@ -876,7 +876,7 @@ const nine_bottles = "ooohoohoohooog1s4s3s1g1oooooolooojjoololoog1s3m611s1g1oooh
 test "a menu of ten bottles says which it's showing, and one of nine doesn't" {
   var app = app_after(nine_bottles, expedition: 55)
   expect app.choices(:sip).size == 9 and app.title_after("s") == "Sip which?"
-  for key in [Key.char('s'), :escape, :char('o')] { app.press(key) }
+  player.press(edit app, "s\x1bo")
 
   expect app.title_after("s") == "Sip which? 1-9 of 10"
   expect app.title_after("sk") == "Sip which? 2-10 of 10"
@@ -894,10 +894,7 @@ test "each menu counts just the bottles that it lists" {
 // Scrolls through the menu that these keys open, if they do. The title has to own up to any
 // bottles that aren't on the screen.
 fn expect_menu_hides_nothing(take app: App, keys: Str) {
-  for char in keys.chars {
-    app.press(if char == '\r' { :enter } else { :char(char) })
-  }
-
+  player.press(edit app, keys)
   :choosing(menu, _) = app.mode else return
   listed = app.choices(menu)
   name: Text = match menu {
