@@ -1,4 +1,3 @@
-// A Session runs the view with no terminal.
 import random
 import extra/tui { Color }
 import ./creature { Creature }
@@ -8,64 +7,60 @@ import ./plan { Point }
 import ./player
 import ./potion { Ingredient, Potion }
 import ./reader
-
-fn App.screen_after(edit self, keys: Str, size: (Int, Int) = (80, 24)) -> Text {
-  var session = ui.Session.new(size)
-  session.send_keys(keys, uses_alt: false)
-  session.render((edit provider) => with ui.View = edit provider { show(edit self) }).text()
-}
-
-fn screen_after(keys: Str, size: (Int, Int) = (80, 24)) -> Text {
-  var app = App.new(1)
-  app.screen_after(keys, size)
+import ./openings { first_bottle, into_the_darkness, nine_bottles, to_the_cheese, to_the_darkness }
+import ./screens {
+  above_log, advice_row, app_after, bottle_rows_after, expect_refusal, key_row, last_trial_in_log,
+  lines_after, log_after, map_row, menu_after, places_listed, satchel_listed, screen_after,
+  screen_from_start, styled_rows, words_beside_map,
 }
 
 test "the first screen shows where she is and what she needs" {
-  text = screen_after("")
+  text = screen_from_start("")
   expect text.contains(each("1/5 The Root Cellar", "@", "!", "♥♥♥♥♥♥", "The stairs need"))
 }
 
 test "the arrows and hjkl both walk" {
-  expect screen_after("l") != screen_after("")
-  expect screen_after("\x1b[C\x1b[B") == screen_after("lj")
+  expect screen_from_start("l") != screen_from_start("")
+  expect screen_from_start("\x1b[C\x1b[B") == screen_from_start("lj")
 }
 
 test "giving up asks first, and any answer but y carries on" {
   var app = App.new(1)
-  text = app.screen_after("q")
+  text = screen_after(edit app, "q")
   expect text.contains("abandon the expedition") and not text.contains("The wizard comes")
-  expect app.screen_after(each("n", "q", "Y", "j", "\r")) == screen_after("")
-  _ = app.screen_after("j")
+  expect screen_after(edit app, each("n", "q", "Y", "j", "\r")) == screen_from_start("")
+  _ = screen_after(edit app, "j")
   expect app.mode == :exploring and app.game.ending is none and app.game.turn == 1
 }
 
 test "giving up shows the last page, where she can only read the notebook and leave" {
   var app = App.new(1)
-  page = app.screen_after("qy")
+  page = screen_after(edit app, "qy")
   expect page.contains("The wizard comes to fetch you") and not page.contains("as you worked out")
   expect page.contains("Expedition 1 took 0 turns and 0 trials.")
   expect page.contains("pepper  glowing") and page.contains("anise   frost")
-  expect reader.effects_in(app.menu_after("").join(" ")).size == 8
+  expect reader.effects_in(menu_after(app, "").join(" ")).size == 8
 
   for keys in ["j", ".", "s", "r", "y", "t", "p", "m", "o", "g", "u"] {
-    expect app.screen_after(keys) == page
+    expect screen_after(edit app, keys) == page
   }
 
-  expect app.screen_after("n").contains("You haven't tried anything yet.")
-  expect app.screen_after("n") == page and app.mode == :exploring
-  _ = app.screen_after("q")
+  expect screen_after(edit app, "n").contains("You haven't tried anything yet.")
+  expect screen_after(edit app, "n") == page and app.mode == :exploring
+  _ = screen_after(edit app, "q")
   expect app.mode == :done
 }
 
 test "she can give up when she's stuck, and the expedition doesn't end until she does" {
   var app = App.new(1)
-  _ = app.screen_after("ryryry")
+  _ = screen_after(edit app, "ryryry")
   player.gather_by_strongbox(edit app)
-  while not app.game.satchel.bottles().is_empty() { _ = app.screen_after("p1") }
-  expect app.screen_after(".").contains("You're stuck") and app.game.ending is none
+  while not app.game.satchel.bottles().is_empty() { _ = screen_after(edit app, "p1") }
+  expect screen_after(edit app, ".").contains("You're stuck") and app.game.ending is none
 
   before = app.game
-  expect app.screen_after("qy").contains("took {before.turn} turns and {before.trials.size} trials")
+  expect screen_after(edit app, "qy")
+    .contains("took {before.turn} turns and {before.trials.size} trials")
   expect app.game.ending == :lost and app.game.satchel == before.satchel
   expect app.game.lab.notebook.observations == before.lab.notebook.observations
 }
@@ -75,7 +70,7 @@ test "whatever she presses, there's no playing on once the last page has shown" 
   for _ in 0..rng.below(40) { player.make_move(edit app) }
   keys = "qqqyyynrs1j.?u".char_list()
   for _ in 0..40 {
-    text = app.screen_after("{keys[rng.below(keys.size)]}")
+    text = screen_after(edit app, "{keys[rng.below(keys.size)]}")
     if last_page is none and text.contains("Expedition {seed} took") { last_page = app.game }
     if last_page is some(game) {
       expect app.game.turn == game.turn and app.game.refusal(:wait) == :expedition_over
@@ -86,34 +81,31 @@ test "whatever she presses, there's no playing on once the last page has shown" 
 test "once every dose is gone, the screen says how to get out" {
   var app = App.new(1)
   (keys, way_out) = each(("", "Press r to go back."), ("ryryry", "q gives up."))
-  _ = app.screen_after(keys)
+  _ = screen_after(edit app, keys)
   player.gather_by_strongbox(edit app)
-  while not app.game.satchel.bottles().is_empty() { _ = app.screen_after("p1") }
-  expect app.screen_after("").contains(way_out)
+  while not app.game.satchel.bottles().is_empty() { _ = screen_after(edit app, "p1") }
+  expect screen_after(edit app, "").contains(way_out)
 }
 
 test "the way isn't open when the sip would wear off before the crack" {
   var app = App.new(13)
-  text = app.screen_after("ls1hkkkhhkkkhks1")
+  text = screen_after(edit app, "ls1hkkkhhkkkhks1")
   expect text.contains(each("shrink+heat 29", "Sip pepper+anise when you're close."))
 }
 
 test "a last dose that's drunk too early sends her to look for more" {
   var app = App.new(48)
-  expect app.screen_after("hjs1khhhkhhhs1s1s1").contains("Look for more bottles.")
+  expect screen_after(edit app, "hjs1khhhkhhhs1s1s1").contains("Look for more bottles.")
 }
-
-// In expedition 1, these keys leave her beside the darkness, and newly glowing.
-const to_the_darkness = "jllljhhhjjjlljjjhljjjkkkhhkkkhkkhhhhjhhhhjjjjhhjjjhhhhhhjhhjhhhhhhhhhhhkkhhlljjlllllllllllklllllkkkkllkkhhhkkhhhhjhhhhhkllljllkllllllljjjjhhjjjhhhjhhjhhhhhhhhhhhkkhhhhs4s3s2"
 
 test "the way is open with a turn for each step into the darkness, and stays open beyond it" {
   var app = App.new(1)
-  expect app.screen_after(to_the_darkness).contains("heavy+glow 29")
-  text = app.screen_after(".".repeat(26) + "l")
+  expect screen_after(edit app, to_the_darkness).contains("heavy+glow 29")
+  text = screen_after(edit app, ".".repeat(26) + "l")
   expect text.contains("heavy+glow 2 ") and text.contains("The way is open!")
 
   for key in "hh...hhhh".chars {
-    expect app.screen_after("{key}").contains("The way is open!")
+    expect screen_after(edit app, "{key}").contains("The way is open!")
   }
 
   expect app.game.apprentice.effects.is_empty() and app.game.depth == 0
@@ -121,106 +113,104 @@ test "the way is open with a turn for each step into the darkness, and stays ope
 
 test "the way isn't open with one turn too few" {
   var app = App.new(1)
-  text = app.screen_after(to_the_darkness + ".".repeat(27) + "l")
+  text = screen_after(edit app, to_the_darkness + ".".repeat(27) + "l")
   expect text.contains(each("heavy+glow 1 ", "Sip pepper+lemon when you're close."))
 }
 
 test "a small terminal is told what size it needs" {
-  expect screen_after("", each((79, 24), (80, 23))).contains("needs a terminal of 80 by 24")
+  expect screen_from_start("", each((79, 24), (80, 23))).contains("needs a terminal of 80 by 24")
 }
-
-// In expedition 1, these keys pick up the bottle in the first room.
-const first_bottle = "jjlll"
 
 test "a sip is chosen from a menu, and narrows the notebook" {
   var app = App.new(1)
-  expect app.screen_after("s").contains("Your satchel is empty.")
-  expect app.screen_after(first_bottle).contains("2 left, 0 used")
-  expect app.screen_after("s").contains("It could do anything.")
+  expect screen_after(edit app, "s").contains("Your satchel is empty.")
+  expect screen_after(edit app, first_bottle).contains("2 left, 0 used")
+  expect screen_after(edit app, "s").contains("It could do anything.")
 
-  text = app.screen_after(each("\r", "1", "jk\r"))
+  text = screen_after(edit app, each("\r", "1", "jk\r"))
   expect text.contains(each("You sip the", "1,440 theories", "1 left, 1 used"))
 }
 
 test "leaving a menu, or a number that isn't on it, uses nothing" {
   var app = App.new(1)
-  _ = app.screen_after("{first_bottle}s20q")
+  _ = screen_after(edit app, "{first_bottle}s20q")
   expect app.mode == :exploring and app.game.satchel.doses_used == 0
 }
 
 test "the notebook's page lists the trials, and scrolls" {
   var app = App.new(1)
-  expect app.screen_after("n").contains("You haven't tried anything yet.")
-  expect app.screen_after("n{first_bottle}s1").contains("You cross out 38,880 theories.")
-  expect app.screen_after("s1").contains("You knew that already.")
-  expect app.screen_after("n").contains("2. lemon+anise")
+  expect screen_after(edit app, "n").contains("You haven't tried anything yet.")
+  expect screen_after(edit app, "n{first_bottle}s1").contains("You cross out 38,880 theories.")
+  expect screen_after(edit app, "s1").contains("You knew that already.")
+  expect screen_after(edit app, "n").contains("2. lemon+anise")
 
-  text = app.screen_after("jjj")
+  text = screen_after(edit app, "jjj")
   expect text.contains("1. lemon+anise") and not text.contains("2. lemon+anise")
 }
 
 test "mixing asks for two bottles, and then what to make of them" {
   var app = App.new(1)
-  expect app.screen_after("{first_bottle}m").contains("you need two bottles")
+  expect screen_after(edit app, "{first_bottle}m").contains("you need two bottles")
   player.collect_bottles(edit app)
 
-  expect app.screen_after("m").contains("Mix which?")
-  expect app.screen_after("1").contains("with which?")
-  expect app.screen_after("1").contains("To make what?")
+  expect screen_after(edit app, "m").contains("Mix which?")
+  expect screen_after(edit app, "1").contains("with which?")
+  expect screen_after(edit app, "1").contains("To make what?")
   :choosing(menu, _) = app.mode else panic("no menu is open")
   number = each(1..=4)
   wanted = app.choices(menu)[number - 1]
   before = app.game.satchel.doses_of(wanted)
 
-  expect app.screen_after("{number}").contains("9 left, 0 used")
+  expect screen_after(edit app, "{number}").contains("9 left, 0 used")
   expect app.game.satchel.doses_of(wanted) == before + 1
 }
 
 test "pouring says what the object can show, and the notebook's page keeps that" {
   var app = App.new(1)
-  expect app.screen_after("{first_bottle}p").contains("Stand next to a cauldron")
+  expect screen_after(edit app, "{first_bottle}p").contains("Stand next to a cauldron")
 
   lantern =
     app.game.cellar.fixtures.filter_map((at, it) => if it.kind is :lantern { at } else { none })[0]
   player.walk_to(edit app, lantern.toward(:west))
-  expect app.screen_after("l").contains("An unlit lantern")
-  expect app.screen_after("p").contains("On the lantern, only glowing, gloom")
-  expect app.screen_after("1").contains("You pour the")
-  expect app.screen_after("n").contains("on the lantern (light, warmth)")
+  expect screen_after(edit app, "l").contains("An unlit lantern")
+  expect screen_after(edit app, "p").contains("On the lantern, only glowing, gloom")
+  expect screen_after(edit app, "1").contains("You pour the")
+  expect screen_after(edit app, "n").contains("on the lantern (light, warmth)")
 }
 
 test "a pour reaches diagonally, though a journey there still has a step to go" {
   var app = app_after("{first_bottle}kkhj")
-  expect app.places() == ["cauldron 1 step"]
-  expect app.screen_after("p1").contains("You pour the")
+  expect places_listed(app) == ["cauldron 1 step"]
+  expect screen_after(edit app, "p1").contains("You pour the")
 }
 
 test "bumping into something again doesn't fill the log" {
-  expect screen_after("lll").count("A cauldron of cold stew") == 1
+  expect screen_from_start("lll").count("A cauldron of cold stew") == 1
 }
 
 test "splashing says what the creature can show" {
   var app = App.new(1)
-  expect app.screen_after("{first_bottle}t").contains("no creature in sight")
+  expect screen_after(edit app, "{first_bottle}t").contains("no creature in sight")
   while app.game.splash_target() is none {
     player.step_toward(edit app, app.game.cellar.creatures[0].at)
   }
 
-  expect app.screen_after("t").contains("will show.")
-  expect app.screen_after("1").contains("You splash the")
+  expect screen_after(edit app, "t").contains("will show.")
+  expect screen_after(edit app, "1").contains("You splash the")
 }
 
 test "the hourglass asks first, and says when it's empty" {
   var app = App.new(1)
-  expect app.screen_after("{first_bottle}r").contains("start this cellar again")
-  expect app.screen_after("n").contains(each("hourglass ×3", "2 left"))
-  expect app.screen_after("ry").contains(each("hourglass ×2", "0 left", "Your notebook remembers"))
-  expect app.screen_after("ryryr").contains("no sand left")
+  expect screen_after(edit app, "{first_bottle}r").contains("start this cellar again")
+  expect screen_after(edit app, "n").contains(each("hourglass ×3", "2 left"))
+  expect screen_after(edit app, "ry")
+    .contains(each("hourglass ×2", "0 left", "Your notebook remembers"))
+  expect screen_after(edit app, "ryryr").contains("no sand left")
 }
 
 test "a lost expedition ends with the truth, and q then leaves at once" {
   var app = App.new(1)
-  _ = app.screen_after("ryryry")
+  _ = screen_after(edit app, "ryryry")
   while app.game.ending is none {
     creature = app.game.cellar.creatures[0]
     if creature.at.steps_to(app.game.apprentice.at) > 1 {
@@ -230,28 +220,28 @@ test "a lost expedition ends with the truth, and q then leaves at once" {
     }
   }
 
-  expect app.screen_after("s")
+  expect screen_after(edit app, "s")
     .contains(each("The wizard comes to fetch you", "You faint.", "anise", "Expedition 1 took"))
-  _ = app.screen_after("q")
+  _ = screen_after(edit app, "q")
   expect app.mode == :done
 }
 
 test "the help fits on the screen" {
-  text = screen_after("?")
+  text = screen_from_start("?")
   expect text.contains(each("Opposites cancel", "So does fainting.", "rabid mop"))
     and not text.contains("…")
-  expect screen_after("?x") == screen_after("")
+  expect screen_from_start("?x") == screen_from_start("")
 }
 
 test "the key line and the help show every key between them" {
   app = App.new(1)
-  expect app.lines_after("")[23]
+  expect lines_after(app, "")[key_row]
     == "o explore g go s sip t splash p pour m mix n notebook r hourglass ? help q quit"
 
-  help = app.lines_after("?")
+  help = lines_after(app, "?")
   expect help[6..17].map(line => "{line.cut(' ').0}").join(" ") == "arrows, o g s t p m n i r u"
   expect help[5].ends_with("but it slows you down.") and help[16].ends_with("a splash or a pour.")
-  expect help[22].contains("$ strongbox") and help[23] == "any key go back"
+  expect help[22].contains("$ strongbox") and help[key_row] == "any key go back"
 }
 
 test "nothing is cut short on any screen of a whole expedition" {
@@ -261,54 +251,45 @@ test "nothing is cut short on any screen of a whole expedition" {
     if app.game.news.is_empty() { continue }
     for keys in ["", "ik", "n", "mk\rk", "m11", "t", "p"] {
       var browsing = copy app
-      expect not browsing.screen_after(keys).contains("…")
+      expect not screen_after(edit browsing, keys).contains("…")
     }
   }
 
-  expect app.screen_after("").contains("You bring up the wine")
+  expect screen_after(edit app, "").contains("You bring up the wine")
 }
 
 test "keys do nothing while the game can't be seen" {
   var app = App.new(1)
-  _ = app.screen_after("jjry", (40, 10))
+  _ = screen_after(edit app, "jjry", (40, 10))
   expect app.game.turn == 0
 }
 
 test "the screen marks what's ruled out, what's possible and what's certain" {
   var app = App.new(1)
-  expect app.screen_after("{first_bottle}s1").contains(
+  expect screen_after(edit app, "{first_bottle}s1").contains(
     each(
       "clove   Fl ·  Sh Gr Gl Gm Ht ·",
       "lemon   heaviness or frost",
       "lemon+anise   ×1  heavy+frost",
     )
   )
-  expect app.screen_after("n")
+  expect screen_after(edit app, "n")
     .contains("lemon      ·          ?          ·        ·        ·       ·     ·      ?")
 }
 
 test "an ingredient that has been worked out is named, and so is a dud" {
   var app = App.new(3)
   while app.game.depth < 3 { player.make_move(edit app) }
-  expect app.screen_after("").contains(each("pepper  floating", "garlic  glowing"))
-  expect app.screen_after("i")
+  expect screen_after(edit app, "").contains(each("pepper  floating", "garlic  glowing"))
+  expect screen_after(edit app, "i")
     .lines()
     .any(line => line.contains("honey+mint") and line.contains("dud"))
-  expect app.screen_after("qn").contains("pepper    YES         ·")
-}
-
-fn App.lines_after(self, keys: Str) -> List<Text> {
-  var browsing = copy self
-  browsing.screen_after(keys).lines().map(line => "{line}")
-}
-
-fn App.menu_after(self, keys: Str) -> List<Text> {
-  @lines_after(keys).filter_map(line => "{try line.split_text("│").get(1)}")
+  expect screen_after(edit app, "qn").contains("pepper    YES         ·")
 }
 
 // The notebook's page has its grid from the fourth line, and room for nine trials below that.
 fn expect_page_matches(app: App) {
-  (lines, notebook) = (app.lines_after("n"), app.game.lab.notebook)
+  (lines, notebook) = (lines_after(app, "n"), app.game.lab.notebook)
   expect reader.effects_in(lines[3]) == Effect.all
   for row, ingredient in Ingredient.all {
     marks = Effect.all.map(effect => match notebook.verdict(:ingredient_has(ingredient, effect)) {
@@ -320,7 +301,8 @@ fn expect_page_matches(app: App) {
     expect lines[4 + row].words().list().join(" ") == "{ingredient.name} {marks.join(" ")}"
   }
 
-  listed = lines[13..23].filter(line => not line.is_blank()).map(line => reader.read_row(line).1)
+  listed =
+    lines[13..key_row].filter(line => not line.is_blank()).map(line => reader.read_row(line).1)
   expect listed == notebook.observations.reversed().first_items(9)
 }
 
@@ -335,12 +317,8 @@ table abbreviations(effect: Effect) -> (Str, Str) {
   :frost     => ("Fr", "frost")
 }
 
-fn words_beside_map(line: Str) -> List<Text> {
-  line.char_list()[plan.width..].map(char => "{char}").join("").words().map(word => "{word}")
-}
-
 fn expect_summary_matches(app: App) {
-  (lines, notebook) = (app.lines_after(""), app.game.lab.notebook)
+  (lines, notebook) = (lines_after(app, ""), app.game.lab.notebook)
   for row, ingredient in Ingredient.all {
     words = words_beside_map(lines[2 + row])
     shown =
@@ -352,7 +330,7 @@ fn expect_summary_matches(app: App) {
 fn expect_bottles_match(app: App) {
   (satchel, notebook) = (app.game.satchel, app.game.lab.notebook)
   for index, bottle in satchel.bottles().reversed() {
-    inside = app.menu_after("i" + "j".repeat(index))
+    inside = menu_after(app, "i" + "j".repeat(index))
     row = inside.first_where(line => line.contains(" > ")) else panic("no bottle is selected")
     expect reader.potion_in(row) == bottle.potion and row.contains("×{bottle.doses} ")
 
@@ -375,35 +353,19 @@ fn expect_bottles_match(app: App) {
   }
 }
 
-// Returns what the log shows, from the start of its last trial.
-fn App.last_trial_in_log(self) -> Text {
-  text = @lines_after("")[18..23].map(line => line.trim()).join(" ")
-  start = ["You sip ", "You splash ", "You pour "]
-      .filter_map(opening => {
-        if text.contains(opening) {
-          text.size - (try text.split_text(opening).last()).size - opening.size
-        } else {
-          none
-        }
-      })
-      .max()
-    else panic("the log shows no trial: {text}")
-  "{text[start..]}"
-}
-
 test "after each trial of an expedition, every screen shows what the notebook knows" {
   var app = App.new(each(4, 5))
   while app.game.ending is none {
     count = app.game.trials.size
     player.make_move(edit app)
     if app.game.trials.size == count { continue }
-    expect reader.read_log(app.last_trial_in_log()).1 == app.game.lab.notebook.observations[count]
+    expect reader.read_log(last_trial_in_log(app)).1 == app.game.lab.notebook.observations[count]
     expect_page_matches(app)
     expect_summary_matches(app)
     expect_bottles_match(app)
   }
 
-  (lab, rows) = (app.game.lab, app.menu_after(""))
+  (lab, rows) = (app.game.lab, menu_after(app, ""))
   for ingredient in Ingredient.all {
     row = rows.first_where(line => line.trim().starts_with(ingredient.name)) else ""
     expect reader.effects_in(row) == [lab.law.effect_of(ingredient)]
@@ -412,12 +374,12 @@ test "after each trial of an expedition, every screen shows what the notebook kn
 }
 
 fn expect_menu_keeps_its_word(app: App, command: Str, number: Int, target: Subject) {
-  inside = app.menu_after(command)
+  inside = menu_after(app, command)
   potion = reader.potion_in(inside[number - 1])
   var after = copy app
-  _ = after.screen_after("{command}{number}")
+  _ = screen_after(edit after, "{command}{number}")
 
-  (subject, observation) = reader.read_log(after.last_trial_in_log())
+  (subject, observation) = reader.read_log(last_trial_in_log(after))
   expect after.game.lab.notebook.observations == app.game.lab.notebook.observations + [observation]
   expect observation.potion == potion and subject == target
   if subject is not :apprentice {
@@ -459,14 +421,13 @@ test "a menu says what each subject can show, and tries the bottle that she pick
   expect tried.size == reader.subjects.size
 }
 
-// The squares of the map that are underlined. The map starts below the status line.
+// The squares of the map that are underlined.
 fn App.underlined(self) -> List<Point> {
-  var session = ui.Session.new((80, 24)), browsing = copy self, points = List<Point>()
-  frame = session.render((edit provider) => with ui.View = edit provider { show(edit browsing) })
-  for row, runs in frame.runs() {
+  var points = List<Point>()
+  for row, runs in styled_rows(self) {
     styles_in_row = runs.flat_map(run => List.filled(run.text.char_count(), run.style))
     for x, style in styles_in_row {
-      if style.underline { points.push(Point { x, y: row - 1 }) }
+      if style.underline { points.push(Point { x, y: row - map_row }) }
     }
   }
 
@@ -509,65 +470,46 @@ test "a turn that overflows the log still shows its trial, and how it ended" {
   while app.game.turn < 131 { player.make_move(edit app) }
 
   // Two newts each snap twice while she's heavy, and she faints.
-  log = app.lines_after("......s1")[18..23].map(line => line.trim()).join(" ")
+  log = log_after(app, "......s1")
   expect reader.read_log(log).1.seen == [:heaviness, :glowing] and log.contains("… The ink newt")
   expect log.ends_with(
     "You faint. The hourglass turns, and you've only just arrived. Your notebook remembers."
   )
 }
 
-// The lines of the menu of places, without their numbers and padding.
-fn App.places(self) -> List<Text> {
-  @menu_after("g")
-    .filter(line => not line.is_blank())
-    .map(line => line.words().list()[1..].filter(word => word != ">").join(" "))
-}
-
 // Presses the keys, and expects all to be as if she had typed the steps.
 fn App.expect_walk(edit self, keys: Str, steps: Str) {
   var typist = copy self
-  expect @screen_after(keys) == typist.screen_after(steps)
+  expect screen_after(edit self, keys) == screen_after(edit typist, steps)
   expect @log == typist.log
   player.expect_same_game(@game, typist.game)
 }
 
-fn App.expect_refusal(edit self, keys: Str, reason: Str) {
-  before = @game
-  expect @screen_after(keys).contains(reason) and @mode == :exploring
-  player.expect_same_game(@game, before)
-}
-
-fn app_after(keys: Str, expedition: u64 = 1) -> App {
-  var app = App.new(expedition)
-  _ = app.screen_after(keys)
-  app
-}
-
 test "g lists the places on her map, and refuses the one that she's at" {
   var app = App.new(1)
-  expect screen_after("g").contains("Go where?") and app.places() == ["cauldron here"]
-  app.expect_refusal("g1", "You're already at the cauldron.")
+  expect screen_from_start("g").contains("Go where?") and places_listed(app) == ["cauldron here"]
+  expect_refusal(edit app, "g1", "You're already at the cauldron.")
   app.expect_walk("o", "jjlll")
-  expect app.screen_after("").contains("smells of lemon and anise")
-  expect app.places() == ["cauldron 3 steps"]
+  expect screen_after(edit app, "").contains("smells of lemon and anise")
+  expect places_listed(app) == ["cauldron 3 steps"]
   app.expect_walk("g1", "kkh")
 
-  page = app.screen_after("qy")
+  page = screen_after(edit app, "qy")
   expect page.contains("Expedition 1 took 8 turns and 0 trials.")
-  expect app.screen_after(each("o", "g")) == page
+  expect screen_after(edit app, each("o", "g")) == page
 }
 
 test "with no place on her map, g says so" {
   var app = App.new(2)
-  app.expect_refusal("g", "There's no place on your map to go to yet.")
+  expect_refusal(edit app, "g", "There's no place on your map to go to yet.")
 }
 
 test "the menu of places is worked like the bottle menus" {
   var app = app_after(to_the_darkness), by_number = copy app
-  expect app.menu_after("gjj")[2].trim().starts_with("3 > cauldron")
-  expect app.lines_after("g06oq") == app.lines_after("")
-  _ = by_number.screen_after("g4")
-  _ = app.screen_after(each("gkk\r", "gjjj\r", "g\x1b[A\x1b[B\x1b[A\x1b[A\r"))
+  expect menu_after(app, "gjj")[2].trim().starts_with("3 > cauldron")
+  expect lines_after(app, "g06oq") == lines_after(app, "")
+  _ = screen_after(edit by_number, "g4")
+  _ = screen_after(edit app, each("gkk\r", "gjjj\r", "g\x1b[A\x1b[B\x1b[A\x1b[A\r"))
   player.expect_same_game(app.game, by_number.game)
 
   player.press(edit app, "g\x1b")
@@ -576,40 +518,42 @@ test "the menu of places is worked like the bottle menus" {
 
 test "a journey to the strongbox stops as the potion wears off, and can be taken up again" {
   var app = app_after(to_the_darkness)
-  expect app.places() == [
+  expect places_listed(app) == [
     "stairs 8 steps", "barrier here", "cauldron 43 steps", "lantern 54 steps", "strongbox 48 steps",
   ]
 
   app.expect_walk("g5", "lllljjlllllllllllkllklllkkkll")
-  expect app.screen_after("").contains("The potion wears off.")
-  expect app.places()[0] == "stairs no way yet" and app.places()[4] == "strongbox 19 steps"
+  expect screen_after(edit app, "").contains("The potion wears off.")
+  expect places_listed(app)[0] == "stairs no way yet"
+    and places_listed(app)[4] == "strongbox 19 steps"
 
   turn = app.game.turn
-  _ = app.screen_after("g5")
+  _ = screen_after(edit app, "g5")
   expect app.game.cellar.fixtures[app.game.apprentice.at.toward(:west)].kind == :strongbox
   expect app.game.turn == turn + 19
 }
 
 test "with just enough turns, a journey to the stairs heads straight into the darkness" {
   var app = app_after(to_the_darkness + ".".repeat(26) + "l")
-  expect app.screen_after("").contains("heavy+glow 2 ") and app.places()[0] == "stairs 9 steps"
+  expect screen_after(edit app, "").contains("heavy+glow 2 ")
+    and places_listed(app)[0] == "stairs 9 steps"
   app.expect_walk("g1", "hhjhhhh")
   expect app.game.news == [:wore_off]
   app.expect_walk("g1", "hh")
-  expect app.screen_after("").contains("2/5 The Pickling Vaults")
+  expect screen_after(edit app, "").contains("2/5 The Pickling Vaults")
   expect app.game.apprentice.at == app.game.cellar.entrance
 }
 
 test "with one turn too few, a journey to the stairs is refused" {
   var app = app_after(to_the_darkness + ".".repeat(27) + "l")
-  expect app.places()[..2] == ["stairs no way yet", "barrier 1 step"]
-  app.expect_refusal("g1", "There's no way to the stairs yet.")
-  expect app.screen_after("").contains("heavy+glow 1 ")
+  expect places_listed(app)[..2] == ["stairs no way yet", "barrier 1 step"]
+  expect_refusal(edit app, "g1", "There's no way to the stairs yet.")
+  expect screen_after(edit app, "").contains("heavy+glow 1 ")
 }
 
 test "the line for the stairs counts the bottles on her map that she'd leave" {
   var app = app_after(to_the_darkness + "ry")
-  expect app.places() == [
+  expect places_listed(app) == [
     "stairs no way yet leaves 4 bottles",
     "barrier 43 steps",
     "cauldron here",
@@ -618,9 +562,9 @@ test "the line for the stairs counts the bottles on her map that she'd leave" {
   ]
 
   app.expect_walk("o", "jjlll")
-  expect app.places()[0] == "stairs no way yet leaves 3 bottles"
+  expect places_listed(app)[0] == "stairs no way yet leaves 3 bottles"
   for at in app.game.cellar.bottles.keys()[1..] { player.walk_to(edit app, at) }
-  expect app.places()[0] == "stairs no way yet leaves 1 bottle"
+  expect places_listed(app)[0] == "stairs no way yet leaves 1 bottle"
 }
 
 test "o explores until a creature is in sight, then takes single steps, and never swats" {
@@ -629,18 +573,18 @@ test "o explores until a creature is in sight, then takes single steps, and neve
   app.expect_walk("o", "hhhjjjllj")
   cheese = app.game.cellar.creatures[app.game.splash_target() else panic("nothing is in sight")]
   for step in ["j", "j", "h"] { app.expect_walk("o", step) }
-  expect app.screen_after("").contains("smells of lemon and garlic")
+  expect screen_after(edit app, "").contains("smells of lemon and garlic")
   app.expect_walk("o", "l")
-  app.expect_refusal("o", "Not with the feral cheese right beside you.")
+  expect_refusal(edit app, "o", "Not with the feral cheese right beside you.")
 
   expect cheese.species == :cheese and app.game.apprentice.hearts == 6
   expect app.game.cellar.creatures.all(creature => creature.health == creature.species.health)
-  expect app.screen_after("qy").contains("took 18 turns")
+  expect screen_after(edit app, "qy").contains("took 18 turns")
 }
 
 test "o doesn't explore beyond the darkness, though she's glowing" {
   var app = app_after(to_the_darkness)
-  app.expect_refusal("o", "There's nothing more to explore on this side.")
+  expect_refusal(edit app, "o", "There's nothing more to explore on this side.")
 }
 
 test "beyond the last barriers, she has to fetch the wine before the stairs have a way" {
@@ -651,14 +595,14 @@ test "beyond the last barriers, she has to fetch the wine before the stairs have
   while not far_side.has(app.game.apprentice.at) { player.make_move(edit app) }
   while not app.game.apprentice.effects.is_empty() { app.press(:char('.')) }
   wine = app.game.cellar.wine else panic("she has the wine already")
-  expect app.places()[0] == "stairs no way yet" and app.places()[1].starts_with("wine ")
-  app.expect_refusal("g1", "There's no way to the stairs yet.")
+  expect places_listed(app)[0] == "stairs no way yet" and places_listed(app)[1].starts_with("wine ")
+  expect_refusal(edit app, "g1", "There's no way to the stairs yet.")
 
-  expect app.screen_after(each("o", "g2")).contains("It says WINE.")
-  expect app.game.apprentice.at == wine and app.places()[1].starts_with("barrier ")
+  expect screen_after(edit app, each("o", "g2")).contains("It says WINE.")
+  expect app.game.apprentice.at == wine and places_listed(app)[1].starts_with("barrier ")
   steps = wine.steps_to(app.game.cellar.stairs)
-  expect app.places()[0] == "stairs {steps.with_noun("step", "steps")}"
-  expect app.screen_after("g1").contains("You bring up the wine")
+  expect places_listed(app)[0] == "stairs {steps.with_noun("step", "steps")}"
+  expect screen_after(edit app, "g1").contains("You bring up the wine")
   expect app.game.apprentice.at == app.game.cellar.stairs
 }
 
@@ -672,44 +616,42 @@ fn App.log_text(self) -> List<Text> {
 // Presses `u`, and expects the log to keep what it said and add `words`. Returns the screen.
 fn App.expect_u_says(edit self, words: Str) -> Text {
   said = @log_text()
-  text = @screen_after("u")
+  text = screen_after(edit self, "u")
   expect text.contains(words) and @log_text() == (said + ["{words}"]).last_items(@log.size)
   expect @log.size >= said.size
   text
 }
 
-fn App.above_log(self) -> List<Text> { copy @lines_after("")[..18] }
-
 test "u takes back a find, and no more, and the bottle can be found again" {
   var app = App.new(1)
   _ = app.expect_u_says(nothing_to_take_back)
-  expect app.screen_after(first_bottle).contains("smells of lemon and anise")
+  expect screen_after(edit app, first_bottle).contains("smells of lemon and anise")
   bottle = app.game.apprentice.at
 
   expect app.expect_u_says(taken_back).contains("0 left, 0 used")
   expect app.game.apprentice.at == bottle.toward(:west)
-    and app.lines_after("")[bottle.y + 1].contains("@!")
+    and lines_after(app, "")[bottle.y + map_row].contains("@!")
   _ = app.expect_u_says(nothing_to_take_back)
 
-  expect app.screen_after("l").contains("2 left, 0 used")
+  expect screen_after(edit app, "l").contains("2 left, 0 used")
   expect app.log_text().last() == app.log_text()[2]
-  expect app.screen_after("qy").contains("took 5 turns")
+  expect screen_after(edit app, "qy").contains("took 5 turns")
 }
 
 test "u looks past a bump, reading and menus" {
   var app = app_after(first_bottle + each("lnx?x", "iqsqgqrnqn", "mtp"))
   expect app.expect_u_says(taken_back).contains("0 left, 0 used")
-  expect app.screen_after("qy").contains("took 4 turns")
+  expect screen_after(edit app, "qy").contains("took 4 turns")
 }
 
 test "u only closes the notebook, the help or a question, and does nothing in a menu" {
-  expect screen_after("{first_bottle}nu").contains("2 left, 0 used")
+  expect screen_from_start("{first_bottle}nu").contains("2 left, 0 used")
   for key in "n?rq".chars {
-    expect screen_after("{first_bottle}{key}u") == screen_after(first_bottle)
+    expect screen_from_start("{first_bottle}{key}u") == screen_from_start(first_bottle)
   }
 
   for key in "isg".chars {
-    expect screen_after("{first_bottle}{key}u") == screen_after("{first_bottle}{key}")
+    expect screen_from_start("{first_bottle}{key}u") == screen_from_start("{first_bottle}{key}")
   }
 }
 
@@ -717,7 +659,7 @@ test "u doesn't take back a sip, even after the wait that follows it" {
   var app = app_after("{first_bottle}s1")
   expect app.expect_u_says("What's been tried can't be taken back.")
     .contains(each("heavy+frost 29", "♥♥♥♥♥·", "1 left, 1 used", "1,440 theories"))
-  expect app.screen_after(".").contains("heavy+frost 28")
+  expect screen_after(edit app, ".").contains("heavy+frost 28")
   expect app.expect_u_says(taken_back).contains("heavy+frost 29")
   expect app.expect_u_says(nothing_to_take_back).contains("1 left, 1 used")
 }
@@ -728,55 +670,50 @@ test "u takes back a mix, and the bottles keep their order" {
   expect made.contains("pepper+garlic") and made.contains("lemon+anise")
   expect app.expect_u_says(taken_back).contains("heavy+glow 29")
 
-  rows = app.menu_after("i").filter(line => line.contains("×"))
-  expect rows.map(
-    row => row.words().filter(word => word.contains("+") or word.contains("×"))[..2].join(" ")
-  ) == ["garlic+anise ×2", "pepper+lemon ×2", "lemon+garlic ×1", "lemon+anise ×1"]
+  expect satchel_listed(app)
+    == ["garlic+anise ×2", "pepper+lemon ×2", "lemon+garlic ×1", "lemon+anise ×1"]
 }
 
 test "u takes back the stairs, and the hourglass then starts the cellar above again" {
   var app = app_after(to_the_darkness)
-  below = app.screen_after("hjhhhhhh")
+  below = screen_after(edit app, "hjhhhhhh")
   expect below.contains("2/5 The Pickling Vaults") and below.contains("♥♥♥♥♥♥")
   expect app.expect_u_says(taken_back)
     .contains(each("1/5 The Root Cellar", "heavy+glow 22", "♥♥♥♥··"))
   expect app.game.apprentice.at == app.game.cellar.stairs.toward(:east)
 
-  expect app.screen_after("ry").contains("0 left, 0 used") and app.game.depth == 0
+  expect screen_after(edit app, "ry").contains("0 left, 0 used") and app.game.depth == 0
   expect app.game.apprentice.at == app.game.cellars[0].entrance
 }
 
 test "u takes back a turn of the hourglass" {
   var app = app_after(to_the_darkness)
-  before = app.above_log()
-  expect app.screen_after("ry").contains("hourglass ×2")
-  expect app.expect_u_says(taken_back).contains("hourglass ×3") and app.above_log() == before
-  expect app.screen_after("qy").contains("took 170 turns and 3 trials")
+  before = above_log(app)
+  expect screen_after(edit app, "ry").contains("hourglass ×2")
+  expect app.expect_u_says(taken_back).contains("hourglass ×3") and above_log(app) == before
+  expect screen_after(edit app, "qy").contains("took 170 turns and 3 trials")
 }
-
-// In expedition 1, these keys leave her beside the feral cheese.
-const to_the_cheese = "jjlllhhhjjjlljjjhl"
 
 test "u takes back fainting, and the same key gets the same bite" {
   var app = app_after(to_the_cheese + ".".repeat(16))
-  before = app.above_log()
-  expect app.screen_after(".").contains("hourglass ×2") and app.game.news.has(:fainted)
+  before = above_log(app)
+  expect screen_after(edit app, ".").contains("hourglass ×2") and app.game.news.has(:fainted)
   expect app.expect_u_says(taken_back).contains(each("♥·····", "hourglass ×3", "4 left, 0 used"))
-  expect app.above_log() == before
+  expect above_log(app) == before
     and app.game.cellar.creatures.any(
       creature => creature.species == :cheese and creature.at.steps_to(app.game.apprentice.at) == 1
     )
 
-  expect app.screen_after(".").contains("hourglass ×2") and app.game.news.has(:fainted)
-  expect app.screen_after("qy").contains("took 35 turns")
+  expect screen_after(edit app, ".").contains("hourglass ×2") and app.game.news.has(:fainted)
+  expect screen_after(edit app, "qy").contains("took 35 turns")
 }
 
 test "u does nothing once fainting has ended the expedition and shown the true effects" {
   var app = app_after("ryryry" + to_the_cheese)
   while app.game.ending is none { app.press(:char('.')) }
-  page = app.screen_after("")
+  page = screen_after(edit app, "")
   expect page.contains("You faint.") and page.contains("pepper  glowing")
-  expect app.screen_after("u") == page
+  expect screen_after(edit app, "u") == page
 }
 
 test "the log tells of each turn that's taken back, and of a repeated refusal once" {
@@ -788,9 +725,7 @@ test "the log tells of each turn that's taken back, and of a repeated refusal on
 
 // The words of the advice, which is the last line above the log, and their color.
 fn App.advice(self) -> (Text, Color) {
-  var session = ui.Session.new((80, 24)), browsing = copy self
-  frame = session.render((edit provider) => with ui.View = edit provider { show(edit browsing) })
-  run = frame.runs()[17][0]
+  run = styled_rows(self)[advice_row][0]
   ("{run.text.trim()}", run.style.color)
 }
 
@@ -798,10 +733,10 @@ test "the advice names a harmless bottle over one with frost, however many heart
   (last_sips, hearts) = each(("s4s4", 1), ("s3", 3))
   var app = app_after("ryryryooooooooooooooo.....jjjoog1s4s3s2m213m311{last_sips}")
   expect app.game.apprentice.hearts == hearts
-  expect app.screen_after("").contains(each("hourglass ×0", "grow+glow", "glow+frost"))
+  expect screen_after(edit app, "").contains(each("hourglass ×0", "grow+glow", "glow+frost"))
   expect app.advice() == ("Sip pepper+garlic when you're close.", good.color)
   if hearts == 1 {
-    expect app.screen_after("s1g1").contains("2/5 The Pickling Vaults")
+    expect screen_after(edit app, "s1g1").contains("2/5 The Pickling Vaults")
   }
 }
 
@@ -810,51 +745,48 @@ test "on her last heart she's warned of a sip that surely hurts, and can still t
   expect app.game.apprentice.hearts == 4
   expect app.advice() == ("Sip pepper+anise when you're close.", good.color)
 
-  expect app.screen_after("lllkllljls1s2").contains(each("♥·····", "shrink+heat"))
+  expect screen_after(edit app, "lllkllljls1s2").contains(each("♥·····", "shrink+heat"))
   expect app.advice() == ("Sipping pepper+anise will make you faint.", bad.color)
-  expect app.screen_after("s1").contains(each("You faint.", "hourglass ×2"))
+  expect screen_after(edit app, "s1").contains(each("You faint.", "hourglass ×2"))
 }
 
 test "the warning says may when the notebook doesn't know of the heat that's there" {
   var app = app_after("lhkkkhhkkkhklllp1klllj" + ".".repeat(23), expedition: 13)
-  expect app.screen_after("").contains(each("♥♥····", "shrink+?"))
+  expect screen_after(edit app, "").contains(each("♥♥····", "shrink+?"))
   expect app.advice() == ("Sip pepper+anise when you're close.", good.color)
 
-  expect app.screen_after(".").contains("♥·····")
+  expect screen_after(edit app, ".").contains("♥·····")
   expect app.advice() == ("Sipping pepper+anise may make you faint.", bad.color)
   expect app.game.lab.law.gives(Potion.of(:pepper, :anise), :heat)
 }
 
 const step_out = "Step out of the barrier first, or press g."
 
-// In expedition 196, these keys leave her inside the darkness on her last glowing dose.
-const into_the_darkness = "oooos1s1s1jllllkkkkkkklljjlllll"
-
 test "o is refused inside the darkness, and g still takes her down" {
   var app = app_after(into_the_darkness, expedition: 196)
-  before = app.above_log()
-  app.expect_refusal("o", step_out)
-  expect app.above_log() == before
-  expect app.screen_after("").contains(each("heavy+glow 8 ", "The way is open!"))
-  expect app.screen_after("g1").contains("2/5 The Pickling Vaults")
+  before = above_log(app)
+  expect_refusal(edit app, "o", step_out)
+  expect above_log(app) == before
+  expect screen_after(edit app, "").contains(each("heavy+glow 8 ", "The way is open!"))
+  expect screen_after(edit app, "g1").contains("2/5 The Pickling Vaults")
 }
 
 test "u looks past that refusal, and on the floor beyond the darkness o is as ever" {
   var app = app_after("{into_the_darkness}o", expedition: 196)
   expect app.expect_u_says(taken_back).contains("heavy+glow 9 ")
-  expect app.screen_after("lll").contains("heavy+glow 6 ")
-  app.expect_refusal("o", "There's nothing more to explore on this side.")
+  expect screen_after(edit app, "lll").contains("heavy+glow 6 ")
+  expect_refusal(edit app, "o", "There's nothing more to explore on this side.")
 }
 
 test "she's told to mix once a mix is sure, though she can't say which ingredient does what" {
   var app = app_after("ooooohooos1ooooooooooom111t3o", expedition: 302)
-  expect app.screen_after("")
+  expect screen_after(edit app, "")
     .contains(each("lemon   heaviness or shrinking", "anise   heaviness or shrinking"))
-  rows = app.menu_after("i").filter(line => line.contains("×"))
+  rows = bottle_rows_after(app, "i")
   expect rows.size == 4 and rows.all(row => row.words().last() == "?")
   expect app.advice() == ("You have the ingredients. Now mix them.", good.color)
 
-  _ = app.screen_after("m112")
+  _ = screen_after(edit app, "m112")
   expect app.advice().0 == "Sip lemon+anise when you're close."
 }
 
@@ -866,12 +798,9 @@ test "with an empty notebook she's told to try her bottles, whatever they'd real
 
 // The title in the top border of the menu that these keys leave open.
 fn App.title_after(self, keys: Str) -> Text {
-  border = @lines_after(keys)[1].char_list()[1..plan.width - 1]
+  border = lines_after(self, keys)[map_row].char_list()[1..plan.width - 1]
   "{border.filter(char => char != '─').map(char => "{char}").join("").trim()}"
 }
-
-// In expedition 55, these keys leave her with nine bottles, and `o` then finds a tenth.
-const nine_bottles = "ooohoohoohooog1s4s3s1g1oooooolooojjoololoog1s3m611s1g1ooohhh"
 
 test "a menu of ten bottles says which it's showing, and one of nine doesn't" {
   var app = app_after(nine_bottles, expedition: 55)
@@ -880,7 +809,7 @@ test "a menu of ten bottles says which it's showing, and one of nine doesn't" {
 
   expect app.title_after("s") == "Sip which? 1-9 of 10"
   expect app.title_after("sk") == "Sip which? 2-10 of 10"
-  expect app.menu_after("sk")[8].contains(each(" > ", "clove+lemon"))
+  expect menu_after(app, "sk")[8].contains(each(" > ", "clove+lemon"))
 }
 
 test "each menu counts just the bottles that it lists" {
@@ -888,7 +817,7 @@ test "each menu counts just the bottles that it lists" {
   expect app.title_after("i") == "Your satchel 1-9 of 10"
   expect app.title_after("m") == "Mix which? 1-9 of 10"
   expect app.title_after("m1") == "Mix lemon+garlic with which?"
-  expect app.menu_after("m1").count(line => line.contains("×")) == 3
+  expect bottle_rows_after(app, "m1").size == 3
 }
 
 // Scrolls through the menu that these keys open, if they do. The title has to own up to any
@@ -908,7 +837,7 @@ fn expect_menu_hides_nothing(take app: App, keys: Str) {
   }
 
   for selected in listed {
-    shown = app.menu_after("").filter(row => row.contains("×")).map(row => reader.potion_in(row))
+    shown = bottle_rows_after(app, "").map(row => reader.potion_in(row))
     first = listed.find(shown[0]) else panic("the menu shows a bottle that it doesn't list")
     expect shown == listed[first..].first_items(9) and shown.has(selected)
     expect app.title_after("")
