@@ -1,5 +1,5 @@
 import ./advice { advise }
-import ./apprentice { sip_turns }
+import ./apprentice { Hearts, sip_turns }
 import ./creature { stun_turns }
 import ./journey { travel }
 import ./narration
@@ -8,40 +8,124 @@ import ./plan { Plan, all_points, points_in }
 import ./player
 import ./solver
 
+pub const prize = Bottle { potion: Potion.of(:mint, :clove), doses: 2 }
+
+// A square on the middle row of the room.
+pub fn at(x: Int) -> Point { Point { x, y: 3 } }
+
 // A game in a bare room from x = 1 to 12. She stands at x = 2 on the middle row, and `row` lists
 // the bands that lie east of her. The stairs come right after those.
-fn in_room(row: [Tile] = [:floor, :floor, :floor, :floor, :floor, :floor, :floor, :floor]) -> Game {
+pub fn in_room(
+  row: [Tile] = [:floor, :floor, :floor, :floor, :floor, :floor, :floor, :floor],
+  needs: [Effect] = [],
+) -> Game {
   var game = Game.new(1), plan = Plan.solid()
   for point in points_in(1, 1, 12, 5) { plan.set(point, row.get(point.x - 3) else :floor) }
-  game.cellar = Cellar { plan, needs: [], entrance: at(2), stairs: at(3 + row.size) }
+  game.cellar = Cellar { plan, needs: copy needs, entrance: at(2), stairs: at(3 + row.size) }
   game.apprentice.at = at(2)
   game
 }
 
-fn at(x: Int) -> Point { Point { x, y: 3 } }
+// The room is all on her map, with the stairs at x = 11. A passage has only its middle row.
+pub fn mapped_room(is_passage: Bool = false) -> Game {
+  var game = in_room()
+  for point in all_points() {
+    if is_passage and point.y != 3 { game.cellar.plan.set(point, :wall) }
+  }
+
+  game.cellar.reveal_all()
+  game
+}
+
+pub fn beside(kind: FixtureKind) -> Game {
+  var game = in_room()
+  put_fixture(edit game, kind, at(3))
+  game
+}
+
+pub fn facing(species: Species, x: Int = 3) -> Game {
+  var game = in_room()
+  put_creature(edit game, species, at(x))
+  game
+}
+
+// She has just arrived in one of the expedition's cellars, drawn at random.
+pub fn in_any_cellar(seed: u64, edit rng: Rng) -> Game {
+  var game = Game.new(seed)
+  game.depth = rng.below(game.cellars.size)
+  game.enter_cellar()
+  game.look_around()
+  game
+}
+
+pub fn put_bottle(edit game: Game, point: Point) { game.cellar.bottles[point] = prize }
+
+pub fn put_fixture(edit game: Game, kind: FixtureKind, point: Point) {
+  game.cellar.fixtures[point] = Fixture.new(kind, prize)
+}
+
+pub fn put_creature(edit game: Game, species: Species, point: Point, stunned_turns: Size = 0) {
+  game.cellar.creatures.push(Creature { ..Creature.new(species, point), stunned_turns })
+}
+
+pub fn edit_cellar(edit game: Game, change: fn(edit Cellar)) { change(edit game.cellar) }
+
+pub fn put_her(edit game: Game, point: Point) { game.apprentice.at = point }
+
+// Puts her under these effects, as if a sip had this many turns left.
+pub fn put_under(edit game: Game, effects: [Effect], turns: Size) {
+  game.apprentice.effects = if turns == 0 { [] } else { copy effects }
+  game.apprentice.turns_left = if effects.is_empty() { 0 } else { turns }
+}
+
+pub fn set_hearts(edit game: Game, hearts: Hearts) { game.apprentice.hearts = hearts }
+
+pub fn drain_hourglass(edit game: Game) { game.hourglass_left = 0 }
+
+pub fn map_what_she_sees(edit game: Game) { game.look_around() }
 
 // Puts three doses in the satchel of the potion whose ingredients have these effects.
-fn Game.give(edit self, a: Effect, b: Effect) -> Potion {
-  potion = Potion.of(@lab.law.ingredient_with(a), @lab.law.ingredient_with(b))
-  @satchel.pick_up(Bottle { potion, doses: 3 })
+pub fn give(edit game: Game, a: Effect, b: Effect) -> Potion {
+  potion = Potion.of(game.lab.law.ingredient_with(a), game.lab.law.ingredient_with(b))
+  game.satchel.pick_up(Bottle { potion, doses: 3 })
   potion
 }
 
-fn Game.sip_new(edit self, a: Effect, b: Effect) {
-  potion = @give(a, b)
-  @act(:sip(potion))
+// Shows the notebook all that this potion does, and leaves her none of it.
+pub fn study(edit game: Game, a: Effect, b: Effect) {
+  potion = give(edit game, a, b)
+  while game.satchel.doses_of(potion) > 0 { _ = game.try_on(:apprentice, potion) }
 }
 
-fn Game.repeat(edit self, times: Int, action: Action) {
-  for _ in 0..times { @act(action) }
+pub fn sip_new(edit game: Game, a: Effect, b: Effect) {
+  potion = give(edit game, a, b)
+  game.act(:sip(potion))
+}
+
+pub fn splash_new(edit game: Game, a: Effect, b: Effect) {
+  potion = give(edit game, a, b)
+  game.act(:splash(potion))
+}
+
+pub fn pour_new(edit game: Game, a: Effect, b: Effect) {
+  potion = give(edit game, a, b)
+  game.act(:pour(potion))
+}
+
+pub fn repeat(edit game: Game, times: Int, action: Action) {
+  for _ in 0..times { game.act(action) }
+}
+
+pub fn act_unrefused(edit game: Game, action: Action) {
+  expect game.refusal(action) is none
+  game.act(action)
 }
 
 test "she picks up a bottle that she steps on" {
   var game = in_room()
-  bottle = Bottle { potion: Potion.of(:mint, :clove), doses: 2 }
-  game.cellar.bottles[at(3)] = bottle
+  put_bottle(edit game, at(3))
   game.act(:walk(:east))
-  expect game.satchel.bottles() == [bottle] and game.cellar.bottles.is_empty()
+  expect game.satchel.bottles() == [prize] and game.cellar.bottles.is_empty()
 }
 
 test "a refusal takes no time" {
@@ -54,8 +138,8 @@ test "a refusal takes no time" {
 
 test "a sip wears off" {
   var game = in_room()
-  game.sip_new(:floating, :gloom)
-  game.repeat(sip_turns - 2, :wait)
+  sip_new(edit game, :floating, :gloom)
+  repeat(edit game, sip_turns - 2, :wait)
   expect game.apprentice.effects == [:floating, :gloom]
   game.act(:wait)
   expect game.apprentice.effects.is_empty() and game.news == [:wore_off]
@@ -63,9 +147,9 @@ test "a sip wears off" {
 
 test "a sip doesn't wear off over a chasm" {
   var game = in_room([:chasm, :floor])
-  game.sip_new(:floating, :gloom)
+  sip_new(edit game, :floating, :gloom)
   game.act(:walk(:east))
-  game.repeat(2 * sip_turns, :wait)
+  repeat(edit game, 2 * sip_turns, :wait)
   expect game.apprentice.is_under(:floating)
   game.act(:walk(:east))
   expect game.apprentice.effects.is_empty()
@@ -73,140 +157,115 @@ test "a sip doesn't wear off over a chasm" {
 
 test "two barriers need both effects from one bottle" {
   var game = in_room([:chasm, :crack])
-  game.sip_new(:shrinking, :gloom)
-  game.sip_new(:floating, :gloom)
-  game.repeat(2, :walk(:east))
+  sip_new(edit game, :shrinking, :gloom)
+  sip_new(edit game, :floating, :gloom)
+  repeat(edit game, 2, :walk(:east))
   expect game.news == [:refused(:blocked(:crack))]
-  game.sip_new(:shrinking, :gloom)
+  sip_new(edit game, :shrinking, :gloom)
   expect game.news == [:refused(:inside_barrier)]
 
   game.act(:walk(:west))
-  game.sip_new(:floating, :shrinking)
-  game.repeat(3, :walk(:east))
+  sip_new(edit game, :floating, :shrinking)
+  repeat(edit game, 3, :walk(:east))
   expect game.depth == 1 and game.apprentice.at == game.cellars[1].entrance
 }
 
 test "heat and frost each cost a heart, unless they cancel" {
   var game = in_room()
-  game.sip_new(:heat, :frost)
+  sip_new(edit game, :heat, :frost)
   expect game.apprentice.hearts == max_hearts
-  game.sip_new(each(:heat, :frost), :growth)
+  sip_new(edit game, each(:heat, :frost), :growth)
   expect game.apprentice.hearts == max_hearts - 1
 }
 
 test "the stairs give back two hearts" {
   var game = in_room([])
-  game.apprentice.hearts = 1
+  set_hearts(edit game, 1)
   game.act(:walk(:east))
   expect game.apprentice.hearts == 3
 }
 
 test "mixing frees an ingredient that was canceled" {
   var game = in_room([:chasm])
-  (dud, other) = (game.give(:floating, :heaviness), game.give(:growth, :gloom))
+  (dud, other) = (give(edit game, :floating, :heaviness), give(edit game, :growth, :gloom))
   game.act(:mix(dud, other, each(Pairing.all)))
   [:mixed(first, second)] = game.news else panic("nothing was mixed")
   expect game.lab.notebook.observations.is_empty()
 
   game.act(:sip(if first.has(game.lab.law.ingredient_with(:floating)) { first } else { second }))
-  game.repeat(2, :walk(:east))
+  repeat(edit game, 2, :walk(:east))
   expect game.depth == 1
 }
 
 test "a mix needs two potions that she has, with nothing in common" {
   var game = in_room()
-  (a, b) = (game.give(:floating, :heat), game.give(:glowing, :heat))
+  (a, b) = (give(edit game, :floating, :heat), give(edit game, :glowing, :heat))
   expect game.refusal(:mix(a, each(a, b), :straight)) == :too_alike
 
   missing = Potion.of(game.lab.law.ingredient_with(:growth), game.lab.law.ingredient_with(:gloom))
   expect game.refusal(each(:mix(a, missing, :straight), :mix(missing, a, :straight))) == :no_dose
 }
 
-const prize = Bottle { potion: Potion.of(:mint, :clove), doses: 2 }
-
-fn beside(kind: FixtureKind) -> Game {
-  var game = in_room()
-  game.cellar.fixtures[at(3)] = Fixture.new(kind, prize)
-  game
-}
-
-fn Game.pour_new(edit self, a: Effect, b: Effect) {
-  potion = @give(a, b)
-  @act(:pour(potion))
-}
-
 test "a pour needs an object, and shows only that object's traits" {
   var game = beside(:lantern)
-  game.pour_new(:floating, :frost)
+  pour_new(edit game, :floating, :frost)
   expect game.trials[0].observation.seen == [:frost] and game.apprentice.hearts == max_hearts
 
   game.act(:walk(:west))
-  game.pour_new(:floating, :frost)
+  pour_new(edit game, :floating, :frost)
   expect game.news == [:refused(:nothing_to_pour_on)] and game.satchel.doses_used == 1
 }
 
 test "heat warms the stew, once" {
   var game = beside(:cauldron)
-  game.apprentice.hearts = 1
-  game.pour_new(:heat, :frost)
+  set_hearts(edit game, 1)
+  pour_new(edit game, :heat, :frost)
   expect game.apprentice.hearts == 1
-  for _ in 0..2 { game.pour_new(:heat, :gloom) }
+  for _ in 0..2 { pour_new(edit game, :heat, :gloom) }
   expect game.apprentice.hearts == 4
 }
 
 test "a lit lantern shows what she can't see from here" {
   var game = beside(:lantern)
-  game.pour_new(each(:heat, :glowing), :growth)
+  pour_new(edit game, each(:heat, :glowing), :growth)
   expect game.cellar.explored.has(at(12))
 }
 
 test "a change of size opens the strongbox, once" {
   var game = beside(:strongbox)
-  for _ in 0..2 { game.pour_new(:growth, :gloom) }
+  for _ in 0..2 { pour_new(edit game, :growth, :gloom) }
   expect game.satchel.doses_found == 3 + 3 + prize.doses
-}
-
-fn facing(species: Species, x: Int = 3) -> Game {
-  var game = in_room()
-  game.cellar.creatures.push(Creature.new(species, at(x)))
-  game
-}
-
-fn Game.splash_new(edit self, a: Effect, b: Effect) {
-  potion = @give(a, b)
-  @act(:splash(potion))
 }
 
 test "a creature hunts her down, unless she's wrapped in gloom" {
   var game = facing(:mop, 7), hidden = facing(:mop, 7)
-  game.hourglass_left = 0
-  game.repeat(sip_turns - 2, :wait)
+  drain_hourglass(edit game)
+  repeat(edit game, sip_turns - 2, :wait)
   expect game.apprentice.hearts == 0 and game.ending == :lost
 
-  hidden.sip_new(:gloom, :growth)
-  hidden.repeat(sip_turns - 2, :wait)
+  sip_new(edit hidden, :gloom, :growth)
+  repeat(edit hidden, sip_turns - 2, :wait)
   expect hidden.apprentice.hearts == max_hearts
 }
 
 test "a splash hits the nearest creature, and shows only that creature's traits" {
   var game = facing(:mop, 6)
-  game.cellar.creatures.push(Creature.new(:bookbat, at(4)))
-  game.splash_new(:floating, :shrinking)
+  put_creature(edit game, :bookbat, at(4))
+  splash_new(edit game, :floating, :shrinking)
   expect game.trials[0].observation.seen == [:floating]
   expect game.cellar.creatures.map(creature => creature.species) == [:mop]
 }
 
 // The teapot, at x = 1, was generated first. Either would float away.
 fn between(teapot_turns: Size, mop_turns: Size, mop_x: Int = 3) -> Game {
-  var game = facing(:teapot, 1)
-  game.cellar.creatures.push(Creature.new(:mop, at(mop_x)))
-  game.cellar.creatures[0].stunned_turns = teapot_turns
-  game.cellar.creatures[1].stunned_turns = mop_turns
+  var game = in_room()
+  put_creature(edit game, :teapot, at(1), teapot_turns)
+  put_creature(edit game, :mop, at(mop_x), mop_turns)
   game
 }
 
 fn expect_splash_hits(take game: Game, species: Species) {
-  game.splash_new(:floating, :gloom)
+  splash_new(edit game, :floating, :gloom)
   expect game.trials[0].subject == :creature(species)
   expect game.cellar.creatures.size == 1 and game.cellar.creatures[0].species != species
 }
@@ -228,33 +287,34 @@ test "a splash hits a stopped creature that's nearer than one that's awake" {
 
 test "a splash needs a creature in sight" {
   var game = facing(:mop, 12)
-  game.splash_new(:floating, :shrinking)
+  splash_new(edit game, :floating, :shrinking)
   expect game.news == [:refused(:nothing_to_splash)] and game.satchel.doses_used == 0
 }
 
 test "a frozen creature stays still, and then thaws" {
   var game = facing(:teapot)
-  game.splash_new(:frost, :glowing)
-  game.repeat(stun_turns - 1, :wait)
+  splash_new(edit game, :frost, :glowing)
+  repeat(edit game, stun_turns - 1, :wait)
   expect game.apprentice.hearts == max_hearts and game.cellar.creatures[0].at == at(3)
-  game.repeat(10, :wait)
+  repeat(edit game, 10, :wait)
   expect game.apprentice.hearts < max_hearts
 }
 
 test "a frozen creature doesn't thaw early because she's heavy" {
   var game = in_room()
-  game.sip_new(:heaviness, :growth)
-  game.cellar.creatures.push(Creature.new(:teapot, at(3)))
-  game.splash_new(:frost, :glowing)
-  game.repeat(stun_turns - 1, :wait)
+  sip_new(edit game, :heaviness, :growth)
+  put_creature(edit game, :teapot, at(3))
+  splash_new(edit game, :frost, :glowing)
+  repeat(edit game, stun_turns - 1, :wait)
   expect game.apprentice.is_under(:heaviness) and game.apprentice.hearts == max_hearts
   expect game.hourglass_left == hourglass_turns
 }
 
 test "a creature is stopped for just 20 turns, whatever she's under" {
   var game = facing(:mop, 6)
-  game.apprentice.drink([each(Effect.all)])
-  game.cellar.creatures[0].undergo([each(:heaviness, :glowing, :gloom, :frost)])
+  put_under(edit game, [each(Effect.all)], sip_turns)
+  stopper = each(Effect.heaviness, Effect.glowing, Effect.gloom, Effect.frost)
+  edit_cellar(edit game, (edit cellar) => cellar.creatures[0].undergo([stopper]))
   for _ in 0..20 {
     expect game.cellar.creatures[0].stunned_turns > 0
     game.act(:wait)
@@ -266,11 +326,11 @@ test "a creature is stopped for just 20 turns, whatever she's under" {
 
 test "growth makes a creature worse, unless it's driven off too" {
   var game = facing(:cheese, 6)
-  game.splash_new(:growth, :gloom)
+  splash_new(edit game, :growth, :gloom)
   expect game.cellar.creatures[0].bite() == 2 and game.cellar.creatures[0].health == 5
 
   game = facing(:mop)
-  game.splash_new(:floating, :growth)
+  splash_new(edit game, :floating, :growth)
   expect game.cellar.creatures.is_empty()
 }
 
@@ -279,22 +339,22 @@ test "walking into a creature swats it, or slips past it if she's small" {
   game.act(:walk(:east))
   expect game.cellar.creatures[0].health == 3 and game.apprentice.at == at(2)
 
-  game.sip_new(:shrinking, :glowing)
+  sip_new(edit game, :shrinking, :glowing)
   game.act(:walk(:east))
   expect game.cellar.creatures[0].at == at(2) and game.apprentice.at == at(3)
 
-  game.sip_new(:growth, :glowing)
+  sip_new(edit game, :growth, :glowing)
   game.act(:walk(:west))
   expect game.cellar.creatures.is_empty()
 }
 
 test "the hourglass puts back the doses and the cellar, but the notebook remembers" {
   var game = in_room([])
-  potion = game.give(:heat, :growth)
+  potion = give(edit game, :heat, :growth)
   game.act(:walk(:east))
   arrival = game
 
-  game.repeat(2, :sip(potion))
+  repeat(edit game, 2, :sip(potion))
   game.cellar.bottles.clear()
   game.act(:turn_hourglass)
   expect game.satchel == arrival.satchel and game.cellar.bottles == arrival.cellar.bottles
@@ -304,20 +364,20 @@ test "the hourglass puts back the doses and the cellar, but the notebook remembe
 
 test "the hourglass turns three times" {
   var game = in_room()
-  game.repeat(3, :turn_hourglass)
+  repeat(edit game, 3, :turn_hourglass)
   expect game.news == [:went_back] and game.refusal(:turn_hourglass) == :no_sand
 }
 
 test "fainting turns the hourglass, and ends the expedition if it can't" {
   var game = in_room()
   for left in [2, 1, 0] {
-    game.apprentice.hearts = 1
-    game.sip_new(:heat, :growth)
+    set_hearts(edit game, 1)
+    sip_new(edit game, :heat, :growth)
     expect game.hourglass_left == left and game.apprentice.hearts == max_hearts
   }
 
-  game.apprentice.hearts = 1
-  game.sip_new(:heat, :growth)
+  set_hearts(edit game, 1)
+  sip_new(edit game, :heat, :growth)
   expect game.ending == :lost and game.refusal(:wait) == :expedition_over
 }
 
@@ -327,19 +387,14 @@ test "the last stairs lead home, but not without the wine" {
   game.cellar.wine = at(1)
   expect game.refusal(:walk(:east)) == :forgot_wine
   game.act(:walk(:west))
-  game.repeat(2, :walk(:east))
+  repeat(edit game, 2, :walk(:east))
   expect game.ending == :won
-}
-
-fn Game.act_unrefused(edit self, action: Action) {
-  expect @refusal(action) is none
-  @act(action)
 }
 
 fn Game.go_to(edit self, goal: Point) {
   depth = @depth
   while @apprentice.at != goal and @depth == depth {
-    @act_unrefused(:walk(player.direction_to(self, goal)))
+    act_unrefused(edit self, :walk(player.direction_to(self, goal)))
   }
 }
 
@@ -351,7 +406,7 @@ fn Game.finish_cellar(edit self) {
 
   @go_to(player.brink(self))
   actions = solver.way_through(@satchel, @lab.law, cellar.needs, 2) else panic("it can't be solved")
-  for action in actions { @act_unrefused(action) }
+  for action in actions { act_unrefused(edit self, action) }
 
   if cellar.wine is some(wine) { @go_to(wine) }
   @go_to(cellar.stairs)
@@ -364,17 +419,11 @@ test "each cellar can be played to its end with nothing but its own bottles" (se
 
     // This is the worst that she can arrive with: no doses, and one heart plus the stairs' two.
     game.satchel = Satchel.new()
-    game.apprentice.hearts = 3
+    set_hearts(edit game, 3)
     game.finish_cellar()
   }
 
   expect game.ending == :won and game.hourglass_left == hourglass_turns
-}
-
-// Puts her under these effects, as if a sip had this many turns left.
-fn Game.put_under(edit self, effects: [Effect], turns: Size) {
-  @apprentice.effects = if turns == 0 { [] } else { copy effects }
-  @apprentice.turns_left = if effects.is_empty() { 0 } else { turns }
 }
 
 test "along any row of barriers, the way is open just when walking on gets her there" {
@@ -383,7 +432,7 @@ test "along any row of barriers, the way is open just when walking on gets her t
   for effects in [[Effect.floating, :heat], [Effect.floating, :shrinking]] {
     for turns in 0..=5 {
       var walker = copy game
-      walker.put_under(effects, turns)
+      put_under(edit walker, effects, turns)
       var advice = List<Bool>()
       for _ in 0..5 {
         advice.push(advise(walker) is :go)
@@ -398,17 +447,11 @@ test "along any row of barriers, the way is open just when walking on gets her t
 // The chasm is four steps away through the cauldron, and five around it.
 test "the way around an object takes a step more" {
   var game = in_room([:floor, :floor, :floor, :chasm])
-  game.cellar.fixtures[at(4)] = Fixture.new(:cauldron, prize)
-  game.put_under([:floating], 4)
+  put_fixture(edit game, :cauldron, at(4))
+  put_under(edit game, [:floating], 4)
   expect advise(game) != :go
-  game.put_under([:floating], 5)
+  put_under(edit game, [:floating], 5)
   expect advise(game) == :go
-}
-
-// Shows the notebook all that this potion does, and leaves her none of it.
-fn Game.study(edit self, a: Effect, b: Effect) {
-  potion = @give(a, b)
-  while @satchel.doses_of(potion) > 0 { _ = @try_on(:apprentice, potion) }
 }
 
 // She can't tell growth from frost, so each of those only might hurt.
@@ -420,54 +463,53 @@ test "the advice names the bottle that the notebook finds safest, and the older 
     ([Effect.growth, :heat, :frost], Effect.growth, Verdict.possible),
   )
 
-  var game = in_room([:darkness])
-  game.cellar.needs = [:glowing]
-  for partner in [Effect.gloom, :heat, :floating, :shrinking] { game.study(:glowing, partner) }
-  for partner in partners { _ = game.give(:glowing, partner) }
-  named = game.give(:glowing, safest)
+  var game = in_room([:darkness], needs: [:glowing])
+  for partner in [Effect.gloom, :heat, :floating, :shrinking] {
+    study(edit game, :glowing, partner)
+  }
+
+  for partner in partners { _ = give(edit game, :glowing, partner) }
+  named = give(edit game, :glowing, safest)
 
   for hearts in 1..=max_hearts {
-    game.apprentice.hearts = hearts
+    set_hearts(edit game, hearts)
     expect advise(game) == :sip(named, if hearts == 1 { faints } else { :ruled_out })
   }
 }
 
 test "a sip will make her faint even if she can't tell whether it has heat or frost" {
-  var game = in_room([:darkness])
-  game.cellar.needs = [:glowing]
+  var game = in_room([:darkness], needs: [:glowing])
   for partner in [Effect.gloom, :floating, :heaviness, :shrinking, :growth] {
-    game.study(:glowing, partner)
+    study(edit game, :glowing, partner)
   }
 
-  older = game.give(:glowing, :frost)
-  _ = game.give(:glowing, :heat)
-  game.apprentice.hearts = 1
+  older = give(edit game, :glowing, :frost)
+  _ = give(edit game, :glowing, :heat)
+  set_hearts(edit game, 1)
   expect game.lab.notebook.forecast(older, :possible) == [:heat, :frost]
   expect advise(game) == :sip(older, :certain)
 }
 
 test "she's told to mix when she knows the ingredients, even if it takes two mixes" {
-  var game = in_room([:darkness, :chasm])
-  game.cellar.needs = [:glowing, :floating]
-  for needed in [Effect.glowing, :floating] { game.study(needed, :growth) }
-  for needed in [Effect.glowing, :floating] { _ = game.give(needed, :growth) }
+  var game = in_room([:darkness, :chasm], needs: [:glowing, :floating])
+  for needed in [Effect.glowing, :floating] { study(edit game, needed, :growth) }
+  for needed in [Effect.glowing, :floating] { _ = give(edit game, needed, :growth) }
   expect advise(game) == :cannot_mix
 
-  _ = game.give(:heat, :gloom)
+  _ = give(edit game, :heat, :gloom)
   expect solver.way_through(game.satchel, game.lab.law, game.cellar.needs, 1) is none
   expect advise(game) == :mix
 }
 
 // She can't tell glowing from floating, but together they'd do.
 test "the makings of a sure potion count only if their bottles will mix" {
-  var game = in_room([:darkness, :chasm])
-  game.cellar.needs = [:glowing, :floating]
-  game.study(:glowing, :floating)
-  _ = game.give(:glowing, :growth)
-  _ = game.give(:floating, :growth)
+  var game = in_room([:darkness, :chasm], needs: [:glowing, :floating])
+  study(edit game, :glowing, :floating)
+  _ = give(edit game, :glowing, :growth)
+  _ = give(edit game, :floating, :growth)
   expect advise(game) == :experiment
 
-  _ = game.give(:floating, :heat)
+  _ = give(edit game, :floating, :heat)
   expect advise(game) == :mix
 }
 
@@ -484,7 +526,7 @@ fn Game.gets_to(edit self, goal: Point) -> Bool {
   while @apprentice.at != goal and @depth == depth {
     if not @cellar.plan.tile(goal).admits(@apprentice.effects) { return false }
     if not player.distances_to(self, goal).has(@apprentice.at) { return false }
-    @act_unrefused(:walk(player.direction_to(self, goal)))
+    act_unrefused(edit self, :walk(player.direction_to(self, goal)))
   }
 
   true
@@ -492,9 +534,8 @@ fn Game.gets_to(edit self, goal: Point) -> Bool {
 
 // She starts anywhere, but often beside an object, and her sip has a turn too few or just enough.
 test "in any cellar, the way is open just when she can really walk it" (seed: u64) {
-  var game = Game.new(seed), rng = random.new(seed)
-  game.depth = rng.below(game.cellars.size)
-  game.enter_cellar()
+  var rng = random.new(seed)
+  var game = in_any_cellar(seed, edit rng)
   cellar = game.cellar
 
   spots = if rng.chance(0.5) {
@@ -503,34 +544,19 @@ test "in any cellar, the way is open just when she can really walk it" (seed: u6
     all_points()
   }
 
-  game.put_under(cellar.needs, sip_turns)
+  put_under(edit game, cellar.needs, sip_turns)
   reach = player.distances_to(game, cellar.entrance)
-  game.apprentice.at = rng.choice(spots.filter(spot => reach.has(spot))) else panic("no room")
+  put_her(edit game, rng.choice(spots.filter(spot => reach.has(spot))) else panic("no room"))
   (barrier, steps) = game.nearest_barrier() else panic("no barrier")
-  game.put_under(cellar.needs, if steps == 0 { 1 } else { steps - each(0, 1) })
+  put_under(edit game, cellar.needs, if steps == 0 { 1 } else { steps - each(0, 1) })
   is_open = advise(game) is :go
 
-  game.cellar.creatures.clear()
+  edit_cellar(edit game, (edit emptied) => emptied.creatures.clear())
   is_across = distances(cellar.stairs, point => cellar.is_walkable(point)).has(game.apprentice.at)
   arrives = (is_across or game.gets_to(barrier))
     and game.gets_to(cellar.wine else game.apprentice.at)
     and game.gets_to(cellar.stairs)
   expect is_open == arrives
-}
-
-// The room is all on her map, with the stairs at x = 11. A passage has only its middle row.
-fn mapped_room(is_passage: Bool = false) -> Game {
-  var game = in_room()
-  for point in all_points() {
-    if is_passage and point.y != 3 { game.cellar.plan.set(point, :wall) }
-  }
-
-  game.cellar.reveal_all()
-  game
-}
-
-fn Game.add_mop(edit self, point: Point, stunned_turns: Size = 0) {
-  @cellar.creatures.push(Creature { ..Creature.new(:mop, point), stunned_turns })
 }
 
 fn east(steps: Int) -> List<Direction> { List.filled(steps, Direction.east) }
@@ -543,16 +569,16 @@ test "a journey to the stairs takes her down them, and no further" {
 
 test "a journey stops at a find, and when her sip wears off" {
   var game = mapped_room()
-  game.cellar.bottles[at(4)] = prize
-  game.put_under([:floating], 5)
+  put_bottle(edit game, at(4))
+  put_under(edit game, [:floating], 5)
   expect travel(edit game, :go_to(:stairs)) == east(2) and game.news == [:found(prize)]
   expect travel(edit game, :go_to(:stairs)) == east(3) and game.news == [:wore_off]
 }
 
 test "a journey stops beside a stopped creature that's in the way, even if she's tiny" {
   var game = mapped_room(is_passage: true)
-  game.add_mop(at(6), stunned_turns: 10)
-  if each(false, true) { game.put_under([:shrinking], sip_turns) }
+  put_creature(edit game, :mop, at(6), stunned_turns: 10)
+  if each(false, true) { put_under(edit game, [:shrinking], sip_turns) }
   expect travel(edit game, :go_to(:stairs)) == east(3)
 
   expect travel(edit game, :go_to(:stairs)) fails :blocked_by(:mop)
@@ -564,40 +590,40 @@ test "a journey stops beside a stopped creature that's in the way, even if she's
 test "a journey passes a stopped creature beside its way, but stops when that wakes" {
   var game = mapped_room()
   (turns, steps) = each((stun_turns, 9), (4, 4))
-  game.add_mop(at(2).toward(:north), turns)
+  put_creature(edit game, :mop, at(2).toward(:north), turns)
   expect travel(edit game, :go_to(:stairs)) == east(steps)
 }
 
 test "an awake creature at a corner allows one step, and one that's beside her allows none" {
   var game = mapped_room(), cornered = mapped_room()
-  game.add_mop(at(1).toward(:north))
+  put_creature(edit game, :mop, at(1).toward(:north))
   expect travel(edit game, :go_to(:stairs)) == east(1)
 
-  cornered.add_mop(at(2).toward(each(Direction.all)))
+  put_creature(edit cornered, :mop, at(2).toward(each(Direction.all)))
   expect travel(edit cornered, :go_to(:stairs)) fails :threatened_by(:mop)
   expect cornered.turn == 0
 }
 
 test "she takes only one step, even if it leaves the creature out of sight" {
   var game = mapped_room(is_passage: true)
-  game.apprentice.at = at(4)
-  game.put_under([:gloom], sip_turns)
-  game.add_mop(at(1))
-  game.cellar.fixtures[at(2)] = Fixture.new(:cauldron, prize)  // This pens it in.
+  put_her(edit game, at(4))
+  put_under(edit game, [:gloom], sip_turns)
+  put_creature(edit game, :mop, at(1))
+  put_fixture(edit game, :cauldron, at(2))  // This pens it in.
   expect travel(edit game, :go_to(:stairs)) == east(1) and game.splash_target() is none
   expect travel(edit game, :go_to(:stairs)) == east(6)
 }
 
 test "however dim her sight, it reaches the squares beside her" {
   var game = in_room([each(Tile.all)])
-  game.put_under([each(Effect.all)], sip_turns)
+  put_under(edit game, [each(Effect.all)], sip_turns)
   expect game.in_sight().has(at(2).toward(each(Direction.all)))
 }
 
 test "exploring goes on from one edge of her map to the next, and ends without a word" {
   var game = in_room([:floor, :floor, :floor, :floor, :floor, :floor, :floor, :floor, :floor])
-  game.put_under([:gloom], 99)
-  game.look_around()
+  put_under(edit game, [:gloom], 99)
+  map_what_she_sees(edit game)
   expect travel(edit game, :explore).size > 9 and game.news.is_empty() and game.depth == 0
   expect points_in(1, 1, 12, 5).all(point => game.cellar.explored.has(point))
   expect travel(edit game, :explore) fails :nothing_to_explore
@@ -606,11 +632,11 @@ test "exploring goes on from one edge of her map to the next, and ends without a
 test "exploring is refused in any barrier, before its other refusals, and going to a place isn't" {
   barrier = each(Tile.chasm, Tile.crack, Tile.darkness)
   var game = mapped_room()
-  game.cellar.plan.set(at(2), barrier)
-  game.put_under([barrier.needs else panic("it's a barrier")], sip_turns)
+  edit_cellar(edit game, (edit cellar) => cellar.plan.set(at(2), barrier))
+  put_under(edit game, [barrier.needs else panic("it's a barrier")], sip_turns)
   (has_bottle, has_mop) = (each(false, true), each(false, true))
-  if has_bottle { game.cellar.bottles[at(1)] = prize }
-  if has_mop { game.add_mop(at(3)) }
+  if has_bottle { put_bottle(edit game, at(1)) }
+  if has_mop { put_creature(edit game, :mop, at(3)) }
 
   expect travel(edit game, :explore) fails :inside_barrier
   expect game.turn == 0
@@ -636,10 +662,8 @@ fn Game.scramble_unseen(edit self, edit rng: Rng) {
 }
 
 test "her chart is the same whatever lies off her map" (seed: u64) {
-  var game = Game.new(seed), rng = random.new(seed)
-  game.depth = rng.below(game.cellars.size)
-  game.enter_cellar()
-  game.look_around()
+  var rng = random.new(seed)
+  var game = in_any_cellar(seed, edit rng)
   for _ in 0..rng.below(6) {
     _ = travel(edit game, :explore) catch _ { break }
   }
@@ -674,7 +698,7 @@ fn expect_not_taken_back(before: Game, reason: Refusal) {
 
 test "a step, a swat, a wait, a mix and a turn of the hourglass can each be taken back" {
   var game = facing(:mop)
-  (a, b) = (game.give(:heat, :frost), game.give(:floating, :gloom))
+  (a, b) = (give(edit game, :heat, :frost), give(edit game, :floating, :gloom))
   game.cellar.bottles[at(1)] = Bottle { potion: a, doses: 2 }
   expect_taken_back(
     game,
@@ -684,7 +708,7 @@ test "a step, a swat, a wait, a mix and a turn of the hourglass can each be take
 
 test "taking back the stairs restores what the hourglass goes back to" {
   var game = in_room([])
-  _ = game.give(:heat, :growth)
+  _ = give(edit game, :heat, :growth)
   expect_taken_back(game, :walk(:east))
 }
 
@@ -701,9 +725,9 @@ test "a refused action isn't a turn to take back" {
 
 test "a sip, a splash or a pour isn't taken back, and nor is the turn before it" {
   var game = beside(:lantern)
-  game.cellar.creatures.push(Creature.new(:mop, at(1)))
+  put_creature(edit game, :mop, at(1))
   game.act(:wait)
-  potion = game.give(:floating, :gloom)
+  potion = give(edit game, :floating, :gloom)
   game.act(each(:sip(potion), :splash(potion), :pour(potion)))
   expect game.trials.size == 1
   expect_not_taken_back(game, :trial_is_final)
@@ -712,8 +736,8 @@ test "a sip, a splash or a pour isn't taken back, and nor is the turn before it"
 
 test "a sip that makes her faint isn't taken back" {
   var game = in_room()
-  game.apprentice.hearts = 1
-  game.sip_new(:heat, :growth)
+  set_hearts(edit game, 1)
+  sip_new(edit game, :heat, :growth)
   expect game.news.has(:fainted)
   expect_not_taken_back(game, :trial_is_final)
 }
@@ -722,7 +746,7 @@ test "a turn that wins or loses the expedition isn't taken back" {
   var won = in_room([]), lost = facing(:mop)
   won.depth = won.cellars.size - 1
   won.act(:walk(:east))
-  lost.hourglass_left = 0
+  drain_hourglass(edit lost)
   while lost.ending is none { lost.act(:wait) }
   expect won.ending == :won and lost.ending == :lost
   expect_not_taken_back(each(won, lost), :expedition_over)
@@ -730,8 +754,8 @@ test "a turn that wins or loses the expedition isn't taken back" {
 
 test "taking back a journey takes back just its last step" {
   var game = in_room()
-  game.cellar.bottles[at(6)] = Bottle { potion: Potion.of(:mint, :clove), doses: 2 }
-  game.look_around()
+  put_bottle(edit game, at(6))
+  map_what_she_sees(edit game)
   expect travel(edit game, :explore).size == 4
   game.take_back()
   expect game.apprentice.at == at(5) and game.turn == 3 and game.cellar.bottles.has(at(6))
