@@ -1,8 +1,24 @@
+// The advice, in the order in which `advise` weighs it.
 import random { Rng }
+import extra/tui { Color }
 import ./app { App }
+import ./apprentice { max_hearts, sip_turns }
+import ./game {
+  act_unrefused, at, edit_cellar, give, in_any_cellar, in_room, put_fixture, put_her, put_under,
+  set_hearts, study,
+}
+import ./openings { to_the_darkness }
+import ./plan { Tile, all_points, distances }
 import ./player
-import ./potion { Pairing }
+import ./screens { advice_row, app_after, bottle_rows_after, screen_after, styled_rows }
 import ./solver
+import ./styles { bad, good }
+
+// The words of the advice, which is the last line above the log, and their color.
+fn advice_shown(app: App) -> (Text, Color) {
+  run = styled_rows(app)[advice_row][0]
+  ("{run.text.trim()}", run.style.color)
+}
 
 test "the advice follows her from an empty satchel to the stairs, and to running out" {
   var app = App.new(1)
@@ -25,6 +41,228 @@ test "the advice follows her from an empty satchel to the stairs, and to running
   for potion in [key.potion, key.potion, spare.potion] { game.act(:sip(potion)) }
   expect advise(game) == :strongbox
 }
+
+// The way is open.
+
+test "along any row of barriers, the way is open just when walking on gets her there" {
+  bands = [Tile.floor, Tile.chasm, Tile.crack]
+  var game = in_room([each(bands), each(bands), each(bands), each(bands)])
+  for effects in [[Effect.floating, :heat], [Effect.floating, :shrinking]] {
+    for turns in 0..=5 {
+      var walker = copy game
+      put_under(edit walker, effects, turns)
+      var advice = List<Bool>()
+      for _ in 0..5 {
+        advice.push(advise(walker) is :go)
+        walker.act(:walk(:east))
+      }
+
+      expect advice.all(is_open => is_open == (walker.depth == 1))
+    }
+  }
+}
+
+// The chasm is four steps away through the cauldron, and five around it.
+test "the way around an object takes a step more" {
+  var game = in_room([:floor, :floor, :floor, :chasm])
+  put_fixture(edit game, :cauldron, at(4))
+  put_under(edit game, [:floating], 4)
+  expect advise(game) != :go
+  put_under(edit game, [:floating], 5)
+  expect advise(game) == :go
+}
+
+// The barrier that's the fewest steps from her, and how many those are.
+fn Game.nearest_barrier(self) -> (Point, Int)? {
+  steps = player.distances_to(self, @apprentice.at)
+  nearest = try steps.keys().first_where(point => @cellar.plan.tile(point).needs is not none)
+  (nearest, steps[nearest])
+}
+
+// Really walks to the goal, and returns false if a barrier turns her back.
+fn Game.gets_to(edit self, goal: Point) -> Bool {
+  depth = @depth
+  while @apprentice.at != goal and @depth == depth {
+    if not @cellar.plan.tile(goal).admits(@apprentice.effects) { return false }
+    if not player.distances_to(self, goal).has(@apprentice.at) { return false }
+    act_unrefused(edit self, :walk(player.direction_to(self, goal)))
+  }
+
+  true
+}
+
+// She starts anywhere, but often beside an object, and her sip has a turn too few or just enough.
+test "in any cellar, the way is open just when she can really walk it" (seed: u64) {
+  var rng = random.new(seed)
+  var game = in_any_cellar(seed, edit rng)
+  cellar = game.cellar
+
+  spots = if rng.chance(0.5) {
+    cellar.fixtures.keys().flat_map(at => at.surroundings())
+  } else {
+    all_points()
+  }
+
+  put_under(edit game, cellar.needs, sip_turns)
+  reach = player.distances_to(game, cellar.entrance)
+  put_her(edit game, rng.choice(spots.filter(spot => reach.has(spot))) else panic("no room"))
+  (barrier, steps) = game.nearest_barrier() else panic("no barrier")
+  put_under(edit game, cellar.needs, if steps == 0 { 1 } else { steps - each(0, 1) })
+  is_open = advise(game) is :go
+
+  edit_cellar(edit game, (edit emptied) => emptied.creatures.clear())
+  is_across = distances(cellar.stairs, point => cellar.is_walkable(point)).has(game.apprentice.at)
+  arrives = (is_across or game.gets_to(barrier))
+    and game.gets_to(cellar.wine else game.apprentice.at)
+    and game.gets_to(cellar.stairs)
+  expect is_open == arrives
+}
+
+test "the way isn't open when the sip would wear off before the crack" {
+  var app = App.new(13)
+  text = screen_after(edit app, "ls1hkkkhhkkkhks1")
+  expect text.contains(each("shrink+heat 29", "Sip pepper+anise when you're close."))
+}
+
+test "the way is open with a turn for each step into the darkness, and stays open beyond it" {
+  var app = App.new(1)
+  expect screen_after(edit app, to_the_darkness).contains("heavy+glow 29")
+  text = screen_after(edit app, ".".repeat(26) + "l")
+  expect text.contains("heavy+glow 2 ") and text.contains("The way is open!")
+
+  for key in "hh...hhhh".chars {
+    expect screen_after(edit app, "{key}").contains("The way is open!")
+  }
+
+  expect app.game.apprentice.effects.is_empty() and app.game.depth == 0
+}
+
+test "the way isn't open with one turn too few" {
+  var app = App.new(1)
+  text = screen_after(edit app, to_the_darkness + ".".repeat(27) + "l")
+  expect text.contains(each("heavy+glow 1 ", "Sip pepper+lemon when you're close."))
+}
+
+// Sipping.
+
+// She can't tell growth from frost, so each of those only might hurt.
+test "the advice names the bottle that the notebook finds safest, and the older of two that tie" {
+  (partners, safest, faints) = each(
+    ([Effect.heat, :growth, :floating], Effect.floating, Verdict.ruled_out),
+    ([Effect.frost, :floating, :shrinking], Effect.floating, Verdict.ruled_out),
+    ([Effect.heat, :frost, :growth], Effect.frost, Verdict.possible),
+    ([Effect.growth, :heat, :frost], Effect.growth, Verdict.possible),
+  )
+
+  var game = in_room([:darkness], needs: [:glowing])
+  for partner in [Effect.gloom, :heat, :floating, :shrinking] {
+    study(edit game, :glowing, partner)
+  }
+
+  for partner in partners { _ = give(edit game, :glowing, partner) }
+  named = give(edit game, :glowing, safest)
+
+  for hearts in 1..=max_hearts {
+    set_hearts(edit game, hearts)
+    expect advise(game) == :sip(named, if hearts == 1 { faints } else { :ruled_out })
+  }
+}
+
+test "a sip will make her faint even if she can't tell whether it has heat or frost" {
+  var game = in_room([:darkness], needs: [:glowing])
+  for partner in [Effect.gloom, :floating, :heaviness, :shrinking, :growth] {
+    study(edit game, :glowing, partner)
+  }
+
+  older = give(edit game, :glowing, :frost)
+  _ = give(edit game, :glowing, :heat)
+  set_hearts(edit game, 1)
+  expect game.lab.notebook.forecast(older, :possible) == [:heat, :frost]
+  expect advise(game) == :sip(older, :certain)
+}
+
+test "the advice names a harmless bottle over one with frost, however many hearts she has" {
+  (last_sips, hearts) = each(("s4s4", 1), ("s3", 3))
+  var app = app_after("ryryryooooooooooooooo.....jjjoog1s4s3s2m213m311{last_sips}")
+  expect app.game.apprentice.hearts == hearts
+  expect screen_after(edit app, "").contains(each("hourglass ×0", "grow+glow", "glow+frost"))
+  expect advice_shown(app) == ("Sip pepper+garlic when you're close.", good.color)
+  if hearts == 1 {
+    expect screen_after(edit app, "s1g1").contains("2/5 The Pickling Vaults")
+  }
+}
+
+test "on her last heart she's warned of a sip that surely hurts, and can still take it" {
+  var app = app_after("ls1hkkkhhkkkhks1", expedition: 13)
+  expect app.game.apprentice.hearts == 4
+  expect advice_shown(app) == ("Sip pepper+anise when you're close.", good.color)
+
+  expect screen_after(edit app, "lllkllljls1s2").contains(each("♥·····", "shrink+heat"))
+  expect advice_shown(app) == ("Sipping pepper+anise will make you faint.", bad.color)
+  expect screen_after(edit app, "s1").contains(each("You faint.", "hourglass ×2"))
+}
+
+test "the warning says may when the notebook doesn't know of the heat that's there" {
+  var app = app_after("lhkkkhhkkkhklllp1klllj" + ".".repeat(23), expedition: 13)
+  expect screen_after(edit app, "").contains(each("♥♥····", "shrink+?"))
+  expect advice_shown(app) == ("Sip pepper+anise when you're close.", good.color)
+
+  expect screen_after(edit app, ".").contains("♥·····")
+  expect advice_shown(app) == ("Sipping pepper+anise may make you faint.", bad.color)
+  expect app.game.lab.law.gives(Potion.of(:pepper, :anise), :heat)
+}
+
+// Mixing.
+
+test "she's told to mix when she knows the ingredients, even if it takes two mixes" {
+  var game = in_room([:darkness, :chasm], needs: [:glowing, :floating])
+  for needed in [Effect.glowing, :floating] { study(edit game, needed, :growth) }
+  for needed in [Effect.glowing, :floating] { _ = give(edit game, needed, :growth) }
+  expect advise(game) == :cannot_mix
+
+  _ = give(edit game, :heat, :gloom)
+  expect solver.way_through(game.satchel, game.lab.law, game.cellar.needs, 1) is none
+  expect advise(game) == :mix
+}
+
+// She can't tell glowing from floating, but together they'd do.
+test "the makings of a sure potion count only if their bottles will mix" {
+  var game = in_room([:darkness, :chasm], needs: [:glowing, :floating])
+  study(edit game, :glowing, :floating)
+  _ = give(edit game, :glowing, :growth)
+  _ = give(edit game, :floating, :growth)
+  expect advise(game) == :experiment
+
+  _ = give(edit game, :floating, :heat)
+  expect advise(game) == :mix
+}
+
+test "she's told to mix once a mix is sure, though she can't say which ingredient does what" {
+  var app = app_after("ooooohooos1ooooooooooom111t3o", expedition: 302)
+  expect screen_after(edit app, "")
+    .contains(each("lemon   heaviness or shrinking", "anise   heaviness or shrinking"))
+  rows = bottle_rows_after(app, "i")
+  expect rows.size == 4 and rows.all(row => row.words().last() == "?")
+  expect advice_shown(app) == ("You have the ingredients. Now mix them.", good.color)
+
+  _ = screen_after(edit app, "m112")
+  expect advice_shown(app).0 == "Sip lemon+anise when you're close."
+}
+
+// Experimenting and searching.
+
+test "with an empty notebook she's told to try her bottles, whatever they'd really make" {
+  app = app_after("ooom111m111m111", expedition: 11)
+  expect app.game.trials.is_empty()
+  expect advice_shown(app).0 == "Try your bottles to learn what's in them."
+}
+
+test "a last dose that's drunk too early sends her to look for more" {
+  var app = App.new(48)
+  expect screen_after(edit app, "hjs1khhhkhhhs1s1s1").contains("Look for more bottles.")
+}
+
+// The strongbox, and dead ends.
 
 test "she isn't sent back while she can get more from the strongbox" {
   var app = App.new(1)
@@ -72,6 +310,15 @@ test "she isn't told to mix when no two of her bottles will" {
 
   expect game.depth == 1 and game.satchel.bottles().map(bottle => bottle.potion) == [key]
   expect advise(game) == :cannot_mix
+}
+
+test "once every dose is gone, the screen says how to get out" {
+  var app = App.new(1)
+  (keys, way_out) = each(("", "Press r to go back."), ("ryryry", "q gives up."))
+  _ = screen_after(edit app, keys)
+  player.gather_by_strongbox(edit app)
+  while not app.game.satchel.bottles().is_empty() { _ = screen_after(edit app, "p1") }
+  expect screen_after(edit app, "").contains(way_out)
 }
 
 // Plays sensibly down to some cellar, until she has all of its bottles or all but one. Now and then

@@ -1,9 +1,7 @@
-import ./advice { advise }
 import ./apprentice { Hearts, sip_turns }
 import ./creature { stun_turns }
 import ./journey { travel }
 import ./narration
-import ./notebook { Verdict }
 import ./plan { Plan, all_points, points_in }
 import ./player
 import ./solver
@@ -424,139 +422,6 @@ test "each cellar can be played to its end with nothing but its own bottles" (se
   }
 
   expect game.ending == :won and game.hourglass_left == hourglass_turns
-}
-
-test "along any row of barriers, the way is open just when walking on gets her there" {
-  bands = [Tile.floor, Tile.chasm, Tile.crack]
-  var game = in_room([each(bands), each(bands), each(bands), each(bands)])
-  for effects in [[Effect.floating, :heat], [Effect.floating, :shrinking]] {
-    for turns in 0..=5 {
-      var walker = copy game
-      put_under(edit walker, effects, turns)
-      var advice = List<Bool>()
-      for _ in 0..5 {
-        advice.push(advise(walker) is :go)
-        walker.act(:walk(:east))
-      }
-
-      expect advice.all(is_open => is_open == (walker.depth == 1))
-    }
-  }
-}
-
-// The chasm is four steps away through the cauldron, and five around it.
-test "the way around an object takes a step more" {
-  var game = in_room([:floor, :floor, :floor, :chasm])
-  put_fixture(edit game, :cauldron, at(4))
-  put_under(edit game, [:floating], 4)
-  expect advise(game) != :go
-  put_under(edit game, [:floating], 5)
-  expect advise(game) == :go
-}
-
-// She can't tell growth from frost, so each of those only might hurt.
-test "the advice names the bottle that the notebook finds safest, and the older of two that tie" {
-  (partners, safest, faints) = each(
-    ([Effect.heat, :growth, :floating], Effect.floating, Verdict.ruled_out),
-    ([Effect.frost, :floating, :shrinking], Effect.floating, Verdict.ruled_out),
-    ([Effect.heat, :frost, :growth], Effect.frost, Verdict.possible),
-    ([Effect.growth, :heat, :frost], Effect.growth, Verdict.possible),
-  )
-
-  var game = in_room([:darkness], needs: [:glowing])
-  for partner in [Effect.gloom, :heat, :floating, :shrinking] {
-    study(edit game, :glowing, partner)
-  }
-
-  for partner in partners { _ = give(edit game, :glowing, partner) }
-  named = give(edit game, :glowing, safest)
-
-  for hearts in 1..=max_hearts {
-    set_hearts(edit game, hearts)
-    expect advise(game) == :sip(named, if hearts == 1 { faints } else { :ruled_out })
-  }
-}
-
-test "a sip will make her faint even if she can't tell whether it has heat or frost" {
-  var game = in_room([:darkness], needs: [:glowing])
-  for partner in [Effect.gloom, :floating, :heaviness, :shrinking, :growth] {
-    study(edit game, :glowing, partner)
-  }
-
-  older = give(edit game, :glowing, :frost)
-  _ = give(edit game, :glowing, :heat)
-  set_hearts(edit game, 1)
-  expect game.lab.notebook.forecast(older, :possible) == [:heat, :frost]
-  expect advise(game) == :sip(older, :certain)
-}
-
-test "she's told to mix when she knows the ingredients, even if it takes two mixes" {
-  var game = in_room([:darkness, :chasm], needs: [:glowing, :floating])
-  for needed in [Effect.glowing, :floating] { study(edit game, needed, :growth) }
-  for needed in [Effect.glowing, :floating] { _ = give(edit game, needed, :growth) }
-  expect advise(game) == :cannot_mix
-
-  _ = give(edit game, :heat, :gloom)
-  expect solver.way_through(game.satchel, game.lab.law, game.cellar.needs, 1) is none
-  expect advise(game) == :mix
-}
-
-// She can't tell glowing from floating, but together they'd do.
-test "the makings of a sure potion count only if their bottles will mix" {
-  var game = in_room([:darkness, :chasm], needs: [:glowing, :floating])
-  study(edit game, :glowing, :floating)
-  _ = give(edit game, :glowing, :growth)
-  _ = give(edit game, :floating, :growth)
-  expect advise(game) == :experiment
-
-  _ = give(edit game, :floating, :heat)
-  expect advise(game) == :mix
-}
-
-// The barrier that's the fewest steps from her, and how many those are.
-fn Game.nearest_barrier(self) -> (Point, Int)? {
-  steps = player.distances_to(self, @apprentice.at)
-  nearest = try steps.keys().first_where(point => @cellar.plan.tile(point).needs is not none)
-  (nearest, steps[nearest])
-}
-
-// Really walks to the goal, and returns false if a barrier turns her back.
-fn Game.gets_to(edit self, goal: Point) -> Bool {
-  depth = @depth
-  while @apprentice.at != goal and @depth == depth {
-    if not @cellar.plan.tile(goal).admits(@apprentice.effects) { return false }
-    if not player.distances_to(self, goal).has(@apprentice.at) { return false }
-    act_unrefused(edit self, :walk(player.direction_to(self, goal)))
-  }
-
-  true
-}
-
-// She starts anywhere, but often beside an object, and her sip has a turn too few or just enough.
-test "in any cellar, the way is open just when she can really walk it" (seed: u64) {
-  var rng = random.new(seed)
-  var game = in_any_cellar(seed, edit rng)
-  cellar = game.cellar
-
-  spots = if rng.chance(0.5) {
-    cellar.fixtures.keys().flat_map(at => at.surroundings())
-  } else {
-    all_points()
-  }
-
-  put_under(edit game, cellar.needs, sip_turns)
-  reach = player.distances_to(game, cellar.entrance)
-  put_her(edit game, rng.choice(spots.filter(spot => reach.has(spot))) else panic("no room"))
-  (barrier, steps) = game.nearest_barrier() else panic("no barrier")
-  put_under(edit game, cellar.needs, if steps == 0 { 1 } else { steps - each(0, 1) })
-  is_open = advise(game) is :go
-
-  edit_cellar(edit game, (edit emptied) => emptied.creatures.clear())
-  is_across = distances(cellar.stairs, point => cellar.is_walkable(point)).has(game.apprentice.at)
-  arrives = (is_across or game.gets_to(barrier))
-    and game.gets_to(cellar.wine else game.apprentice.at)
-    and game.gets_to(cellar.stairs)
-  expect is_open == arrives
 }
 
 fn east(steps: Int) -> List<Direction> { List.filled(steps, Direction.east) }

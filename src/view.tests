@@ -1,17 +1,16 @@
 import random
-import extra/tui { Color }
 import ./creature { Creature }
 import ./game { Subject }
 import ./law { Effect }
+import ./openings { first_bottle, into_the_darkness, nine_bottles, to_the_cheese, to_the_darkness }
 import ./plan { Point }
 import ./player
-import ./potion { Ingredient, Potion }
+import ./potion { Ingredient }
 import ./reader
-import ./openings { first_bottle, into_the_darkness, nine_bottles, to_the_cheese, to_the_darkness }
 import ./screens {
-  above_log, advice_row, app_after, bottle_rows_after, expect_refusal, key_row, last_trial_in_log,
-  lines_after, log_after, map_row, menu_after, places_listed, satchel_listed, screen_after,
-  screen_from_start, styled_rows, words_beside_map,
+  above_log, app_after, bottle_rows_after, expect_refusal, key_row, last_trial_in_log, lines_after,
+  log_after, map_row, menu_after, places_listed, satchel_listed, screen_after, screen_from_start,
+  styled_rows, words_beside_map,
 }
 
 test "the first screen shows where she is and what she needs" {
@@ -76,45 +75,6 @@ test "whatever she presses, there's no playing on once the last page has shown" 
       expect app.game.turn == game.turn and app.game.refusal(:wait) == :expedition_over
     }
   }
-}
-
-test "once every dose is gone, the screen says how to get out" {
-  var app = App.new(1)
-  (keys, way_out) = each(("", "Press r to go back."), ("ryryry", "q gives up."))
-  _ = screen_after(edit app, keys)
-  player.gather_by_strongbox(edit app)
-  while not app.game.satchel.bottles().is_empty() { _ = screen_after(edit app, "p1") }
-  expect screen_after(edit app, "").contains(way_out)
-}
-
-test "the way isn't open when the sip would wear off before the crack" {
-  var app = App.new(13)
-  text = screen_after(edit app, "ls1hkkkhhkkkhks1")
-  expect text.contains(each("shrink+heat 29", "Sip pepper+anise when you're close."))
-}
-
-test "a last dose that's drunk too early sends her to look for more" {
-  var app = App.new(48)
-  expect screen_after(edit app, "hjs1khhhkhhhs1s1s1").contains("Look for more bottles.")
-}
-
-test "the way is open with a turn for each step into the darkness, and stays open beyond it" {
-  var app = App.new(1)
-  expect screen_after(edit app, to_the_darkness).contains("heavy+glow 29")
-  text = screen_after(edit app, ".".repeat(26) + "l")
-  expect text.contains("heavy+glow 2 ") and text.contains("The way is open!")
-
-  for key in "hh...hhhh".chars {
-    expect screen_after(edit app, "{key}").contains("The way is open!")
-  }
-
-  expect app.game.apprentice.effects.is_empty() and app.game.depth == 0
-}
-
-test "the way isn't open with one turn too few" {
-  var app = App.new(1)
-  text = screen_after(edit app, to_the_darkness + ".".repeat(27) + "l")
-  expect text.contains(each("heavy+glow 1 ", "Sip pepper+lemon when you're close."))
 }
 
 test "a small terminal is told what size it needs" {
@@ -723,43 +683,6 @@ test "the log tells of each turn that's taken back, and of a repeated refusal on
   expect app_after("juss").log_text()[1..] == [taken_back, "Your satchel is empty."]
 }
 
-// The words of the advice, which is the last line above the log, and their color.
-fn App.advice(self) -> (Text, Color) {
-  run = styled_rows(self)[advice_row][0]
-  ("{run.text.trim()}", run.style.color)
-}
-
-test "the advice names a harmless bottle over one with frost, however many hearts she has" {
-  (last_sips, hearts) = each(("s4s4", 1), ("s3", 3))
-  var app = app_after("ryryryooooooooooooooo.....jjjoog1s4s3s2m213m311{last_sips}")
-  expect app.game.apprentice.hearts == hearts
-  expect screen_after(edit app, "").contains(each("hourglass ×0", "grow+glow", "glow+frost"))
-  expect app.advice() == ("Sip pepper+garlic when you're close.", good.color)
-  if hearts == 1 {
-    expect screen_after(edit app, "s1g1").contains("2/5 The Pickling Vaults")
-  }
-}
-
-test "on her last heart she's warned of a sip that surely hurts, and can still take it" {
-  var app = app_after("ls1hkkkhhkkkhks1", expedition: 13)
-  expect app.game.apprentice.hearts == 4
-  expect app.advice() == ("Sip pepper+anise when you're close.", good.color)
-
-  expect screen_after(edit app, "lllkllljls1s2").contains(each("♥·····", "shrink+heat"))
-  expect app.advice() == ("Sipping pepper+anise will make you faint.", bad.color)
-  expect screen_after(edit app, "s1").contains(each("You faint.", "hourglass ×2"))
-}
-
-test "the warning says may when the notebook doesn't know of the heat that's there" {
-  var app = app_after("lhkkkhhkkkhklllp1klllj" + ".".repeat(23), expedition: 13)
-  expect screen_after(edit app, "").contains(each("♥♥····", "shrink+?"))
-  expect app.advice() == ("Sip pepper+anise when you're close.", good.color)
-
-  expect screen_after(edit app, ".").contains("♥·····")
-  expect app.advice() == ("Sipping pepper+anise may make you faint.", bad.color)
-  expect app.game.lab.law.gives(Potion.of(:pepper, :anise), :heat)
-}
-
 const step_out = "Step out of the barrier first, or press g."
 
 test "o is refused inside the darkness, and g still takes her down" {
@@ -776,24 +699,6 @@ test "u looks past that refusal, and on the floor beyond the darkness o is as ev
   expect app.expect_u_says(taken_back).contains("heavy+glow 9 ")
   expect screen_after(edit app, "lll").contains("heavy+glow 6 ")
   expect_refusal(edit app, "o", "There's nothing more to explore on this side.")
-}
-
-test "she's told to mix once a mix is sure, though she can't say which ingredient does what" {
-  var app = app_after("ooooohooos1ooooooooooom111t3o", expedition: 302)
-  expect screen_after(edit app, "")
-    .contains(each("lemon   heaviness or shrinking", "anise   heaviness or shrinking"))
-  rows = bottle_rows_after(app, "i")
-  expect rows.size == 4 and rows.all(row => row.words().last() == "?")
-  expect app.advice() == ("You have the ingredients. Now mix them.", good.color)
-
-  _ = screen_after(edit app, "m112")
-  expect app.advice().0 == "Sip lemon+anise when you're close."
-}
-
-test "with an empty notebook she's told to try her bottles, whatever they'd really make" {
-  app = app_after("ooom111m111m111", expedition: 11)
-  expect app.game.trials.is_empty()
-  expect app.advice().0 == "Try your bottles to learn what's in them."
 }
 
 // The title in the top border of the menu that these keys leave open.
