@@ -2,8 +2,10 @@
 // nothing with src/chart or src/journey.
 import random { Rng }
 import ./app { App }
-import ./chart { Way }
-import ./plan { Point }
+import ./chart { Journey, Place, Way }
+import ./game { Game }
+import ./journey { chart_of }
+import ./plan { Direction, Point }
 import ./player
 
 const compass = [Direction.north, Direction.south, Direction.west, Direction.east]
