@@ -1,8 +1,9 @@
+import random { Rng }
 import ./fixture { Fixture }
+import ./game { edit_cellar, in_any_cellar, prize }
+import ./journey { chart_of, travel }
 import ./law { Effect }
-import ./plan { Plan }
-import ./potion { Potion }
-import ./satchel { Bottle }
+import ./plan { Plan, all_points }
 
 // Her chart of a cellar that's drawn as on the screen, with # for a wall and L for the lantern. A ?
 // is floor that she hasn't seen, and she stands in a chasm at &.
@@ -18,7 +19,7 @@ fn drawn(rows: [Str], effects: [Effect] = [], turns: Size = 0) -> Chart {
       match glyph {
         '@' | '&' => her.at = at
         '>' => cellar.stairs = at
-        '!' => cellar.bottles[at] = Bottle { potion: Potion.of(:mint, :clove), doses: 2 }
+        '!' => cellar.bottles[at] = prize
         'W' => cellar.wine = at
         'U' => cellar.fixtures[at] = Fixture { kind: :cauldron, reward: :meal }
         'L' => cellar.fixtures[at] = Fixture { kind: :lantern, reward: none }
@@ -94,4 +95,33 @@ test "exploring never steps into a barrier" {
   expect drawn(["@::.?"], [:floating], 9).way(:explore) == :no_way
   expect drawn([".&:.?"], [:floating], 1).way(:explore) == :no_way
   expect drawn(["&.:!"], [:floating], 9).way(:explore) == :no_way
+}
+
+// Redraws all that isn't on her map, and takes away the creatures that she can't see.
+fn scramble_unseen(edit cellar: Cellar, sight: Set<Point>, edit rng: Rng) {
+  cellar.creatures.retain(creature => sight.has(creature.at))
+  for point in all_points().filter(point => not cellar.explored.has(point)) {
+    cellar.plan.set(point, Tile.all[rng.below(Tile.all.size)])
+    _ = cellar.bottles.swap_remove(point)
+    _ = cellar.fixtures.swap_remove(point)
+    match rng.below(8) {
+      0 => cellar.bottles[point] = prize
+      1 => cellar.fixtures[point] = Fixture.new(FixtureKind.all[rng.below(3)], prize)
+      2 => if not cellar.explored.has(cellar.stairs) { cellar.stairs = point }
+      3 => if cellar.wine is some(wine) and not cellar.explored.has(wine) { cellar.wine = point }
+      else => {}
+    }
+  }
+}
+
+test "her chart is the same whatever lies off her map" (seed: u64) {
+  var rng = random.new(seed)
+  var game = in_any_cellar(seed, edit rng)
+  for _ in 0..rng.below(6) {
+    _ = travel(edit game, :explore) catch _ { break }
+  }
+
+  var other = copy game
+  edit_cellar(edit other, (edit cellar) => scramble_unseen(edit cellar, game.in_sight(), edit rng))
+  expect chart_of(other) == chart_of(game)
 }

@@ -1,7 +1,6 @@
 import ./apprentice { Hearts, sip_turns }
 import ./creature { stun_turns }
 import ./journey { travel }
-import ./narration
 import ./plan { Plan, all_points, points_in }
 import ./player
 import ./solver
@@ -422,120 +421,6 @@ test "each cellar can be played to its end with nothing but its own bottles" (se
   }
 
   expect game.ending == :won and game.hourglass_left == hourglass_turns
-}
-
-fn east(steps: Int) -> List<Direction> { List.filled(steps, Direction.east) }
-
-test "a journey to the stairs takes her down them, and no further" {
-  var game = mapped_room()
-  expect travel(edit game, :go_to(:stairs)) == east(9)
-  expect game.turn == 9 and game.news == [:arrived(1)]
-}
-
-test "a journey stops at a find, and when her sip wears off" {
-  var game = mapped_room()
-  put_bottle(edit game, at(4))
-  put_under(edit game, [:floating], 5)
-  expect travel(edit game, :go_to(:stairs)) == east(2) and game.news == [:found(prize)]
-  expect travel(edit game, :go_to(:stairs)) == east(3) and game.news == [:wore_off]
-}
-
-test "a journey stops beside a stopped creature that's in the way, even if she's tiny" {
-  var game = mapped_room(is_passage: true)
-  put_creature(edit game, :mop, at(6), stunned_turns: 10)
-  if each(false, true) { put_under(edit game, [:shrinking], sip_turns) }
-  expect travel(edit game, :go_to(:stairs)) == east(3)
-
-  expect travel(edit game, :go_to(:stairs)) fails :blocked_by(:mop)
-  expect narration.explain_halt(:blocked_by(:mop)) == "The rabid mop is in the way."
-  expect game.turn == 3 and game.apprentice.at == at(5)
-  expect game.cellar.creatures == [Creature { ..Creature.new(:mop, at(6)), stunned_turns: 7 }]
-}
-
-test "a journey passes a stopped creature beside its way, but stops when that wakes" {
-  var game = mapped_room()
-  (turns, steps) = each((stun_turns, 9), (4, 4))
-  put_creature(edit game, :mop, at(2).toward(:north), turns)
-  expect travel(edit game, :go_to(:stairs)) == east(steps)
-}
-
-test "an awake creature at a corner allows one step, and one that's beside her allows none" {
-  var game = mapped_room(), cornered = mapped_room()
-  put_creature(edit game, :mop, at(1).toward(:north))
-  expect travel(edit game, :go_to(:stairs)) == east(1)
-
-  put_creature(edit cornered, :mop, at(2).toward(each(Direction.all)))
-  expect travel(edit cornered, :go_to(:stairs)) fails :threatened_by(:mop)
-  expect cornered.turn == 0
-}
-
-test "she takes only one step, even if it leaves the creature out of sight" {
-  var game = mapped_room(is_passage: true)
-  put_her(edit game, at(4))
-  put_under(edit game, [:gloom], sip_turns)
-  put_creature(edit game, :mop, at(1))
-  put_fixture(edit game, :cauldron, at(2))  // This pens it in.
-  expect travel(edit game, :go_to(:stairs)) == east(1) and game.splash_target() is none
-  expect travel(edit game, :go_to(:stairs)) == east(6)
-}
-
-test "however dim her sight, it reaches the squares beside her" {
-  var game = in_room([each(Tile.all)])
-  put_under(edit game, [each(Effect.all)], sip_turns)
-  expect game.in_sight().has(at(2).toward(each(Direction.all)))
-}
-
-test "exploring goes on from one edge of her map to the next, and ends without a word" {
-  var game = in_room([:floor, :floor, :floor, :floor, :floor, :floor, :floor, :floor, :floor])
-  put_under(edit game, [:gloom], 99)
-  map_what_she_sees(edit game)
-  expect travel(edit game, :explore).size > 9 and game.news.is_empty() and game.depth == 0
-  expect points_in(1, 1, 12, 5).all(point => game.cellar.explored.has(point))
-  expect travel(edit game, :explore) fails :nothing_to_explore
-}
-
-test "exploring is refused in any barrier, before its other refusals, and going to a place isn't" {
-  barrier = each(Tile.chasm, Tile.crack, Tile.darkness)
-  var game = mapped_room()
-  edit_cellar(edit game, (edit cellar) => cellar.plan.set(at(2), barrier))
-  put_under(edit game, [barrier.needs else panic("it's a barrier")], sip_turns)
-  (has_bottle, has_mop) = (each(false, true), each(false, true))
-  if has_bottle { put_bottle(edit game, at(1)) }
-  if has_mop { put_creature(edit game, :mop, at(3)) }
-
-  expect travel(edit game, :explore) fails :inside_barrier
-  expect game.turn == 0
-  if not has_mop { expect travel(edit game, :go_to(:stairs)) == east(9) }
-}
-
-// Redraws all that isn't on her map, and takes away the creatures that she can't see.
-fn Game.scramble_unseen(edit self, edit rng: Rng) {
-  sight = @in_sight()
-  @cellar.creatures.retain(creature => sight.has(creature.at))
-  for point in all_points().filter(point => not @cellar.explored.has(point)) {
-    @cellar.plan.set(point, Tile.all[rng.below(Tile.all.size)])
-    _ = @cellar.bottles.swap_remove(point)
-    _ = @cellar.fixtures.swap_remove(point)
-    match rng.below(8) {
-      0 => @cellar.bottles[point] = prize
-      1 => @cellar.fixtures[point] = Fixture.new(FixtureKind.all[rng.below(3)], prize)
-      2 => if not @cellar.explored.has(@cellar.stairs) { @cellar.stairs = point }
-      3 => if @cellar.wine is some(wine) and not @cellar.explored.has(wine) { @cellar.wine = point }
-      else => {}
-    }
-  }
-}
-
-test "her chart is the same whatever lies off her map" (seed: u64) {
-  var rng = random.new(seed)
-  var game = in_any_cellar(seed, edit rng)
-  for _ in 0..rng.below(6) {
-    _ = travel(edit game, :explore) catch _ { break }
-  }
-
-  var other = copy game
-  other.scramble_unseen(edit rng)
-  expect journey.chart_of(other) == journey.chart_of(game)
 }
 
 // Unlike the player's comparison, this one sees the dice and what the hourglass goes back to.

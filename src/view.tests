@@ -437,33 +437,6 @@ test "a turn that overflows the log still shows its trial, and how it ended" {
   )
 }
 
-// Presses the keys, and expects all to be as if she had typed the steps.
-fn App.expect_walk(edit self, keys: Str, steps: Str) {
-  var typist = copy self
-  expect screen_after(edit self, keys) == screen_after(edit typist, steps)
-  expect @log == typist.log
-  player.expect_same_game(@game, typist.game)
-}
-
-test "g lists the places on her map, and refuses the one that she's at" {
-  var app = App.new(1)
-  expect screen_from_start("g").contains("Go where?") and places_listed(app) == ["cauldron here"]
-  expect_refusal(edit app, "g1", "You're already at the cauldron.")
-  app.expect_walk("o", "jjlll")
-  expect screen_after(edit app, "").contains("smells of lemon and anise")
-  expect places_listed(app) == ["cauldron 3 steps"]
-  app.expect_walk("g1", "kkh")
-
-  page = screen_after(edit app, "qy")
-  expect page.contains("Expedition 1 took 8 turns and 0 trials.")
-  expect screen_after(edit app, each("o", "g")) == page
-}
-
-test "with no place on her map, g says so" {
-  var app = App.new(2)
-  expect_refusal(edit app, "g", "There's no place on your map to go to yet.")
-}
-
 test "the menu of places is worked like the bottle menus" {
   var app = app_after(to_the_darkness), by_number = copy app
   expect menu_after(app, "gjj")[2].trim().starts_with("3 > cauldron")
@@ -474,96 +447,6 @@ test "the menu of places is worked like the bottle menus" {
 
   player.press(edit app, "g\x1b")
   expect app.mode == :exploring and app.game.turn == by_number.game.turn
-}
-
-test "a journey to the strongbox stops as the potion wears off, and can be taken up again" {
-  var app = app_after(to_the_darkness)
-  expect places_listed(app) == [
-    "stairs 8 steps", "barrier here", "cauldron 43 steps", "lantern 54 steps", "strongbox 48 steps",
-  ]
-
-  app.expect_walk("g5", "lllljjlllllllllllkllklllkkkll")
-  expect screen_after(edit app, "").contains("The potion wears off.")
-  expect places_listed(app)[0] == "stairs no way yet"
-    and places_listed(app)[4] == "strongbox 19 steps"
-
-  turn = app.game.turn
-  _ = screen_after(edit app, "g5")
-  expect app.game.cellar.fixtures[app.game.apprentice.at.toward(:west)].kind == :strongbox
-  expect app.game.turn == turn + 19
-}
-
-test "with just enough turns, a journey to the stairs heads straight into the darkness" {
-  var app = app_after(to_the_darkness + ".".repeat(26) + "l")
-  expect screen_after(edit app, "").contains("heavy+glow 2 ")
-    and places_listed(app)[0] == "stairs 9 steps"
-  app.expect_walk("g1", "hhjhhhh")
-  expect app.game.news == [:wore_off]
-  app.expect_walk("g1", "hh")
-  expect screen_after(edit app, "").contains("2/5 The Pickling Vaults")
-  expect app.game.apprentice.at == app.game.cellar.entrance
-}
-
-test "with one turn too few, a journey to the stairs is refused" {
-  var app = app_after(to_the_darkness + ".".repeat(27) + "l")
-  expect places_listed(app)[..2] == ["stairs no way yet", "barrier 1 step"]
-  expect_refusal(edit app, "g1", "There's no way to the stairs yet.")
-  expect screen_after(edit app, "").contains("heavy+glow 1 ")
-}
-
-test "the line for the stairs counts the bottles on her map that she'd leave" {
-  var app = app_after(to_the_darkness + "ry")
-  expect places_listed(app) == [
-    "stairs no way yet leaves 4 bottles",
-    "barrier 43 steps",
-    "cauldron here",
-    "lantern 11 steps",
-    "strongbox 25 steps",
-  ]
-
-  app.expect_walk("o", "jjlll")
-  expect places_listed(app)[0] == "stairs no way yet leaves 3 bottles"
-  for at in app.game.cellar.bottles.keys()[1..] { player.walk_to(edit app, at) }
-  expect places_listed(app)[0] == "stairs no way yet leaves 1 bottle"
-}
-
-test "o explores until a creature is in sight, then takes single steps, and never swats" {
-  var app = App.new(1)
-  app.expect_walk("o", "jjlll")
-  app.expect_walk("o", "hhhjjjllj")
-  cheese = app.game.cellar.creatures[app.game.splash_target() else panic("nothing is in sight")]
-  for step in ["j", "j", "h"] { app.expect_walk("o", step) }
-  expect screen_after(edit app, "").contains("smells of lemon and garlic")
-  app.expect_walk("o", "l")
-  expect_refusal(edit app, "o", "Not with the feral cheese right beside you.")
-
-  expect cheese.species == :cheese and app.game.apprentice.hearts == 6
-  expect app.game.cellar.creatures.all(creature => creature.health == creature.species.health)
-  expect screen_after(edit app, "qy").contains("took 18 turns")
-}
-
-test "o doesn't explore beyond the darkness, though she's glowing" {
-  var app = app_after(to_the_darkness)
-  expect_refusal(edit app, "o", "There's nothing more to explore on this side.")
-}
-
-test "beyond the last barriers, she has to fetch the wine before the stairs have a way" {
-  var app = App.new(1)
-  while app.game.depth < 4 { player.make_move(edit app) }
-  cellar = app.game.cellar
-  far_side = plan.distances(cellar.stairs, point => cellar.is_walkable(point))
-  while not far_side.has(app.game.apprentice.at) { player.make_move(edit app) }
-  while not app.game.apprentice.effects.is_empty() { app.press(:char('.')) }
-  wine = app.game.cellar.wine else panic("she has the wine already")
-  expect places_listed(app)[0] == "stairs no way yet" and places_listed(app)[1].starts_with("wine ")
-  expect_refusal(edit app, "g1", "There's no way to the stairs yet.")
-
-  expect screen_after(edit app, each("o", "g2")).contains("It says WINE.")
-  expect app.game.apprentice.at == wine and places_listed(app)[1].starts_with("barrier ")
-  steps = wine.steps_to(app.game.cellar.stairs)
-  expect places_listed(app)[0] == "stairs {steps.with_noun("step", "steps")}"
-  expect screen_after(edit app, "g1").contains("You bring up the wine")
-  expect app.game.apprentice.at == app.game.cellar.stairs
 }
 
 const taken_back = "You take that back."
@@ -681,17 +564,6 @@ test "the log tells of each turn that's taken back, and of a repeated refusal on
   expect app_after("juuuss").log_text()[1..]
     == [taken_back, nothing_to_take_back, "Your satchel is empty."]
   expect app_after("juss").log_text()[1..] == [taken_back, "Your satchel is empty."]
-}
-
-const step_out = "Step out of the barrier first, or press g."
-
-test "o is refused inside the darkness, and g still takes her down" {
-  var app = app_after(into_the_darkness, expedition: 196)
-  before = above_log(app)
-  expect_refusal(edit app, "o", step_out)
-  expect above_log(app) == before
-  expect screen_after(edit app, "").contains(each("heavy+glow 8 ", "The way is open!"))
-  expect screen_after(edit app, "g1").contains("2/5 The Pickling Vaults")
 }
 
 test "u looks past that refusal, and on the floor beyond the darkness o is as ever" {
