@@ -1,7 +1,8 @@
 // What each key does, and what the screen needs to remember between keys.
 import extra/tui { Key, Run }
+import ./action { Action }
 import ./chart { Journey }
-import ./game { Action, Game }
+import ./game { Game }
 import ./journey { chart_of, travel }
 import ./narration
 import ./plan { Direction }

@@ -1,6 +1,6 @@
 // Whole expeditions, played through the keys.
 import random
-import ./game { Trial }
+import ./event { Trial }
 import ./law { Effect, Law }
 import ./player
 import ./potion { Ingredient }

@@ -1,13 +1,14 @@
 // The rules of an expedition. This module knows nothing about the screen or the keys.
 import random { Rng }
+import ./action { Action, Refusal }
 import ./apprentice { Apprentice, max_hearts }
 import ./cellar { Cellar, draw_cellars }
-import ./creature { Creature, Species }
-import ./fixture { Fixture, FixtureKind, Reward, is_worked_by }
+import ./event { Event, Subject, Trial }
+import ./fixture { is_worked_by }
 import ./lab { Lab }
-import ./law { Effect, Law, Observation, Trait }
-import ./notebook { Lesson, names_what_was_identified }
-import ./plan { Direction, Point, Tile, distances }
+import ./law { Effect, Law }
+import ./notebook { names_what_was_identified }
+import ./plan { Direction, Point, distances }
 import ./potion { Ingredient, Pairing, Potion, mix }
 import ./satchel { Bottle, Satchel }
 
@@ -17,61 +18,6 @@ const hearts_from_stairs = 2
 const hearts_from_meal = 3
 const bite_chance = 0.6
 const hourglass_turns = 3
-
-pub type Action =
-  | walk(Direction)
-  | wait
-  | sip(Potion)
-  | splash(Potion)
-  | pour(Potion)
-  | mix(Potion, Potion, Pairing)
-  | turn_hourglass
-
-pub type Refusal =
-  | expedition_over
-  | blocked(Tile)
-  | in_the_way(Fixture)
-  | no_dose
-  | nothing_to_splash
-  | nothing_to_pour_on
-  | inside_barrier
-  | too_alike
-  | no_sand
-  | forgot_wine
-  | nothing_to_take_back
-  | trial_is_final
-
-pub type Subject = apprentice | creature(Species) | fixture(FixtureKind)
-
-// The traits in which a change would show.
-pub fn Subject.watched(self) -> List<Trait> {
-  claim Trait.all.count(each => result.has(each)) == if self is :apprentice { 4 } else { 2 }
-
-  match self {
-    :apprentice => Trait.all
-    :creature(species) => copy species.watched
-    :fixture(kind) => copy kind.watched
-  }
-}
-
-pub data Trial { subject: Subject, observation: Observation, lesson: Lesson }
-
-pub type Event =
-  | refused(Refusal)
-  | arrived(depth: Size)
-  | found(Bottle)
-  | tried(Trial)
-  | mixed(Potion, Potion)
-  | rewarded(Reward)
-  | swatted(Creature)
-  | slipped_past(Species)
-  | bitten_by(Species)
-  | missed_by(Species)
-  | wore_off
-  | found_wine
-  | fainted
-  | went_back
-  | took_back
 
 pub type Ending = won | lost
 

@@ -1,7 +1,8 @@
 import ./apprentice { Hearts, sip_turns }
-import ./creature { stun_turns }
+import ./creature { Creature, Species, stun_turns }
+import ./fixture { Fixture, FixtureKind }
 import ./journey { travel }
-import ./plan { Plan, all_points, points_in }
+import ./plan { Plan, Tile, all_points, points_in }
 import ./player
 import ./solver
 

@@ -5,14 +5,6 @@ spec fn one_if(condition: Bool) -> Int {
   if condition { 1 } else { 0 }
 }
 
-// The potion that's sipped, splashed or poured.
-spec fn Action.tried(self) -> Potion? {
-  match self {
-    :sip(potion) | :splash(potion) | :pour(potion) => potion
-    :walk(_) | :wait | :mix(_, _, _) | :turn_hourglass => none
-  }
-}
-
 // Who or what the action tries a potion on.
 spec fn Game.subject_of(self, action: Action) -> Subject? {
   match action {
@@ -41,12 +33,12 @@ spec fn Game.is_splashed_first(self, index: Int, other: Int) -> Bool {
 }
 
 // The doses of a potion that the action makes, less those that it takes.
-spec fn Action.change_in(self, potion: Potion) -> Int {
-  if self is :mix(a, b, pairing) and a.can_mix_with(b) {
+spec fn change_in(action: Action, potion: Potion) -> Int {
+  if action is :mix(a, b, pairing) and a.can_mix_with(b) {
     (first, second) = mix(a, b, pairing)
     one_if(potion == first) + one_if(potion == second) - one_if(potion == a) - one_if(potion == b)
   } else {
-    -one_if(@tried() == potion)
+    -one_if(action.tried() == potion)
   }
 }
 
@@ -87,7 +79,7 @@ spec fn has_moved(before: Satchel, after: Satchel, action: Action, found: Bottle
     and every potion: Potion {
       after.doses_of(potion)
         == before.doses_of(potion)
-          + action.change_in(potion)
+          + change_in(action, potion)
           + if found?.potion == potion { doses } else { 0 }
     }
 }

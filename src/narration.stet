@@ -1,7 +1,9 @@
 // Puts the game's events into words.
 import extra/tui { Run }
+import ./action { Refusal }
+import ./event { Event, Subject, Trial }
 import ./fixture { Fixture, FixtureKind, Reward }
-import ./game { Event, Game, Refusal, Subject, Trial }
+import ./game { Game }
 import ./journey { Halt }
 import ./law { Effect }
 import ./notebook { Lesson }

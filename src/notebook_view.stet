@@ -1,7 +1,8 @@
 // Shows what the notebook knows. Nothing here looks at the true law.
 import extra/term_ui as ui
 import extra/tui { Run }
-import ./game { Game, Trial }
+import ./event { Trial }
+import ./game { Game }
 import ./law { Effect }
 import ./narration { effect_list, subject_name }
 import ./notebook { Notebook, Verdict }

@@ -3,7 +3,8 @@ import extra/tui { Key }
 import ./advice { advise }
 import ./app { App }
 import ./cellar { steps_from }
-import ./game { Game, Subject }
+import ./event { Subject }
+import ./game { Game }
 import ./plan { Direction, Point, distances }
 import ./potion { Pairing, Potion, mix }
 

@@ -1,7 +1,7 @@
 // Reads trials back from the words that the player sees, with none of the code that wrote them.
 import ./creature { Species }
+import ./event { Subject, Trial }
 import ./fixture { FixtureKind }
-import ./game { Subject, Trial }
 import ./law { Effect, Law, Observation, Trait }
 import ./notebook { Lesson }
 import ./potion { Ingredient, Potion, potions_of }

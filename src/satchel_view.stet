@@ -2,7 +2,8 @@
 import extra/term_ui as ui
 import extra/tui { Run, Style }
 import ./app { App, Menu, way_to_make }
-import ./game { Game, Subject }
+import ./event { Subject }
+import ./game { Game }
 import ./narration { subject_name, visible_effects }
 import ./notebook_view { long_forecast, potion_label, short_forecast }
 import ./potion { Potion }

@@ -1,6 +1,7 @@
 // Solves a cellar's puzzle by knowing the law and trying every mix.
+import ./action { Action }
 import ./fixture { is_worked_by }
-import ./game { Action, Game }
+import ./game { Game }
 import ./law { Effect, Law }
 import ./potion { Pairing }
 import ./satchel { Satchel }

@@ -1,6 +1,6 @@
 import random
 import ./creature { Creature }
-import ./game { Subject }
+import ./event { Subject }
 import ./law { Effect }
 import ./openings { first_bottle, into_the_darkness, nine_bottles, to_the_cheese, to_the_darkness }
 import ./plan { Point }
