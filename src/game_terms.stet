@@ -164,18 +164,8 @@ spec fn Game.is_at_entrance(self) -> Bool {
     and @apprentice.effects.is_empty()
 }
 
-spec fn is_same_but_for_news(a: Game, b: Game) -> Bool { identical(a, Game { ..b, news: a.news }) }
-
-spec fn with_nothing_to_take_back(game: Game) -> Game {
-  Game { ..game, last_turn: :nothing, news: [:took_back] }
-}
-
-fn after(take game: Game, action: Action) -> Game {
+// The game once she has done this, since a claim can't call a method that edits.
+pub fn after(take game: Game, action: Action) -> Game {
   game.act(action)
-  game
-}
-
-fn taken_back(take game: Game) -> Game {
-  game.take_back()
   game
 }

@@ -1,7 +1,7 @@
 // Walks her somewhere by ordinary steps, and stops when there's something to see or to decide.
 import ./chart { Chart, Journey, Place }
 import ./creature { Creature, Species }
-import ./game { Game }
+import ./game { Game, after }
 import ./plan { Direction }
 import ./potion { Potion }
 

@@ -18,10 +18,5 @@ spec fn keeps_doses(before: Game, after: Game) -> Bool {
 // The game after these steps have been typed.
 spec fn walked(game: Game, steps: [Direction]) -> Game {
   last = steps.last() else return game
-  after_step(walked(game, steps[..steps.size - 1]), last)
-}
-
-fn after_step(take game: Game, direction: Direction) -> Game {
-  game.act(:walk(direction))
-  game
+  after(walked(game, steps[..steps.size - 1]), :walk(last))
 }
