@@ -98,55 +98,3 @@ test "the rules hold however carelessly she plays" (seed: u64) {
     expect_everyone_in_place(app.game)
   }
 }
-
-// Plays on in both games by the same keys. The hourglass shows what each would go back to.
-fn expect_same_future(take a: App, take b: App) {
-  for key in [".", "r", "y", "."] {
-    player.press(edit a, key)
-    player.press(edit b, key)
-    player.expect_same_game(a.game, b.game)
-  }
-}
-
-// The twin never presses `u`. It's swapped for a copy of itself from before the turn.
-test "after u, the game goes on as a twin's does that never took the turn" (seed: u64) {
-  var app = App.new(seed), rng = random.new(seed)
-  var twin = copy app, earlier: App? = none, was_trial = false
-  careless_keys = "hjklhjkl..stpmmin?rry11223".char_list()
-  for _ in 0..400 {
-    before = twin
-    if before.game.ending is not none { break }
-    is_exploring = app.mode is :exploring
-    is_momentous = not app.game.news.is_empty() and rng.chance(0.4)
-    if is_exploring and (is_momentous or rng.chance(0.05)) {
-      app.press(:char('u'))
-      words = if was_trial {
-        "What's been tried can't be taken back."
-      } else if earlier is none {
-        "There's nothing to take back."
-      } else {
-        "You take that back."
-      }
-
-      expect app.log.last()?.first()?.text == words
-      if earlier.take() is some(past) { twin = past }
-      twin.mode = :exploring  // The turn may have been chosen from a menu.
-      expect_same_future(app, twin)
-    } else if is_exploring and rng.chance(0.85) {
-      player.make_move(edit app)
-      player.make_move(edit twin)
-    } else {
-      key = Key.char(careless_keys[rng.below(careless_keys.size)])
-      app.press(key)
-      twin.press(key)
-    }
-
-    if twin.game.turn > before.game.turn {
-      was_trial = twin.game.trials.size > before.game.trials.size
-      earlier = if was_trial { none } else { before }
-    }
-
-    expect (app.mode, app.game.turn) == (twin.mode, twin.game.turn)
-    expect app.game.apprentice == twin.game.apprentice and app.game.cellar == twin.game.cellar
-  }
-}

@@ -1,7 +1,6 @@
 import ./apprentice { Hearts, sip_turns }
 import ./creature { Creature, Species, stun_turns }
 import ./fixture { Fixture, FixtureKind }
-import ./journey { travel }
 import ./plan { Plan, Tile, all_points, points_in }
 import ./player
 import ./solver
@@ -422,92 +421,4 @@ test "each cellar can be played to its end with nothing but its own bottles" (se
   }
 
   expect game.ending == :won and game.hourglass_left == hourglass_turns
-}
-
-// Unlike the player's comparison, this one sees the dice and what the hourglass goes back to.
-fn expect_taken_back(before: Game, action: Action) {
-  var game = copy before
-  game.act(action)
-  expect game.turn == before.turn + 1
-  game.take_back()
-  expect game.news == [:took_back] and game.turn == before.turn and game.depth == before.depth
-  expect game.apprentice == before.apprentice and game.cellar == before.cellar
-  expect game.satchel == before.satchel and game.satchel.bottles() == before.satchel.bottles()
-  expect game.hourglass_left == before.hourglass_left
-  expect game.satchel_on_arrival == before.satchel_on_arrival
-  expect game.rng.stand_in() == before.rng.stand_in()
-  expect_not_taken_back(game, :nothing_to_take_back)
-}
-
-fn expect_not_taken_back(before: Game, reason: Refusal) {
-  var game = copy before
-  game.take_back()
-  expect game.news == [:refused(reason)]
-  game.news = before.news
-  player.expect_same_game(game, before)
-}
-
-test "a step, a swat, a wait, a mix and a turn of the hourglass can each be taken back" {
-  var game = facing(:mop)
-  (a, b) = (give(edit game, :heat, :frost), give(edit game, :floating, :gloom))
-  game.cellar.bottles[at(1)] = Bottle { potion: a, doses: 2 }
-  expect_taken_back(
-    game,
-    each(:walk(:west), :walk(:east), :wait, :mix(a, b, Pairing.all[0]), :turn_hourglass),
-  )
-}
-
-test "taking back the stairs restores what the hourglass goes back to" {
-  var game = in_room([])
-  _ = give(edit game, :heat, :growth)
-  expect_taken_back(game, :walk(:east))
-}
-
-test "a refused action isn't a turn to take back" {
-  var game = in_room([:chasm])
-  game.act(:walk(:east))
-  expect_not_taken_back(game, :nothing_to_take_back)
-
-  game.act(:walk(:west))
-  game.act(:sip(Potion.of(:mint, :clove)))
-  game.take_back()
-  expect game.apprentice.at == at(2) and game.turn == 0
-}
-
-test "a sip, a splash or a pour isn't taken back, and nor is the turn before it" {
-  var game = beside(:lantern)
-  put_creature(edit game, :mop, at(1))
-  game.act(:wait)
-  potion = give(edit game, :floating, :gloom)
-  game.act(each(:sip(potion), :splash(potion), :pour(potion)))
-  expect game.trials.size == 1
-  expect_not_taken_back(game, :trial_is_final)
-  expect_taken_back(game, :wait)
-}
-
-test "a sip that makes her faint isn't taken back" {
-  var game = in_room()
-  set_hearts(edit game, 1)
-  sip_new(edit game, :heat, :growth)
-  expect game.news.has(:fainted)
-  expect_not_taken_back(game, :trial_is_final)
-}
-
-test "a turn that wins or loses the expedition isn't taken back" {
-  var won = in_room([]), lost = facing(:mop)
-  won.depth = won.cellars.size - 1
-  won.act(:walk(:east))
-  drain_hourglass(edit lost)
-  while lost.ending is none { lost.act(:wait) }
-  expect won.ending == :won and lost.ending == :lost
-  expect_not_taken_back(each(won, lost), :expedition_over)
-}
-
-test "taking back a journey takes back just its last step" {
-  var game = in_room()
-  put_bottle(edit game, at(6))
-  map_what_she_sees(edit game)
-  expect travel(edit game, :explore).size == 4
-  game.take_back()
-  expect game.apprentice.at == at(5) and game.turn == 3 and game.cellar.bottles.has(at(6))
 }

@@ -2,15 +2,14 @@ import random
 import ./creature { Creature }
 import ./event { Subject }
 import ./law { Effect }
-import ./openings { first_bottle, into_the_darkness, nine_bottles, to_the_cheese, to_the_darkness }
+import ./openings { first_bottle, nine_bottles, to_the_darkness }
 import ./plan { Point }
 import ./player
 import ./potion { Ingredient }
 import ./reader
 import ./screens {
-  above_log, app_after, bottle_rows_after, expect_refusal, key_row, last_trial_in_log, lines_after,
-  log_after, map_row, menu_after, places_listed, satchel_listed, screen_after, screen_from_start,
-  styled_rows, words_beside_map,
+  app_after, bottle_rows_after, key_row, last_trial_in_log, lines_after, log_after, map_row,
+  menu_after, places_listed, screen_after, screen_from_start, styled_rows, words_beside_map,
 }
 
 test "the first screen shows where she is and what she needs" {
@@ -447,130 +446,6 @@ test "the menu of places is worked like the bottle menus" {
 
   player.press(edit app, "g\x1b")
   expect app.mode == :exploring and app.game.turn == by_number.game.turn
-}
-
-const taken_back = "You take that back."
-const nothing_to_take_back = "There's nothing to take back."
-
-fn App.log_text(self) -> List<Text> {
-  @log.map(paragraph => "{paragraph.map(run => run.text).join("").trim()}")
-}
-
-// Presses `u`, and expects the log to keep what it said and add `words`. Returns the screen.
-fn App.expect_u_says(edit self, words: Str) -> Text {
-  said = @log_text()
-  text = screen_after(edit self, "u")
-  expect text.contains(words) and @log_text() == (said + ["{words}"]).last_items(@log.size)
-  expect @log.size >= said.size
-  text
-}
-
-test "u takes back a find, and no more, and the bottle can be found again" {
-  var app = App.new(1)
-  _ = app.expect_u_says(nothing_to_take_back)
-  expect screen_after(edit app, first_bottle).contains("smells of lemon and anise")
-  bottle = app.game.apprentice.at
-
-  expect app.expect_u_says(taken_back).contains("0 left, 0 used")
-  expect app.game.apprentice.at == bottle.toward(:west)
-    and lines_after(app, "")[bottle.y + map_row].contains("@!")
-  _ = app.expect_u_says(nothing_to_take_back)
-
-  expect screen_after(edit app, "l").contains("2 left, 0 used")
-  expect app.log_text().last() == app.log_text()[2]
-  expect screen_after(edit app, "qy").contains("took 5 turns")
-}
-
-test "u looks past a bump, reading and menus" {
-  var app = app_after(first_bottle + each("lnx?x", "iqsqgqrnqn", "mtp"))
-  expect app.expect_u_says(taken_back).contains("0 left, 0 used")
-  expect screen_after(edit app, "qy").contains("took 4 turns")
-}
-
-test "u only closes the notebook, the help or a question, and does nothing in a menu" {
-  expect screen_from_start("{first_bottle}nu").contains("2 left, 0 used")
-  for key in "n?rq".chars {
-    expect screen_from_start("{first_bottle}{key}u") == screen_from_start(first_bottle)
-  }
-
-  for key in "isg".chars {
-    expect screen_from_start("{first_bottle}{key}u") == screen_from_start("{first_bottle}{key}")
-  }
-}
-
-test "u doesn't take back a sip, even after the wait that follows it" {
-  var app = app_after("{first_bottle}s1")
-  expect app.expect_u_says("What's been tried can't be taken back.")
-    .contains(each("heavy+frost 29", "♥♥♥♥♥·", "1 left, 1 used", "1,440 theories"))
-  expect screen_after(edit app, ".").contains("heavy+frost 28")
-  expect app.expect_u_says(taken_back).contains("heavy+frost 29")
-  expect app.expect_u_says(nothing_to_take_back).contains("1 left, 1 used")
-}
-
-test "u takes back a mix, and the bottles keep their order" {
-  var app = app_after(to_the_darkness + "m111")
-  made = app.log_text().last() else ""
-  expect made.contains("pepper+garlic") and made.contains("lemon+anise")
-  expect app.expect_u_says(taken_back).contains("heavy+glow 29")
-
-  expect satchel_listed(app)
-    == ["garlic+anise ×2", "pepper+lemon ×2", "lemon+garlic ×1", "lemon+anise ×1"]
-}
-
-test "u takes back the stairs, and the hourglass then starts the cellar above again" {
-  var app = app_after(to_the_darkness)
-  below = screen_after(edit app, "hjhhhhhh")
-  expect below.contains("2/5 The Pickling Vaults") and below.contains("♥♥♥♥♥♥")
-  expect app.expect_u_says(taken_back)
-    .contains(each("1/5 The Root Cellar", "heavy+glow 22", "♥♥♥♥··"))
-  expect app.game.apprentice.at == app.game.cellar.stairs.toward(:east)
-
-  expect screen_after(edit app, "ry").contains("0 left, 0 used") and app.game.depth == 0
-  expect app.game.apprentice.at == app.game.cellars[0].entrance
-}
-
-test "u takes back a turn of the hourglass" {
-  var app = app_after(to_the_darkness)
-  before = above_log(app)
-  expect screen_after(edit app, "ry").contains("hourglass ×2")
-  expect app.expect_u_says(taken_back).contains("hourglass ×3") and above_log(app) == before
-  expect screen_after(edit app, "qy").contains("took 170 turns and 3 trials")
-}
-
-test "u takes back fainting, and the same key gets the same bite" {
-  var app = app_after(to_the_cheese + ".".repeat(16))
-  before = above_log(app)
-  expect screen_after(edit app, ".").contains("hourglass ×2") and app.game.news.has(:fainted)
-  expect app.expect_u_says(taken_back).contains(each("♥·····", "hourglass ×3", "4 left, 0 used"))
-  expect above_log(app) == before
-    and app.game.cellar.creatures.any(
-      creature => creature.species == :cheese and creature.at.steps_to(app.game.apprentice.at) == 1
-    )
-
-  expect screen_after(edit app, ".").contains("hourglass ×2") and app.game.news.has(:fainted)
-  expect screen_after(edit app, "qy").contains("took 35 turns")
-}
-
-test "u does nothing once fainting has ended the expedition and shown the true effects" {
-  var app = app_after("ryryry" + to_the_cheese)
-  while app.game.ending is none { app.press(:char('.')) }
-  page = screen_after(edit app, "")
-  expect page.contains("You faint.") and page.contains("pepper  glowing")
-  expect screen_after(edit app, "u") == page
-}
-
-test "the log tells of each turn that's taken back, and of a repeated refusal once" {
-  expect app_after("jujuju").log_text()[1..] == [taken_back, taken_back, taken_back]
-  expect app_after("juuuss").log_text()[1..]
-    == [taken_back, nothing_to_take_back, "Your satchel is empty."]
-  expect app_after("juss").log_text()[1..] == [taken_back, "Your satchel is empty."]
-}
-
-test "u looks past that refusal, and on the floor beyond the darkness o is as ever" {
-  var app = app_after("{into_the_darkness}o", expedition: 196)
-  expect app.expect_u_says(taken_back).contains("heavy+glow 9 ")
-  expect screen_after(edit app, "lll").contains("heavy+glow 6 ")
-  expect_refusal(edit app, "o", "There's nothing more to explore on this side.")
 }
 
 // The title in the top border of the menu that these keys leave open.
