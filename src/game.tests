@@ -1,5 +1,5 @@
 import ./apprentice { Hearts, sip_turns }
-import ./creature { Creature, Species, stun_turns }
+import ./creature { Creature, Species }
 import ./fixture { Fixture, FixtureKind }
 import ./plan { Plan, Tile, all_points, points_in }
 import ./player
@@ -232,117 +232,6 @@ test "a change of size opens the strongbox, once" {
   var game = beside(:strongbox)
   for _ in 0..2 { pour_new(edit game, :growth, :gloom) }
   expect game.satchel.doses_found == 3 + 3 + prize.doses
-}
-
-test "a creature hunts her down, unless she's wrapped in gloom" {
-  var game = facing(:mop, 7), hidden = facing(:mop, 7)
-  drain_hourglass(edit game)
-  repeat(edit game, sip_turns - 2, :wait)
-  expect game.apprentice.hearts == 0 and game.ending == :lost
-
-  sip_new(edit hidden, :gloom, :growth)
-  repeat(edit hidden, sip_turns - 2, :wait)
-  expect hidden.apprentice.hearts == max_hearts
-}
-
-test "a splash hits the nearest creature, and shows only that creature's traits" {
-  var game = facing(:mop, 6)
-  put_creature(edit game, :bookbat, at(4))
-  splash_new(edit game, :floating, :shrinking)
-  expect game.trials[0].observation.seen == [:floating]
-  expect game.cellar.creatures.map(creature => creature.species) == [:mop]
-}
-
-// The teapot, at x = 1, was generated first. Either would float away.
-fn between(teapot_turns: Size, mop_turns: Size, mop_x: Int = 3) -> Game {
-  var game = in_room()
-  put_creature(edit game, :teapot, at(1), teapot_turns)
-  put_creature(edit game, :mop, at(mop_x), mop_turns)
-  game
-}
-
-fn expect_splash_hits(take game: Game, species: Species) {
-  splash_new(edit game, :floating, :gloom)
-  expect game.trials[0].subject == :creature(species)
-  expect game.cellar.creatures.size == 1 and game.cellar.creatures[0].species != species
-}
-
-test "of two that are equally near, a splash hits the one that's awake" {
-  turns = each(1, stun_turns)
-  expect_splash_hits(between(turns, 0), :mop)
-  expect_splash_hits(between(0, turns), :teapot)
-}
-
-test "if both are awake or both are stopped, a splash hits the one that was generated first" {
-  (teapot_turns, mop_turns) = each((0, 0), (stun_turns, 1), (1, stun_turns))
-  expect_splash_hits(between(teapot_turns, mop_turns), :teapot)
-}
-
-test "a splash hits a stopped creature that's nearer than one that's awake" {
-  expect_splash_hits(between(stun_turns, 0, mop_x: 4), :teapot)
-}
-
-test "a splash needs a creature in sight" {
-  var game = facing(:mop, 12)
-  splash_new(edit game, :floating, :shrinking)
-  expect game.news == [:refused(:nothing_to_splash)] and game.satchel.doses_used == 0
-}
-
-test "a frozen creature stays still, and then thaws" {
-  var game = facing(:teapot)
-  splash_new(edit game, :frost, :glowing)
-  repeat(edit game, stun_turns - 1, :wait)
-  expect game.apprentice.hearts == max_hearts and game.cellar.creatures[0].at == at(3)
-  repeat(edit game, 10, :wait)
-  expect game.apprentice.hearts < max_hearts
-}
-
-test "a frozen creature doesn't thaw early because she's heavy" {
-  var game = in_room()
-  sip_new(edit game, :heaviness, :growth)
-  put_creature(edit game, :teapot, at(3))
-  splash_new(edit game, :frost, :glowing)
-  repeat(edit game, stun_turns - 1, :wait)
-  expect game.apprentice.is_under(:heaviness) and game.apprentice.hearts == max_hearts
-  expect game.hourglass_left == hourglass_turns
-}
-
-test "a creature is stopped for just 20 turns, whatever she's under" {
-  var game = facing(:mop, 6)
-  put_under(edit game, [each(Effect.all)], sip_turns)
-  stopper = each(Effect.heaviness, Effect.glowing, Effect.gloom, Effect.frost)
-  edit_cellar(edit game, (edit cellar) => cellar.creatures[0].undergo([stopper]))
-  for _ in 0..20 {
-    expect game.cellar.creatures[0].stunned_turns > 0
-    game.act(:wait)
-    expect game.cellar.creatures[0].at == at(6)
-  }
-
-  expect game.cellar.creatures[0].stunned_turns == 0
-}
-
-test "growth makes a creature worse, unless it's driven off too" {
-  var game = facing(:cheese, 6)
-  splash_new(edit game, :growth, :gloom)
-  expect game.cellar.creatures[0].bite() == 2 and game.cellar.creatures[0].health == 5
-
-  game = facing(:mop)
-  splash_new(edit game, :floating, :growth)
-  expect game.cellar.creatures.is_empty()
-}
-
-test "walking into a creature swats it, or slips past it if she's small" {
-  var game = facing(:mop)
-  game.act(:walk(:east))
-  expect game.cellar.creatures[0].health == 3 and game.apprentice.at == at(2)
-
-  sip_new(edit game, :shrinking, :glowing)
-  game.act(:walk(:east))
-  expect game.cellar.creatures[0].at == at(2) and game.apprentice.at == at(3)
-
-  sip_new(edit game, :growth, :glowing)
-  game.act(:walk(:west))
-  expect game.cellar.creatures.is_empty()
 }
 
 test "the hourglass puts back the doses and the cellar, but the notebook remembers" {

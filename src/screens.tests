@@ -2,8 +2,11 @@
 import extra/term_ui as ui
 import extra/tui { Frame, Run }
 import ./app { App }
+import ./event { Subject }
+import ./law { Effect }
 import ./plan
 import ./player
+import ./reader
 import ./view
 
 // Where things are on a screen of 80 by 24.
@@ -98,4 +101,24 @@ pub fn last_trial_in_log(app: App) -> Text {
       .max()
     else panic("the log shows no trial: {text}")
   "{text[start..]}"
+}
+
+// Picks a bottle from the menu that `command` opens. The log has to tell of that bottle on the
+// `target`, and show what the menu said that it would.
+pub fn expect_menu_keeps_its_word(app: App, command: Str, number: Int, target: Subject) {
+  inside = menu_after(app, command)
+  potion = reader.potion_in(inside[number - 1])
+  var after = copy app
+  _ = screen_after(edit after, "{command}{number}")
+
+  (subject, observation) = reader.read_log(last_trial_in_log(after))
+  expect after.game.lab.notebook.observations == app.game.lab.notebook.observations + [observation]
+  expect observation.potion == potion and subject == target
+  if subject is not :apprentice {
+    promise =
+      inside.map(line => line.trim()).join(" ").cut_text("will show.").0.cut_text(" On ").1 else ""
+    expect reader.subject_in(promise).0 == subject
+    expect reader.effects_in(promise)
+      == Effect.all.filter(effect => observation.watched.has(effect.changes))
+  }
 }

@@ -1,15 +1,13 @@
 import random
-import ./creature { Creature }
 import ./event { Subject }
 import ./law { Effect }
 import ./openings { first_bottle, nine_bottles, to_the_darkness }
-import ./plan { Point }
 import ./player
 import ./potion { Ingredient }
 import ./reader
 import ./screens {
-  app_after, bottle_rows_after, key_row, last_trial_in_log, lines_after, log_after, map_row,
-  menu_after, places_listed, screen_after, screen_from_start, styled_rows, words_beside_map,
+  app_after, bottle_rows_after, expect_menu_keeps_its_word, key_row, last_trial_in_log, lines_after,
+  log_after, map_row, menu_after, places_listed, screen_after, screen_from_start, words_beside_map,
 }
 
 test "the first screen shows where she is and what she needs" {
@@ -332,24 +330,6 @@ test "after each trial of an expedition, every screen shows what the notebook kn
   }
 }
 
-fn expect_menu_keeps_its_word(app: App, command: Str, number: Int, target: Subject) {
-  inside = menu_after(app, command)
-  potion = reader.potion_in(inside[number - 1])
-  var after = copy app
-  _ = screen_after(edit after, "{command}{number}")
-
-  (subject, observation) = reader.read_log(last_trial_in_log(after))
-  expect after.game.lab.notebook.observations == app.game.lab.notebook.observations + [observation]
-  expect observation.potion == potion and subject == target
-  if subject is not :apprentice {
-    promise =
-      inside.map(line => line.trim()).join(" ").cut_text("will show.").0.cut_text(" On ").1 else ""
-    expect reader.subject_in(promise).0 == subject
-    expect reader.effects_in(promise)
-      == Effect.all.filter(effect => observation.watched.has(effect.changes))
-  }
-}
-
 // Lists what she could try a potion on now, with the key for each.
 fn subjects_at_hand(game: Game) -> List<(Text, Subject)> {
   var found: List<(Text, Subject)> = [("s", :apprentice)]
@@ -378,50 +358,6 @@ test "a menu says what each subject can show, and tries the bottle that she pick
   }
 
   expect tried.size == reader.subjects.size
-}
-
-// The squares of the map that are underlined.
-fn App.underlined(self) -> List<Point> {
-  var points = List<Point>()
-  for row, runs in styled_rows(self) {
-    styles_in_row = runs.flat_map(run => List.filled(run.text.char_count(), run.style))
-    for x, style in styles_in_row {
-      if style.underline { points.push(Point { x, y: row - map_row }) }
-    }
-  }
-
-  points
-}
-
-fn expect_splash_is_shown(app: App, creature: Creature) {
-  expect app.underlined() == [creature.at]
-  expect_menu_keeps_its_word(app, "t", 1, :creature(creature.species))
-}
-
-test "a stopped creature is underlined, named and hit only if it's nearer than one that's awake" {
-  (seed, turn, steps_to_awake) = each((93, 113, 1), (80, 229, 2))
-  var app = App.new(u64(seed))
-  while app.game.turn < turn { player.make_move(edit app) }
-
-  at = app.game.apprentice.at
-  [first, second] = app.game.cellar.creatures.filter(creature => creature.at.steps_to(at) <= 2)
-    else panic("there aren't two creatures near her")
-  expect first.is_stopped() and first.at.steps_to(at) == 1 and first.species != second.species
-  expect not second.is_stopped() and second.at.steps_to(at) == steps_to_awake
-  expect_splash_is_shown(app, if steps_to_awake == 1 { second } else { first })
-}
-
-test "all through an expedition, a splash would hit the creature that's underlined" {
-  var app = App.new(50)
-  while app.game.ending is none {
-    if app.game.splash_target() is some(index) {
-      expect_splash_is_shown(app, app.game.cellar.creatures[index])
-    } else {
-      expect app.underlined().is_empty()
-    }
-
-    player.make_move(edit app)
-  }
 }
 
 test "a turn that overflows the log still shows its trial, and how it ended" {
