@@ -1,4 +1,4 @@
-// The terms that the claims in game.stet use. None of this is built into the program.
+// The terms that the claims in game.stet and turn.stet use. None of this is built into the program.
 part of game
 
 spec fn one_if(condition: Bool) -> Int {
