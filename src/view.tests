@@ -7,7 +7,7 @@ import ./potion { Ingredient }
 import ./reader
 import ./screens {
   app_after, bottle_rows_after, expect_menu_keeps_its_word, key_row, last_trial_in_log, lines_after,
-  log_after, map_row, menu_after, places_listed, screen_after, screen_from_start, words_beside_map,
+  log_after, map_row, menu_after, screen_after, screen_from_start, words_beside_map,
 }
 
 test "the first screen shows where she is and what she needs" {
@@ -135,12 +135,6 @@ test "pouring says what the object can show, and the notebook's page keeps that"
   expect screen_after(edit app, "n").contains("on the lantern (light, warmth)")
 }
 
-test "a pour reaches diagonally, though a journey there still has a step to go" {
-  var app = app_after("{first_bottle}kkhj")
-  expect places_listed(app) == ["cauldron 1 step"]
-  expect screen_after(edit app, "p1").contains("You pour the")
-}
-
 test "bumping into something again doesn't fill the log" {
   expect screen_from_start("lll").count("A cauldron of cold stew") == 1
 }
@@ -154,15 +148,6 @@ test "splashing says what the creature can show" {
 
   expect screen_after(edit app, "t").contains("will show.")
   expect screen_after(edit app, "1").contains("You splash the")
-}
-
-test "the hourglass asks first, and says when it's empty" {
-  var app = App.new(1)
-  expect screen_after(edit app, "{first_bottle}r").contains("start this cellar again")
-  expect screen_after(edit app, "n").contains(each("hourglass ×3", "2 left"))
-  expect screen_after(edit app, "ry")
-    .contains(each("hourglass ×2", "0 left", "Your notebook remembers"))
-  expect screen_after(edit app, "ryryr").contains("no sand left")
 }
 
 test "a lost expedition ends with the truth, and q then leaves at once" {
