@@ -1,9 +1,15 @@
-// Whole expeditions, played through the keys.
+// The keys that walk, and whole expeditions that are played through the keys.
 import random
 import ./event { Trial }
 import ./law { Effect, Law }
 import ./player
 import ./potion { Ingredient }
+import ./screens { screen_from_start }
+
+test "the arrows and hjkl both walk" {
+  expect screen_from_start("l") != screen_from_start("")
+  expect screen_from_start("\x1b[C\x1b[B") == screen_from_start("lj")
+}
 
 // In expeditions 0, 39 and 58 there comes a point where only a newly mixed potion can teach her
 // more.
