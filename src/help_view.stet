@@ -1,13 +1,14 @@
-// The page that explains the game.
+// Tells her which key does what: on the page that explains the game, and on the bottom line.
 import extra/term_ui as ui
 import extra/tui { Run, Style }
+import ./app { App }
 import ./creature { Species }
 import ./fixture { FixtureKind }
 import ./map_view {
   creature_style, fixture_glyph, fixture_style, species_glyph, tile_glyph, tile_style,
 }
 import ./plan { Tile }
-import ./styles { heading, plain }
+import ./styles { faint, heading, plain }
 
 const introduction = "Every potion has two ingredients, and each ingredient has one effect of its own. Opposites cancel: floating and heaviness, shrinking and growth, glowing and gloom, heat and frost. Work out which is which, and make what the stairs need."
 
@@ -65,4 +66,44 @@ pub fn page() {
 
 fn legend(glyph: Str, style: Style, meaning: Str) {
   ui.styled_text([Run { text: glyph, style }, Run { text: " {meaning}", style: plain }])
+}
+
+// The bottom line of every screen, which lists the keys that work there.
+pub fn key_line(app: App) {
+  match app.mode {
+    :exploring if app.game.ending is not none => keys([("n", "notebook"), ("q", "quit")])
+    // These fill the line, so there's room for only one space between them.
+    :exploring | :done => keys(
+      [
+        ("o", "explore"),
+        ("g", "go"),
+        ("s", "sip"),
+        ("t", "splash"),
+        ("p", "pour"),
+        ("m", "mix"),
+        ("n", "notebook"),
+        ("r", "hourglass"),
+        ("?", "help"),
+        ("q", "quit"),
+      ],
+      gap: " ",
+    )
+    :choosing(_, _) | :choosing_place(_) =>
+      keys([("↑↓", "select"), ("Enter or 1-9", "choose"), ("Esc", "go back")])
+    :reading_notebook(_) => keys([("↑↓", "scroll"), ("Esc", "go back")])
+    :reading_help => keys([("any key", "go back")])
+    :confirming_hourglass =>
+      keys([("y", "start this cellar again, keeping the notebook"), ("n", "keep going")])
+    :confirming_quit => keys([("y", "abandon the expedition"), ("n", "keep going")])
+  }
+}
+
+fn keys(hints: [(Str, Str)], gap: Str = "  ") {
+  ui.styled_text(
+    hints.flat_map(((key, meaning)) => [
+      Run { text: key, style: heading },
+      Run { text: " {meaning}{gap}", style: faint },
+    ]),
+    wraps: false,
+  )
 }
