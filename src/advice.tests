@@ -7,12 +7,12 @@ import ./game {
   act_unrefused, at, edit_cellar, give, in_any_cellar, in_room, put_fixture, put_her, put_under,
   set_hearts, study,
 }
-import ./openings { to_the_darkness }
+import ./openings { to_the_cheese, to_the_darkness }
 import ./plan { Tile, all_points, distances }
 import ./player
 import ./screens { advice_row, app_after, bottle_rows_after, screen_after, styled_rows }
 import ./solver
-import ./styles { bad, good }
+import ./styles { bad, faint, good }
 
 // The words of the advice, which is the last line above the log, and their color.
 fn advice_shown(app: App) -> (Text, Color) {
@@ -257,6 +257,13 @@ test "with an empty notebook she's told to try her bottles, whatever they'd real
   expect advice_shown(app).0 == "Try your bottles to learn what's in them."
 }
 
+test "she's told to try her bottles with no warning, even on her last heart" {
+  app = app_after(to_the_cheese + ".".repeat(16))
+  expect app.game.apprentice.hearts == 1
+  expect app.game.satchel.bottles().size == 2 and app.game.trials.is_empty()
+  expect advice_shown(app) == ("Try your bottles to learn what's in them.", faint.color)
+}
+
 test "a last dose that's drunk too early sends her to look for more" {
   var app = App.new(48)
   expect screen_after(edit app, "hjs1khhhkhhhs1s1s1").contains("Look for more bottles.")
@@ -283,6 +290,16 @@ test "she isn't sent back while she can get more from the strongbox" {
   // Now the strongbox is empty, so it doesn't matter that she has more growth.
   for _ in 0..2 { game.act(:pour(key)) }
   expect advise(game) == :out_of(:glowing)
+}
+
+test "she's sent to the strongbox only until she learns that nothing of hers can open it" {
+  var app = app_after("op1tojhg1oookkktp1oog1og2t2hotog1ps3loltololg2", expedition: 147)
+  expect app.game.lab.notebook.candidates(:pepper).has(:growth)
+  expect advice_shown(app) == ("The strongbox may have what you need.", bad.color)
+
+  _ = screen_after(edit app, "g1s2")
+  expect app.game.lab.notebook.known_effect(:pepper) == :heat
+  expect advice_shown(app) == ("You're out of shrinking. Press r to go back.", bad.color)
 }
 
 test "she isn't told to turn an hourglass that has no sand" {

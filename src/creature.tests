@@ -5,8 +5,28 @@ import ./game {
   Game, at, drain_hourglass, edit_cellar, facing, in_room, put_creature, put_under, repeat, sip_new,
   splash_new,
 }
+import ./openings { to_the_cheese }
 import ./player
-import ./screens { expect_menu_keeps_its_word, map_row, styled_rows }
+import ./screens {
+  app_after, expect_menu_keeps_its_word, lines_after, log_after, map_row, screen_after, styled_rows,
+}
+
+fn glyph_at(app: App, square: Point) -> Char {
+  lines_after(app, "")[map_row + square.y].char_list()[square.x]
+}
+
+// The squares of the map that are underlined.
+fn underlined(app: App) -> List<Point> {
+  var points = List<Point>()
+  for row, runs in styled_rows(app) {
+    styles_in_row = runs.flat_map(run => List.filled(run.text.char_count(), run.style))
+    for x, style in styles_in_row {
+      if style.underline { points.push(Point { x, y: row - map_row }) }
+    }
+  }
+
+  points
+}
 
 // Hunting and swatting.
 
@@ -33,6 +53,18 @@ test "walking into a creature swats it, or slips past it if she's small" {
   sip_new(edit game, :growth, :glowing)
   game.act(:walk(:west))
   expect game.cellar.creatures.is_empty()
+}
+
+test "the feral cheese takes three swats, or two while she's heavy" {
+  (sip, swats) = each(("", 3), ("s2", 2))
+  var app = app_after(to_the_cheese)
+  expect glyph_at(app, app.game.apprentice.at.toward(:south)) == 'c'
+  _ = screen_after(edit app, sip)
+  expect lines_after(app, "")[0].contains("heavy+frost") == (sip == "s2")
+
+  routed = "You swat the feral cheese, and it runs off for good."
+  expect not screen_after(edit app, "j".repeat(swats - 1)).contains(routed)
+  expect screen_after(edit app, "j").contains(routed)
 }
 
 // What a splash does.
@@ -80,6 +112,27 @@ test "growth makes a creature worse, unless it's driven off too" {
   expect game.cellar.creatures.is_empty()
 }
 
+test "both effects of a splash take hold, so a frozen giant thaws and then bites for two hearts" {
+  var app = app_after("oot1", expedition: 8)
+  expect log_after(app, "").contains(
+    each(
+      "lemon+anise on the feral cheese.",
+      "Oh dear, it's twice the size (growth). It freezes solid (frost).",
+    )
+  )
+
+  [square] = underlined(app) else panic("no creature is underlined")
+  for _ in 0..20 {
+    expect glyph_at(app, square) == 'C'
+    player.press(edit app, ".")
+  }
+
+  expect glyph_at(app, square) != 'C'
+  text = screen_after(edit app, ".".repeat(16))
+  expect text.contains("♥♥♥♥♥♥") and not text.contains("bites!")
+  expect screen_after(edit app, ".").contains(each("The feral cheese bites!", "♥♥♥♥··"))
+}
+
 // Which creature a splash hits.
 
 // The teapot, at x = 1, was generated first. Either would float away.
@@ -94,19 +147,6 @@ fn expect_splash_hits(take game: Game, species: Species) {
   splash_new(edit game, :floating, :gloom)
   expect game.trials[0].subject == :creature(species)
   expect game.cellar.creatures.size == 1 and game.cellar.creatures[0].species != species
-}
-
-// The squares of the map that are underlined.
-fn underlined(app: App) -> List<Point> {
-  var points = List<Point>()
-  for row, runs in styled_rows(app) {
-    styles_in_row = runs.flat_map(run => List.filled(run.text.char_count(), run.style))
-    for x, style in styles_in_row {
-      if style.underline { points.push(Point { x, y: row - map_row }) }
-    }
-  }
-
-  points
 }
 
 fn expect_splash_is_shown(app: App, creature: Creature) {

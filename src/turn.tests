@@ -1,9 +1,9 @@
 // The rules of play. Those about creatures are tested in creature.tests.
 import ./app { App }
 import ./apprentice { sip_turns }
-import ./openings { first_bottle }
+import ./openings { first_bottle, into_the_darkness }
 import ./player
-import ./screens { app_after, places_listed, screen_after }
+import ./screens { app_after, expect_refusal, lines_after, log_after, places_listed, screen_after }
 import ./solver
 
 // Walking, and the stairs.
@@ -76,6 +76,17 @@ test "two barriers need both effects from one bottle" {
   expect game.depth == 1 and game.apprentice.at == game.cellars[1].entrance
 }
 
+test "inside a barrier, s says why it opens no menu, and her sip loses no time" {
+  var app = app_after(into_the_darkness, expedition: 196)
+  expect screen_after(edit app, "").contains("heavy+glow 8 ")
+  expect_refusal(
+    edit app,
+    "s",
+    "This is no place to change what you are. Get to ordinary floor first.",
+  )
+  expect screen_after(edit app, "").contains("heavy+glow 8 ")
+}
+
 test "heat and frost each cost a heart, unless they cancel" {
   var game = in_room()
   sip_new(edit game, :heat, :frost)
@@ -144,6 +155,22 @@ test "a change of size opens the strongbox, once" {
   var game = beside(:strongbox)
   for _ in 0..2 { pour_new(edit game, :growth, :gloom) }
   expect game.satchel.doses_found == 3 + 3 + prize.doses
+}
+
+test "the log tells what was in the strongbox, which is then only good for tests" {
+  app = app_after("og1p1", expedition: 10)
+  expect log_after(app, "").contains(
+    each(
+      "pepper+anise on the strongbox.",
+      "The lock drops off.",
+      "You find 2 doses of something",
+      "that smells of brine and anise.",
+    )
+  )
+  expect lines_after(app, "").any(line => line.contains("3 left, 1 used"))
+  expect log_after(app, "h").ends_with(
+    "It has nothing more to give, but it's still good for tests. Press p to pour something on it."
+  )
 }
 
 // The hourglass, and fainting.
