@@ -89,7 +89,7 @@ pub fn advise(game: Game) -> Advice {
   if is_way_open(game) { return :go }
 
   (cellar, notebook) = (game.cellar, game.lab.notebook)
-  potions = game.satchel.bottles().map(bottle => bottle.potion)
+  potions = game.satchel.potions()
   ready = potions.filter(potion => is_sure_to_do(game, potion))
   if safest(game, ready) is some(potion) {
     return :sip(

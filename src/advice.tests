@@ -277,7 +277,7 @@ test "she isn't sent back while she can get more from the strongbox" {
 
   law = app.game.lab.law
   var game = app.game
-  potions = game.satchel.bottles().map(bottle => bottle.potion)
+  potions = game.satchel.potions()
   key = potions.first_where(potion => law.gives(potion, :glowing)) else panic("no key bottle")
   opener = potions.first_where(potion => law.gives(potion, :growth)) else panic("no growth")
   for potion in [key, key, key] + potions.filter(potion => potion != key) { game.act(:sip(potion)) }
@@ -325,7 +325,7 @@ test "she isn't told to mix when no two of her bottles will" {
     game.act(:pour(other.potion))
   }
 
-  expect game.depth == 1 and game.satchel.bottles().map(bottle => bottle.potion) == [key]
+  expect game.depth == 1 and game.satchel.potions() == [key]
   expect advise(game) == :cannot_mix
 }
 
@@ -356,7 +356,7 @@ fn somewhere_below(edit rng: Rng) -> Game {
 
 // Sips or mixes at random, mostly what she needs, and returns false if she has nothing left.
 fn squander(edit game: Game, edit rng: Rng) -> Bool {
-  potions = game.satchel.bottles().map(bottle => bottle.potion)
+  potions = game.satchel.potions()
   needed = game.cellar.needs.map(effect => game.lab.law.ingredient_with(effect))
   keys = potions.filter(potion => needed.any(ingredient => potion.has(ingredient)))
   a = rng.choice(if keys.is_empty() or rng.chance(0.4) { potions } else { keys }) else return false

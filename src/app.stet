@@ -123,7 +123,7 @@ fn App.read_notebook(edit self, scrolled: Size, key: Key) {
 
 // The newest bottle comes first.
 pub fn App.choices(self, menu: Menu) -> List<Potion> {
-  carried = @game.satchel.bottles().map(bottle => bottle.potion).reversed()
+  carried = @game.satchel.potions().reversed()
   match menu {
     :satchel | :sip | :splash | :pour => carried
     :mix_first => carried.filter(first => carried.any(second => first.can_mix_with(second)))

@@ -113,8 +113,6 @@ fn use(edit app: App, command: Char, potions: [Potion]) {
   }
 }
 
-fn carried(game: Game) -> List<Potion> { game.satchel.bottles().map(bottle => bottle.potion) }
-
 // Counts the needed effects that a potion is known to hold, whether or not they're canceled.
 fn needs_in(game: Game, potion: Potion) -> Int {
   game.cellar.needs.count(effect => {
@@ -125,14 +123,14 @@ fn needs_in(game: Game, potion: Potion) -> Int {
 }
 
 fn weapon_against(game: Game, subject: Subject) -> Potion? {
-  carried(game).first_where(potion => {
+  game.satchel.potions().first_where(potion => {
     needs_in(game, potion) == 0 and game.lab.notebook.forecast(potion, :certain)
       .any(effect => { effect != :growth and subject.watched().has(effect.changes) })
   })
 }
 
 fn most_mysterious(game: Game) -> Potion? {
-  carried(game)
+  game.satchel.potions()
     .filter(potion => not game.lab.notebook.forecast(potion, :possible).is_empty())
     .max_by(potion => game.satchel.doses_of(potion))
 }
@@ -140,8 +138,8 @@ fn most_mysterious(game: Game) -> Potion? {
 // Lists each mix that she can make, as the two potions that go in and one that comes out.
 fn mixes(game: Game) -> List<List<Potion>> {
   var found = List<List<Potion>>()
-  for a in carried(game) {
-    for b in carried(game).filter(potion => potion.can_mix_with(a)) {
+  for a in game.satchel.potions() {
+    for b in game.satchel.potions().filter(potion => potion.can_mix_with(a)) {
       for pairing in Pairing.all {
         (first, second) = mix(a, b, pairing)
         found.extend([[a, b, first], [a, b, second]])

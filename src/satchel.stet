@@ -19,7 +19,8 @@ pub fn Satchel.new() -> Satchel {
 
 pub fn Satchel.doses_of(self, potion: Potion) -> Size { @carried.get(potion) else 0 }
 
-// Doses of one potion share a bottle. The oldest bottle comes first, and empty ones are left out.
+// Doses of one potion share a bottle, and empty ones are left out. They come in the order in which
+// she first had each potion, so a bottle that's refilled goes back to its old place.
 pub fn Satchel.bottles(self) -> List<Bottle> {
   claim every bottle: Bottle {
     result.has(bottle) == (bottle.doses > 0 and bottle.doses == @doses_of(bottle.potion))
@@ -27,6 +28,9 @@ pub fn Satchel.bottles(self) -> List<Bottle> {
 
   @carried.map((potion, doses) => Bottle { potion, doses }).filter(bottle => bottle.doses > 0)
 }
+
+// The potion in each of those bottles, in the same order.
+pub fn Satchel.potions(self) -> List<Potion> { @bottles().map(bottle => bottle.potion) }
 
 pub fn Satchel.pick_up(edit self, bottle: Bottle) {
   claim @doses_found == old @doses_found + bottle.doses and @doses_used == old @doses_used

@@ -20,4 +20,6 @@ test "mixing turns two doses into two" {
     Bottle { potion: Potion.of(:clove, :honey), doses: 1 },
     Bottle { potion: Potion.of(:mint, :anise), doses: 1 },
   ]
+
+  expect satchel.potions() == [violet, Potion.of(:clove, :honey), Potion.of(:mint, :anise)]
 }

@@ -8,7 +8,7 @@ import ./satchel { Satchel }
 
 // Returns at most this many mixes, and then a sip that gives all that's needed.
 pub fn way_through(satchel: Satchel, law: Law, needs: [Effect], mixes: Int) -> List<Action>? {
-  potions = satchel.bottles().map(bottle => bottle.potion)
+  potions = satchel.potions()
   ready = potions.first_where(potion => needs.all(effect => law.gives(potion, effect)))
   if ready is some(potion) { return [:sip(potion)] }
   if mixes == 0 { return none }

@@ -146,7 +146,7 @@ fn Game.try_on(edit self, subject: Subject, potion: Potion) -> List<Effect> {
 
   earlier = @lab.notebook
   observation = @lab.try_dose(edit @satchel, potion, subject.watched())
-  others = @satchel.bottles().map(bottle => bottle.potion).filter(other => other != potion)
+  others = @satchel.potions().filter(other => other != potion)
   trial = Trial { subject, observation, lesson: @lab.notebook.lesson_since(earlier, others) }
   @trials.push(trial)
   @news.push(:tried(trial))
