@@ -75,7 +75,7 @@ test "the way around an object takes a step more" {
 // The barrier that's the fewest steps from her, and how many those are.
 fn Game.nearest_barrier(self) -> (Point, Int)? {
   steps = player.distances_to(self, @apprentice.at)
-  nearest = try steps.keys().first_where(point => @cellar.plan.tile(point).needs is not none)
+  nearest = try steps.keys().first_where(point => @cellar.plan.tile(point).is_barrier())
   (nearest, steps[nearest])
 }
 

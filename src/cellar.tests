@@ -60,7 +60,7 @@ fn expect_no_shortcut(cellar: Cellar) {
   for missing in cellar.needs {
     reach = cellar.reach(Effect.all.filter(effect => effect != missing))
     expect not cellar.leads_to_stairs(reach)
-    expect reach.all(point => on_foot.has(point) or cellar.plan.tile(point).needs is not none)
+    expect reach.all(point => on_foot.has(point) or cellar.plan.tile(point).is_barrier())
   }
 }
 

@@ -59,7 +59,7 @@ table place_of(kind: FixtureKind) -> Place {
 fn place_at(cellar: Cellar, at: Point) -> Place? {
   if at == cellar.stairs { return :stairs }
   if cellar.fixtures.get(at) is some(fixture) { return place_of(fixture.kind) }
-  if cellar.plan.tile(at).needs is not none { return :barrier }
+  if cellar.plan.tile(at).is_barrier() { return :barrier }
   if cellar.wine == at { :wine } else { none }
 }
 

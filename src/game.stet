@@ -80,7 +80,7 @@ pub fn Game.in_sight(self) -> Set<Point> {
   @cellar.plan.in_sight(@apprentice.at, @apprentice.sight_radius())
 }
 
-pub fn Game.is_in_barrier(self) -> Bool { @cellar.plan.tile(@apprentice.at).needs is not none }
+pub fn Game.is_in_barrier(self) -> Bool { @cellar.plan.tile(@apprentice.at).is_barrier() }
 
 pub fn Game.fixture_in_reach(self) -> Point? {
   @apprentice.at.surroundings().first_where(point => @cellar.fixtures.has(point))

@@ -51,6 +51,8 @@ pub table Tile | needs: Effect? {
   darkness     | :glowing
 }
 
+pub fn Tile.is_barrier(self) -> Bool { @needs is not none }
+
 pub fn Tile.admits(self, effects: [Effect]) -> Bool {
   if @needs is some(effect) { effects.has(effect) } else { self != :wall }
 }

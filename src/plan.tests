@@ -6,6 +6,10 @@ fn two_rooms() -> Plan {
   plan
 }
 
+test "the barriers are chasms, cracks and darkness" {
+  expect Tile.all.filter(tile => tile.is_barrier()) == [:chasm, :crack, :darkness]
+}
+
 test "a barrier admits only its own effect" {
   expect Tile.chasm.admits([:floating, :heat]) and not Tile.chasm.admits([:shrinking, :glowing])
   expect Tile.crack.admits([:shrinking]) and not Tile.crack.admits([:floating, :glowing])

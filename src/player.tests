@@ -86,7 +86,7 @@ pub fn make_move(edit app: App) {
 
   advice = advise(game)
   if advice is :go { return step_toward(edit app, cellar.wine else cellar.stairs) }
-  if cellar.plan.tile(her.at).needs is not none { return step_toward(edit app, cellar.entrance) }
+  if cellar.plan.tile(her.at).is_barrier() { return step_toward(edit app, cellar.entrance) }
   on_foot = distances(her.at, point => cellar.is_walkable(point))
   if on_foot.keys().first_where(point => cellar.bottles.has(point)) is some(bottle) {
     return step_toward(edit app, bottle)
