@@ -173,7 +173,8 @@ table risk(hurts: Verdict) -> Int {
 fn is_way_open(game: Game) -> Bool {
   claim result == any steps: Int { can_walk(game, game.cellar.stairs, steps) }
 
-  reach = distances_by(game.apprentice.at, (from, to, step) => can_step(game, from, to, step))
+  reach =
+    distances_by(game.apprentice.at, (from, to, step) => cellar_allows_step(game, from, to, step))
   if reach.get(game.cellar.stairs) is some(steps) {
     proof is_walked(game, reach, game.cellar.stairs, steps)
   }
@@ -187,9 +188,10 @@ fn is_way_open(game: Game) -> Bool {
   reach.has(game.cellar.stairs)
 }
 
-fn can_step(game: Game, from: Point, to: Point, step: Int) -> Bool {
+// This goes by the cellar as it really is, whether or not it's on her map.
+fn cellar_allows_step(game: Game, from: Point, to: Point, step: Int) -> Bool {
   cellar = game.cellar
-  game.apprentice.can_step(cellar.plan.tile(from), cellar.plan.tile(to), step)
+  game.apprentice.effects_allow_step(cellar.plan.tile(from), cellar.plan.tile(to), step)
     and not cellar.fixtures.has(to)
 }
 

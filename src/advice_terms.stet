@@ -57,7 +57,7 @@ spec fn can_walk(game: Game, to: Point, steps: Int) -> Bool {
 
 // She can walk to each square that the search finds.
 proof fn is_walked(game: Game, reach: Map<Point, Int>, to: Point, steps: Int) {
-  require is_traced(reach, game.apprentice.at, (a, b, step) => can_step(game, a, b, step))
+  require is_traced(reach, game.apprentice.at, (a, b, step) => cellar_allows_step(game, a, b, step))
   claim if reach.get(to) == steps { can_walk(game, to, steps) }
   decreases steps
 
@@ -74,7 +74,7 @@ proof fn is_walked(game: Game, reach: Map<Point, Int>, to: Point, steps: Int) {
 proof fn is_found(game: Game, reach: Map<Point, Int>, to: Point, steps: Int) {
   require reach.get(game.apprentice.at) == 0
   require every point, _ in reach {
-    has_no_shortcut(reach, point, (a, b, step) => can_step(game, a, b, step))
+    has_no_shortcut(reach, point, (a, b, step) => cellar_allows_step(game, a, b, step))
   }
 
   claim if can_walk(game, to, steps) { reach.get(to) is some(count) and count <= steps }

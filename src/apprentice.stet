@@ -24,9 +24,9 @@ pub fn Apprentice.swat_damage(self) -> Size {
   if @is_under(:growth) { 4 } else if @is_under(:heaviness) { 2 } else { 1 }
 }
 
-// Returns true if she could go from one tile to the other on this step of a walk. Her sip covers as
-// many steps as it has turns left, and doesn't wear off inside a barrier.
-pub fn Apprentice.can_step(self, from: Tile, to: Tile, step: Int) -> Bool {
+// Returns true if her effects would let her from one tile to the other on this step of a walk. Her
+// sip covers as many steps as it has turns left, and doesn't wear off inside a barrier.
+pub fn Apprentice.effects_allow_step(self, from: Tile, to: Tile, step: Int) -> Bool {
   has_worn_off = step > @turns_left and not from.is_barrier()
   to.admits(if has_worn_off { [] } else { @effects[..] })
 }

@@ -70,7 +70,9 @@ pub fn Chart.places(self) -> List<Place> {
 pub fn Chart.bottle_count(self) -> Size { @squares.count((_, square) => square.has_bottle) }
 
 pub fn Chart.way(self, journey: Journey) -> Way {
-  claim if result is :away(_, first) { @can_step(journey, @her.at, @her.at.toward(first), 1) }
+  claim if result is :away(_, first) {
+    @journey_allows_step(journey, @her.at, @her.at.toward(first), 1)
+  }
 
   match journey {
     :go_to(place) => @way_to_nearest(journey, at => @is_arrival(at, place))
@@ -99,15 +101,18 @@ fn Chart.is_arrival(self, at: Point, place: Place) -> Bool {
 // It searches onward from each first step, since a search back from the goals couldn't count down
 // her sip. A tie goes to the direction that's declared first.
 fn Chart.way_to_nearest(self, journey: Journey, is_goal: fn(Point) -> Bool) -> Way {
-  claim if result is :away(_, first) { @can_step(journey, @her.at, @her.at.toward(first), 1) }
+  claim if result is :away(_, first) {
+    @journey_allows_step(journey, @her.at, @her.at.toward(first), 1)
+  }
 
   if is_goal(@her.at) { return :here }
 
   var best = Way.no_way
   for first in Direction.all {
     next = @her.at.toward(first)
-    if not @can_step(journey, @her.at, next, 1) { continue }
-    onward = distances_by(next, (from, to, step) => @can_step(journey, from, to, step + 1))
+    if not @journey_allows_step(journey, @her.at, next, 1) { continue }
+    onward =
+      distances_by(next, (from, to, step) => @journey_allows_step(journey, from, to, step + 1))
     goal = onward.keys().first_where(at => is_goal(at)) else continue
     steps = onward[goal] + 1
     if best is :away(fewest, _) and fewest <= steps { continue }
@@ -117,10 +122,11 @@ fn Chart.way_to_nearest(self, journey: Journey, is_goal: fn(Point) -> Bool) -> W
   best
 }
 
-fn Chart.can_step(self, journey: Journey, from: Point, to: Point, step: Int) -> Bool {
+// A journey keeps to her map, and takes the stairs or a barrier only if it's meant to.
+fn Chart.journey_allows_step(self, journey: Journey, from: Point, to: Point, step: Int) -> Bool {
   left = @squares.get(from) else return false
   entered = @squares.get(to) else return false
-  @her.can_step(left.tile, entered.tile, step) and match entered.place {
+  @her.effects_allow_step(left.tile, entered.tile, step) and match entered.place {
     some(:stairs) => journey == :go_to(:stairs) and not @lacks_wine
     some(:cauldron | :lantern | :strongbox) => false
     some(:barrier) => journey != :explore
