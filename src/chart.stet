@@ -5,8 +5,10 @@ import ./cellar { Cellar }
 import ./fixture { FixtureKind }
 import ./plan { Direction, Point, Tile, distances_by }
 
-// In the order of the menu.
-pub type Place = stairs | wine | barrier | cauldron | lantern | strongbox
+pub type Place = stairs | wine | barrier | fixture(FixtureKind)
+
+const places_in_order: List<Place> =
+  [Place.stairs, Place.wine, Place.barrier] + FixtureKind.all.map(kind => Place.fixture(kind))
 
 pub type Journey = explore | go_to(Place)
 
@@ -50,21 +52,15 @@ fn square_at(cellar: Cellar, at: Point) -> Square {
   }
 }
 
-table place_of(kind: FixtureKind) -> Place {
-  :cauldron  => :cauldron
-  :lantern   => :lantern
-  :strongbox => :strongbox
-}
-
 fn place_at(cellar: Cellar, at: Point) -> Place? {
   if at == cellar.stairs { return :stairs }
-  if cellar.fixtures.get(at) is some(fixture) { return place_of(fixture.kind) }
+  if cellar.fixtures.get(at) is some(fixture) { return :fixture(fixture.kind) }
   if cellar.plan.tile(at).is_barrier() { return :barrier }
   if cellar.wine == at { :wine } else { none }
 }
 
 pub fn Chart.places(self) -> List<Place> {
-  Place.all.filter(place => @squares.any((_, square) => square.place == place))
+  places_in_order.filter(place => @squares.any((_, square) => square.place == place))
 }
 
 pub fn Chart.bottle_count(self) -> Size { @squares.count((_, square) => square.has_bottle) }
@@ -128,7 +124,7 @@ fn Chart.journey_allows_step(self, journey: Journey, from: Point, to: Point, ste
   entered = @squares.get(to) else return false
   @her.effects_allow_step(left.tile, entered.tile, step) and match entered.place {
     some(:stairs) => journey == :go_to(:stairs) and not @lacks_wine
-    some(:cauldron | :lantern | :strongbox) => false
+    some(:fixture(_)) => false
     some(:barrier) => journey != :explore
     some(:wine) | none => true
   }

@@ -42,7 +42,8 @@ table tile_for(glyph: Char) -> Tile {
 }
 
 test "the places come in order, with or without a reward, and two barriers are one" {
-  expect drawn(["$L@U:=W>"]).places() == [:stairs, :wine, :barrier, :cauldron, :lantern, :strongbox]
+  expect drawn(["$L@U:=W>"]).places()
+    == [:stairs, :wine, :barrier, :fixture(:cauldron), :fixture(:lantern), :fixture(:strongbox)]
   expect drawn(["@.?"]).places().is_empty()
 }
 
@@ -60,8 +61,8 @@ test "of first steps that tie, she prefers north, then south, west and east" {
 }
 
 test "she goes to the floor beside an object or a barrier, and a corner won't do" {
-  expect drawn(["@U"]).way(:go_to(:cauldron)) == :here
-  expect drawn(["@.", ".U"]).way(:go_to(:cauldron)) == :away(1, :south)
+  expect drawn(["@U"]).way(:go_to(:fixture(:cauldron))) == :here
+  expect drawn(["@.", ".U"]).way(:go_to(:fixture(:cauldron))) == :away(1, :south)
   expect drawn(["..:&."], [:floating], 1).way(:go_to(:barrier)) == :away(1, :east)
 }
 

@@ -1,5 +1,5 @@
-// Compares journeys with a slow model, which is written from the rules in NOTES.md and shares
-// nothing with src/chart or src/journey.
+// Compares journeys with a slow model, which is written from the rules in README.md and NOTES.md
+// and shares nothing with src/chart or src/journey.
 import random { Rng }
 import ./app { App }
 import ./chart { Journey, Place, Way }
@@ -10,13 +10,22 @@ import ./player
 
 const compass = [Direction.north, Direction.south, Direction.west, Direction.east]
 
+const menu_order: List<Place> = [
+  :stairs,
+  :wine,
+  :barrier,
+  :fixture(:cauldron),
+  :fixture(:lantern),
+  :fixture(:strongbox),
+]
+
 fn shows(game: Game, at: Point, place: Place) -> Bool {
   cellar = game.cellar
   cellar.explored.has(at) and match place {
     :stairs => cellar.plan.tile(at) == :stairs
     :wine => cellar.wine == at
     :barrier => cellar.plan.tile(at) is :chasm | :crack | :darkness
-    :cauldron | :lantern | :strongbox => cellar.fixtures.get(at)?.kind.name == place.name
+    :fixture(kind) => cellar.fixtures.get(at)?.kind == kind
   }
 }
 
@@ -110,7 +119,7 @@ fn type_journey(edit app: App, journey: Journey) -> Int {
 // Checks the menu, and then makes one journey by its keys.
 fn make_journey(edit app: App, edit rng: Rng) {
   before = app.game
-  places = Place.all.filter(place => before.cellar.explored.any(at => shows(before, at, place)))
+  places = menu_order.filter(place => before.cellar.explored.any(at => shows(before, at, place)))
   chart = chart_of(before)
   expect chart.places() == places
   expect chart.bottle_count()

@@ -1,6 +1,7 @@
 // Puts the game's events into words.
 import extra/tui { Run }
 import ./action { Refusal }
+import ./chart { Place }
 import ./event { Event, Subject, Trial }
 import ./fixture { Fixture, FixtureKind, Reward }
 import ./game { Game }
@@ -113,8 +114,8 @@ pub fn explain_halt(reason: Halt) -> Text {
   match reason {
     :inside_barrier => "Step out of the barrier first, or press g."
     :nothing_to_explore => "There's nothing more to explore on this side."
-    :already_there(place) => "You're already at the {place.name}."
-    :no_way(place) => "There's no way to the {place.name} yet."
+    :already_there(place) => "You're already at the {place_name(place)}."
+    :no_way(place) => "There's no way to the {place_name(place)} yet."
     :threatened_by(species) => "Not with the {species.title} right beside you."
     :blocked_by(species) => "The {species.title} is in the way."
   }
@@ -136,6 +137,15 @@ table cheer(reward: Reward) -> Str {
   :meal      => "You eat the hot stew, and feel better."
   :light     => "Its light creeps through the whole cellar."
   :bottle(_) => "The lock drops off."
+}
+
+pub fn place_name(place: Place) -> Str {
+  match place {
+    :stairs => "stairs"
+    :wine => "wine"
+    :barrier => "barrier"
+    :fixture(kind) => kind.name
+  }
 }
 
 pub fn subject_name(subject: Subject) -> Text {

@@ -2,6 +2,7 @@
 import extra/term_ui as ui
 import extra/tui { Run }
 import ./chart { Chart, Place, Way }
+import ./narration { place_name }
 import ./satchel_view { marker }
 import ./styles { bad, faint, heading, plain }
 
@@ -16,7 +17,7 @@ pub fn menu(chart: Chart, selected: Size) {
 fn place_row(chart: Chart, place: Place) -> List<Run> {
   way = chart.way(:go_to(place))
   var row: List<Run> = [
-    Run { text: place.name.pad_end(10), style: plain },
+    Run { text: place_name(place).pad_end(10), style: plain },
     Run { text: length(way).pad_end(12), style: if way is :away(_, _) { plain } else { faint } },
   ]
 
