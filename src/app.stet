@@ -22,7 +22,7 @@ pub type Menu =
   | mix_result(Potion, Potion)
 
 pub type Mode =
-  | exploring
+  | playing
   | choosing(Menu, selected: Size)
   | choosing_place(selected: Size)
   | reading_notebook(scrolled: Size)
@@ -34,7 +34,7 @@ pub type Mode =
 pub type App {
   pub readonly seed: u64,
   pub readonly game: Game,
-  pub readonly mode: Mode = :exploring,
+  pub readonly mode: Mode = :playing,
   pub readonly log: List<List<Run>> = [],
   logged_turn: Size = 0,
 }
@@ -50,7 +50,7 @@ pub type App {
 
 pub fn App.new(seed: u64) -> App {
   var app = App { seed, game: Game.new(seed) }
-  app.write_log(narration.tell_news(app.game))
+  app.add_to_log_if_new(narration.tell_news(app.game))
   app
 }
 
@@ -64,26 +64,26 @@ table direction_of(key: Key) -> Direction? {
 
 pub fn App.press(edit self, key: Key) {
   match @mode {
-    :exploring if @game.ending is not none => @linger(key)
-    :exploring => @explore(key)
+    :playing if @game.ending is not none => @linger(key)
+    :playing => @play(key)
     :choosing(menu, selected) => @choose(menu, selected, key)
     :choosing_place(selected) => @choose_place(selected, key)
     :reading_notebook(scrolled) => @read_notebook(scrolled, key)
-    :reading_help => @mode = :exploring
+    :reading_help => @mode = :playing
     :confirming_hourglass => if key == :char('y') {
       @act(:turn_hourglass)
     } else {
-      @mode = :exploring
+      @mode = :playing
     }
     :confirming_quit => {
       if key == :char('y') { @game.give_up() }
-      @mode = :exploring
+      @mode = :playing
     }
     :done => {}
   }
 }
 
-fn App.explore(edit self, key: Key) {
+fn App.play(edit self, key: Key) {
   if direction_of(key) is some(direction) { return @act(:walk(direction)) }
   match key {
     :char('.') => @act(:wait)
@@ -97,11 +97,16 @@ fn App.explore(edit self, key: Key) {
     :char('m') => @open(:mix_first)
     :char('n') => @mode = :reading_notebook(0)
     :char('?') => @mode = :reading_help
-    :char('r') if @game.refusal(:turn_hourglass) is not none => @act(:turn_hourglass)
-    :char('r') => @mode = :confirming_hourglass
+    :char('r') => @offer_hourglass()
     :char('q') => @mode = :confirming_quit
     else => {}
   }
+}
+
+// She isn't asked to confirm what the game would refuse.
+fn App.offer_hourglass(edit self) {
+  if @game.refusal(:turn_hourglass) is some(reason) { return @refuse(narration.excuse(reason)) }
+  @mode = :confirming_hourglass
 }
 
 // Once the expedition is over, all that's left is to read the notebook and leave.
@@ -117,7 +122,7 @@ fn App.read_notebook(edit self, scrolled: Size, key: Key) {
   match direction_of(key) {
     some(:north) => if scrolled > 0 { @mode = :reading_notebook(scrolled - 1) }
     some(:south) => if scrolled + 1 < @game.trials.size { @mode = :reading_notebook(scrolled + 1) }
-    else => @mode = :exploring
+    else => @mode = :playing
   }
 }
 
@@ -145,7 +150,7 @@ pub fn way_to_make(wanted: Potion, a: Potion, b: Potion) -> (Pairing, Potion) {
 }
 
 fn App.open(edit self, menu: Menu) {
-  if @why_not_open(menu) is some(reason) { return @write_log(narration.aside(reason)) }
+  if @why_not_open(menu) is some(reason) { return @refuse(reason) }
   @mode = :choosing(menu, 0)
 }
 
@@ -187,14 +192,14 @@ fn App.choose(edit self, menu: Menu, selected: Size, key: Key) {
   match move {
     :select(index) => @mode = :choosing(menu, index)
     :pick(index) => @pick(menu, index)
-    :close => @mode = :exploring
+    :close => @mode = :playing
   }
 }
 
 fn App.pick(edit self, menu: Menu, index: Size) {
   potion = @choices(menu)[index]
   match menu {
-    :satchel => @mode = :exploring
+    :satchel => @mode = :playing
     :sip => @act(:sip(potion))
     :splash => @act(:splash(potion))
     :pour => @act(:pour(potion))
@@ -206,7 +211,7 @@ fn App.pick(edit self, menu: Menu, index: Size) {
 
 fn App.open_places(edit self) {
   if chart_of(@game).places().is_empty() {
-    return @write_log(narration.aside("There's no place on your map to go to yet."))
+    return @refuse("There's no place on your map to go to yet.")
   }
 
   @mode = :choosing_place(0)
@@ -218,23 +223,21 @@ fn App.choose_place(edit self, selected: Size, key: Key) {
   match move {
     :select(index) => @mode = :choosing_place(index)
     :pick(index) => @set_out(:go_to(places[index]))
-    :close => @mode = :exploring
+    :close => @mode = :playing
   }
 }
 
 fn App.set_out(edit self, journey: Journey) {
-  @mode = :exploring
-  _ = travel(edit @game, journey) catch reason {
-    return @write_log(narration.aside(narration.explain_halt(reason)))
-  }
+  @mode = :playing
+  _ = travel(edit @game, journey) catch reason { return @refuse(narration.explain_halt(reason)) }
 
-  @write_log(narration.tell_news(@game))
+  @add_to_log_if_new(narration.tell_news(@game))
 }
 
 fn App.act(edit self, action: Action) {
-  @mode = :exploring
+  @mode = :playing
   @game.act(action)
-  @write_log(narration.tell_news(@game))
+  @add_to_log_if_new(narration.tell_news(@game))
 }
 
 fn App.take_back(edit self) {
@@ -242,10 +245,14 @@ fn App.take_back(edit self) {
   paragraph = narration.tell_news(@game)
 
   // A second slip from the same turn would look like a repeat, but it's news.
-  if @game.news.has(:took_back) { @add_to_log(paragraph) } else { @write_log(paragraph) }
+  if @game.news.has(:took_back) { @add_to_log(paragraph) } else { @add_to_log_if_new(paragraph) }
 }
 
-fn App.write_log(edit self, take paragraph: List<Run>) {
+fn App.refuse(edit self, reason: Str) { @add_to_log_if_new(narration.aside(reason)) }
+
+// Leaves out a paragraph that's blank, or that repeats the last one within a turn, as a refusal
+// does when she tries again.
+fn App.add_to_log_if_new(edit self, take paragraph: List<Run>) {
   is_repeat = @game.turn == @logged_turn and @log.last() == paragraph
   if is_repeat or paragraph.all(run => run.text.is_blank()) { return }
   @add_to_log(paragraph)

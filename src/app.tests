@@ -93,7 +93,7 @@ test "the rules hold however carelessly she plays" (seed: u64) {
   for _ in 0..600 {
     before = app.game
     if before.ending is not none { break }
-    if app.mode is :exploring and rng.chance(0.85) {
+    if app.mode is :playing and rng.chance(0.85) {
       player.make_move(edit app)
     } else {
       app.press(:char(careless_keys[rng.below(careless_keys.size)]))

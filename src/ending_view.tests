@@ -11,7 +11,7 @@ test "giving up asks first, and any answer but y carries on" {
   expect text.contains("abandon the expedition") and not text.contains("The wizard comes")
   expect screen_after(edit app, each("n", "q", "Y", "j", "\r")) == screen_from_start("")
   _ = screen_after(edit app, "j")
-  expect app.mode == :exploring and app.game.ending is none and app.game.turn == 1
+  expect app.mode == :playing and app.game.ending is none and app.game.turn == 1
 }
 
 test "giving up shows the last page, where she can only read the notebook and leave" {
@@ -27,7 +27,7 @@ test "giving up shows the last page, where she can only read the notebook and le
   }
 
   expect screen_after(edit app, "n").contains("You haven't tried anything yet.")
-  expect screen_after(edit app, "n") == page and app.mode == :exploring
+  expect screen_after(edit app, "n") == page and app.mode == :playing
   _ = screen_after(edit app, "q")
   expect app.mode == :done
 }

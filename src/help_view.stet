@@ -71,9 +71,9 @@ fn legend(glyph: Str, style: Style, meaning: Str) {
 // The bottom line of every screen, which lists the keys that work there.
 pub fn key_line(app: App) {
   match app.mode {
-    :exploring if app.game.ending is not none => keys([("n", "notebook"), ("q", "quit")])
+    :playing if app.game.ending is not none => keys([("n", "notebook"), ("q", "quit")])
     // These fill the line, so there's room for only one space between them.
-    :exploring | :done => keys(
+    :playing | :done => keys(
       [
         ("o", "explore"),
         ("g", "go"),

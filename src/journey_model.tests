@@ -136,7 +136,7 @@ fn make_journey(edit app: App, edit rng: Rng) {
   player.press(edit app, keys)
 
   player.expect_same_game(app.game, typist.game)
-  expect app.mode == :exploring and (steps == 0 or app.log == typist.log)
+  expect app.mode == :playing and (steps == 0 or app.log == typist.log)
 
   // So `u` takes back just its last step.
   var regretful = copy app

@@ -27,7 +27,7 @@ test "a sip is chosen from a menu, and narrows the notebook" {
 test "leaving a menu, or a number that isn't on it, uses nothing" {
   var app = App.new(1)
   _ = screen_after(edit app, "{first_bottle}s20q")
-  expect app.mode == :exploring and app.game.satchel.doses_used == 0
+  expect app.mode == :playing and app.game.satchel.doses_used == 0
 }
 
 test "mixing asks for two bottles, and then what to make of them" {
@@ -56,7 +56,7 @@ test "the menu of places is worked like the bottle menus" {
   player.expect_same_game(app.game, by_number.game)
 
   player.press(edit app, "g\x1b")
-  expect app.mode == :exploring and app.game.turn == by_number.game.turn
+  expect app.mode == :playing and app.game.turn == by_number.game.turn
 }
 
 // What a menu says of the subject of a trial.

@@ -42,7 +42,7 @@ pub fn screen_from_start(keys: Str, size: (Int, Int) = (80, 24)) -> Text {
 // Expects the keys to give this reason, leave no menu open and change nothing in the game.
 pub fn expect_refusal(edit app: App, keys: Str, reason: Str) {
   before = app.game
-  expect screen_after(edit app, keys).contains(reason) and app.mode == :exploring
+  expect screen_after(edit app, keys).contains(reason) and app.mode == :playing
   player.expect_same_game(app.game, before)
 }
 

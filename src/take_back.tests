@@ -239,9 +239,9 @@ test "after u, the game goes on as a twin's does that never took the turn" (seed
   for _ in 0..400 {
     before = twin
     if before.game.ending is not none { break }
-    is_exploring = app.mode is :exploring
+    is_playing = app.mode is :playing
     is_momentous = not app.game.news.is_empty() and rng.chance(0.4)
-    if is_exploring and (is_momentous or rng.chance(0.05)) {
+    if is_playing and (is_momentous or rng.chance(0.05)) {
       app.press(:char('u'))
       words = if was_trial {
         "What's been tried can't be taken back."
@@ -255,7 +255,7 @@ test "after u, the game goes on as a twin's does that never took the turn" (seed
       if earlier.take() is some(past) { twin = past }
       twin.press(:escape)  // The turn may have been chosen from a menu.
       expect_same_future(app, twin)
-    } else if is_exploring and rng.chance(0.85) {
+    } else if is_playing and rng.chance(0.85) {
       player.make_move(edit app)
       player.make_move(edit twin)
     } else {
