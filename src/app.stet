@@ -3,28 +3,17 @@ import extra/tui { Key, Run }
 import ./action { Action }
 import ./chart { Journey }
 import ./game { Game }
-import ./journey { chart_of, travel }
+import ./journey { travel }
+import ./menu { Choice, Menu, choices, why_not_open }
 import ./narration
 import ./plan { Direction }
-import ./potion { Pairing, Potion, mix }
 
 // No screen shows more than this.
 const paragraphs_kept = 20
 
-// A list of bottles to choose from, named for what the choice is for.
-pub type Menu =
-  | satchel
-  | sip
-  | splash
-  | pour
-  | mix_first
-  | mix_second(Potion)
-  | mix_result(Potion, Potion)
-
 pub type Mode =
   | playing
   | choosing(Menu, selected: Size)
-  | choosing_place(selected: Size)
   | reading_notebook(scrolled: Size)
   | reading_help
   | confirming_hourglass
@@ -67,7 +56,6 @@ pub fn App.press(edit self, key: Key) {
     :playing if @game.ending is not none => @linger(key)
     :playing => @play(key)
     :choosing(menu, selected) => @choose(menu, selected, key)
-    :choosing_place(selected) => @choose_place(selected, key)
     :reading_notebook(scrolled) => @read_notebook(scrolled, key)
     :reading_help => @mode = :playing
     :confirming_hourglass => if key == :char('y') {
@@ -89,12 +77,12 @@ fn App.play(edit self, key: Key) {
     :char('.') => @act(:wait)
     :char('u') => @take_back()
     :char('o') => @set_out(:explore)
-    :char('g') => @open_places()
-    :char('i') => @open(:satchel)
-    :char('s') => @open(:sip)
-    :char('t') => @open(:splash)
-    :char('p') => @open(:pour)
-    :char('m') => @open(:mix_first)
+    :char('g') => @open(:places)
+    :char('i') => @open(:bottles(:browse))
+    :char('s') => @open(:bottles(:sip))
+    :char('t') => @open(:bottles(:splash))
+    :char('p') => @open(:bottles(:pour))
+    :char('m') => @open(:bottles(:mix_first))
     :char('n') => @mode = :reading_notebook(0)
     :char('?') => @mode = :reading_help
     :char('r') => @offer_hourglass()
@@ -126,104 +114,33 @@ fn App.read_notebook(edit self, scrolled: Size, key: Key) {
   }
 }
 
-// The newest bottle comes first.
-pub fn App.choices(self, menu: Menu) -> List<Potion> {
-  carried = @game.satchel.potions().reversed()
-  match menu {
-    :satchel | :sip | :splash | :pour => carried
-    :mix_first => carried.filter(first => carried.any(second => first.can_mix_with(second)))
-    :mix_second(first) => carried.filter(second => first.can_mix_with(second))
-    :mix_result(a, b) =>
-      Pairing.all.flat_map(pairing => [mix(a, b, pairing).0, mix(a, b, pairing).1])
-  }
-}
-
-// Returns how to mix two potions so as to get the `wanted` one, and what the rest becomes.
-pub fn way_to_make(wanted: Potion, a: Potion, b: Potion) -> (Pairing, Potion) {
-  for pairing in Pairing.all {
-    (first, second) = mix(a, b, pairing)
-    if first == wanted { return (pairing, second) }
-    if second == wanted { return (pairing, first) }
-  }
-
-  panic("the menu lists only what these two can make")
-}
-
 fn App.open(edit self, menu: Menu) {
-  if @why_not_open(menu) is some(reason) { return @refuse(reason) }
+  if why_not_open(@game, menu) is some(reason) {
+    return @refuse(narration.explain_obstacle(reason))
+  }
+
   @mode = :choosing(menu, 0)
 }
 
-fn App.why_not_open(self, menu: Menu) -> Text? {
-  any_potion = @choices(:satchel).first() else return "Your satchel is empty."
-  if @choices(menu).is_empty() {
-    return "To mix, you need two bottles with no ingredient in common."
-  }
-
-  narration.excuse(try @game.refusal(try action_for(menu, any_potion)))
-}
-
-// Returns the action that a choice from this menu leads to, if it's a way to try a potion.
-fn action_for(menu: Menu, potion: Potion) -> Action? {
-  match menu {
-    :sip => :sip(potion)
-    :splash => :splash(potion)
-    :pour => :pour(potion)
-    :satchel | :mix_first | :mix_second(_) | :mix_result(_, _) => none
-  }
-}
-
-type MenuMove = select(Size) | pick(Size) | close
-
-// What a key does in any menu of `count` lines.
-fn menu_move(key: Key, selected: Size, count: Size) -> MenuMove? {
-  match key {
-    :up | :char('k') => :select((selected - 1).floor_mod(count))
-    :down | :char('j') => :select((selected + 1) % count)
-    :enter => :pick(selected)
-    :escape | :char('q') => :close
-    :char(char) if char.to_digit(10) is some(number) and 1 <= number <= count => :pick(number - 1)
-    else => none
-  }
-}
-
 fn App.choose(edit self, menu: Menu, selected: Size, key: Key) {
-  move = menu_move(key, selected, @choices(menu).size) else return
-  match move {
-    :select(index) => @mode = :choosing(menu, index)
-    :pick(index) => @pick(menu, index)
+  lines = choices(@game, menu)
+  match key {
+    :up | :char('k') => @mode = :choosing(menu, (selected - 1).floor_mod(lines.size))
+    :down | :char('j') => @mode = :choosing(menu, (selected + 1) % lines.size)
+    :enter => @pick(lines[selected])
+    :char(char) if char.to_digit(10) is some(number) and 1 <= number <= lines.size =>
+      @pick(lines[number - 1])
+    :escape | :char('q') => @mode = :playing
+    else => {}
+  }
+}
+
+fn App.pick(edit self, choice: Choice) {
+  match choice {
     :close => @mode = :playing
-  }
-}
-
-fn App.pick(edit self, menu: Menu, index: Size) {
-  potion = @choices(menu)[index]
-  match menu {
-    :satchel => @mode = :playing
-    :sip => @act(:sip(potion))
-    :splash => @act(:splash(potion))
-    :pour => @act(:pour(potion))
-    :mix_first => @open(:mix_second(potion))
-    :mix_second(first) => @open(:mix_result(first, potion))
-    :mix_result(a, b) => @act(:mix(a, b, way_to_make(potion, a, b).0))
-  }
-}
-
-fn App.open_places(edit self) {
-  if chart_of(@game).places().is_empty() {
-    return @refuse("There's no place on your map to go to yet.")
-  }
-
-  @mode = :choosing_place(0)
-}
-
-fn App.choose_place(edit self, selected: Size, key: Key) {
-  places = chart_of(@game).places()
-  move = menu_move(key, selected, places.size) else return
-  match move {
-    :select(index) => @mode = :choosing_place(index)
-    :pick(index) => @set_out(:go_to(places[index]))
-    :close => @mode = :playing
+    :open(menu) => @open(menu)
+    :act(action) => @act(action)
+    :set_out(journey) => @set_out(journey)
   }
 }
 

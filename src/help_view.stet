@@ -88,8 +88,7 @@ pub fn key_line(app: App) {
       ],
       gap: " ",
     )
-    :choosing(_, _) | :choosing_place(_) =>
-      keys([("↑↓", "select"), ("Enter or 1-9", "choose"), ("Esc", "go back")])
+    :choosing(_, _) => keys([("↑↓", "select"), ("Enter or 1-9", "choose"), ("Esc", "go back")])
     :reading_notebook(_) => keys([("↑↓", "scroll"), ("Esc", "go back")])
     :reading_help => keys([("any key", "go back")])
     :confirming_hourglass =>

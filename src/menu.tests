@@ -2,7 +2,6 @@
 import random { Rng }
 import ./app { App }
 import ./event { Subject }
-import ./game { Game }
 import ./openings { first_bottle, nine_bottles, to_the_darkness }
 import ./plan
 import ./player
@@ -38,9 +37,9 @@ test "mixing asks for two bottles, and then what to make of them" {
   expect screen_after(edit app, "m").contains("Mix which?")
   expect screen_after(edit app, "1").contains("with which?")
   expect screen_after(edit app, "1").contains("To make what?")
-  :choosing(menu, _) = app.mode else panic("no menu is open")
+  :choosing(:bottles(purpose), _) = app.mode else panic("no menu is open")
   number = each(1..=4)
-  wanted = app.choices(menu)[number - 1]
+  wanted = potions_for(app.game, purpose)[number - 1]
   before = app.game.satchel.doses_of(wanted)
 
   expect screen_after(edit app, "{number}").contains("9 left, 0 used")
@@ -102,7 +101,7 @@ test "splashing says what the creature can show" {
 test "a menu says what each subject can show, and tries the bottle that she picks on it" {
   var app = App.new(2), tried = Set<Subject>()
   while app.game.ending is none {
-    count = min(app.choices(:satchel).size, 9)
+    count = min(potions_for(app.game, :browse).size, 9)
     for (command, subject) in subjects_at_hand(app.game) {
       if count < 2 or tried.has(subject) { continue }
       expect_menu_keeps_its_word(app, command, 1 + app.game.turn % count, subject)
@@ -127,10 +126,10 @@ fn App.title_after(self, keys: Str) -> Text {
 // bottles that aren't on the screen.
 fn expect_menu_hides_nothing(take app: App, keys: Str) {
   player.press(edit app, keys)
-  :choosing(menu, _) = app.mode else return
-  listed = app.choices(menu)
-  name: Text = match menu {
-    :satchel => "Your satchel"
+  :choosing(:bottles(purpose), _) = app.mode else return
+  listed = potions_for(app.game, purpose)
+  name: Text = match purpose {
+    :browse => "Your satchel"
     :sip => "Sip which?"
     :splash => "Splash which?"
     :pour => "Pour which?"
@@ -158,17 +157,17 @@ fn expect_menu_hides_nothing(take app: App, keys: Str) {
 fn App.branch_out(edit self, edit rng: Rng) {
   var mixer = copy self
   mixer.press(:char('m'))
-  while mixer.mode is :choosing(menu, _) {
-    for _ in 0..rng.below(mixer.choices(menu).size) { mixer.press(:down) }
+  while mixer.mode is :choosing(:bottles(purpose), _) {
+    for _ in 0..rng.below(potions_for(mixer.game, purpose).size) { mixer.press(:down) }
     mixer.press(:enter)
   }
 
-  if mixer.choices(:satchel).size > @choices(:satchel).size { self = mixer }
+  if potions_for(mixer.game, :browse).size > potions_for(@game, :browse).size { self = mixer }
 }
 
 test "a menu of ten bottles says which it's showing, and one of nine doesn't" {
   var app = app_after(nine_bottles, expedition: 55)
-  expect app.choices(:sip).size == 9 and app.title_after("s") == "Sip which?"
+  expect potions_for(app.game, :sip).size == 9 and app.title_after("s") == "Sip which?"
   player.press(edit app, "s\x1bo")
 
   expect app.title_after("s") == "Sip which? 1-9 of 10"

@@ -1,4 +1,4 @@
-// Puts the game's events into words.
+// Puts the game's events, and every refusal, into words.
 import extra/tui { Run }
 import ./action { Refusal }
 import ./chart { Place }
@@ -7,6 +7,7 @@ import ./fixture { Fixture, FixtureKind, Reward }
 import ./game { Game }
 import ./journey { Halt }
 import ./law { Effect }
+import ./menu { Obstacle }
 import ./notebook { Lesson }
 import ./plan { Tile }
 import ./potion { Potion }
@@ -107,6 +108,15 @@ pub fn excuse(reason: Refusal) -> Text {
     :inside_barrier => "This is no place to change what you are. Get to ordinary floor first."
     :nothing_to_take_back => "There's nothing to take back."
     :trial_is_final => "What's been tried can't be taken back."
+  }
+}
+
+pub fn explain_obstacle(reason: Obstacle) -> Text {
+  match reason {
+    :empty_satchel => "Your satchel is empty."
+    :nothing_to_mix => "To mix, you need two bottles with no ingredient in common."
+    :no_places => "There's no place on your map to go to yet."
+    :refused(refusal) => excuse(refusal)
   }
 }
 

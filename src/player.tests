@@ -5,6 +5,7 @@ import ./app { App }
 import ./cellar { steps_from }
 import ./event { Subject }
 import ./game { Game }
+import ./menu { potions_for }
 import ./plan { Direction, Point, distances }
 import ./potion { Pairing, Potion, mix }
 
@@ -106,8 +107,8 @@ pub fn make_move(edit app: App) {
 fn use(edit app: App, command: Char, potions: [Potion]) {
   app.press(:char(command))
   for potion in potions {
-    :choosing(menu, _) = app.mode else panic("{command} didn't open a menu")
-    position = app.choices(menu).find(potion) else panic("{potion} isn't on the menu")
+    :choosing(:bottles(purpose), _) = app.mode else panic("{command} didn't open a menu")
+    position = potions_for(app.game, purpose).find(potion) else panic("{potion} isn't on the menu")
     for _ in 0..position { app.press(:down) }
     app.press(:enter)
   }

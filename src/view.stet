@@ -54,9 +54,9 @@ fn expedition(app: App) {
   ui.row(height: :fixed(plan.height + 2), gap: 1, () => {
     if app.game.ending is some(ending) { return ending_view.page(app.game, ending, app.seed) }
     ui.column(width: :fixed(plan.width), () => {
-      if app.mode is :choosing(menu, selected) {
-        satchel_view.menu(app, menu, selected)
-      } else if app.mode is :choosing_place(selected) {
+      if app.mode is :choosing(:bottles(purpose), selected) {
+        satchel_view.bottle_menu(app.game, purpose, selected)
+      } else if app.mode is :choosing(:places, selected) {
         places_view.menu(journey.chart_of(app.game), selected)
       } else {
         ui.canvas(height: :fixed(plan.height), (edit frame) => map_view.draw(edit frame, app.game))
@@ -67,7 +67,7 @@ fn expedition(app: App) {
 
     ui.column(width: :fill, () => {
       notebook_view.summary(app.game.lab.notebook)
-      satchel_view.summary(app, satchel_rows)
+      satchel_view.summary(app.game, satchel_rows)
     })
   })
 
