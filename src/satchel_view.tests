@@ -3,9 +3,9 @@ import ./openings { nine_bottles }
 import ./screens {
   advice_row, app_after, lines_after, satchel_listed, screen_after, words_beside_map,
 }
-import ./app
+import ./app { App }
 
-fn panel(app: app.App) -> List<List<Text>> {
+fn panel(app: App) -> List<List<Text>> {
   lines_after(app, "")[11..=advice_row].map(line => words_beside_map(line))
 }
 

@@ -6,12 +6,11 @@ import ./apprentice { max_hearts }
 import ./ending_view
 import ./game { Game }
 import ./help_view
-import ./journey
 import ./log_view
 import ./map_view
+import ./menu_view
 import ./narration { cellar_names }
 import ./notebook_view
-import ./places_view
 import ./plan
 import ./satchel_view
 import ./styles { bad, faint, good, heading }
@@ -54,10 +53,8 @@ fn expedition(app: App) {
   ui.row(height: :fixed(plan.height + 2), gap: 1, () => {
     if app.game.ending is some(ending) { return ending_view.page(app.game, ending, app.seed) }
     ui.column(width: :fixed(plan.width), () => {
-      if app.mode is :choosing(:bottles(purpose), selected) {
-        satchel_view.bottle_menu(app.game, purpose, selected)
-      } else if app.mode is :choosing(:places, selected) {
-        places_view.menu(journey.chart_of(app.game), selected)
+      if app.mode is :choosing(menu, selected) {
+        menu_view.panel(app.game, menu, selected)
       } else {
         ui.canvas(height: :fixed(plan.height), (edit frame) => map_view.draw(edit frame, app.game))
       }
