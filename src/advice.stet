@@ -13,14 +13,16 @@ pub type Advice =
   | experiment
   | mix_to_learn
   | mix
-  // With the notebook's verdict on whether the potion will take her last heart.
-  | sip(Potion, faints: Verdict)
+  | sip(Potion, Warning?)
   | go
   | strongbox
   // The cellar can't be finished. She has to go back, or give up if she's `stuck` with no sand.
   | out_of(Effect)
   | cannot_mix
   | stuck
+
+// That the sip could take her last heart.
+pub type Warning = may_faint | will_faint
 
 pub fn advise(game: Game) -> Advice {
   // The way is open exactly when some walk takes her to the stairs without another sip.
@@ -43,9 +45,9 @@ pub fn advise(game: Game) -> Advice {
   }
 
   // She's warned just when she has one heart, and as strongly as the notebook allows.
-  claim if result is :sip(potion, faints) {
-    (faints == :ruled_out) == (game.apprentice.hearts != 1 or is_surely_harmless(game, potion))
-      and (faints == :certain) == (game.apprentice.hearts == 1 and surely_hurts(game, potion))
+  claim if result is :sip(potion, warning) {
+    (warning is none) == (game.apprentice.hearts != 1 or is_surely_harmless(game, potion))
+      and (warning == :will_faint) == (game.apprentice.hearts == 1 and surely_hurts(game, potion))
   }
 
   // It doesn't cost her a heart if she has a bottle that's sure to do, and sure to be harmless.
@@ -58,7 +60,7 @@ pub fn advise(game: Game) -> Advice {
   }
 
   // A sip that she isn't warned of never takes her last heart.
-  claim if result is :sip(potion, :ruled_out) and game.apprentice.hearts > 0 {
+  claim if result is :sip(potion, none) and game.apprentice.hearts > 0 {
     hearts_after_sip(game, potion) > 0
   }
 
@@ -91,12 +93,7 @@ pub fn advise(game: Game) -> Advice {
   (cellar, notebook) = (game.cellar, game.lab.notebook)
   potions = game.satchel.potions()
   ready = potions.filter(potion => is_sure_to_do(game, potion))
-  if safest(game, ready) is some(potion) {
-    return :sip(
-      potion,
-      if game.apprentice.hearts == 1 { harm_of(game, potion) } else { :ruled_out },
-    )
-  }
+  if safest(game, ready) is some(potion) { return :sip(potion, warning_for(game, potion)) }
 
   prove every a in game.satchel.bottles() {
     every b in game.satchel.bottles() {
@@ -155,6 +152,16 @@ fn safest(game: Game, potions: [Potion]) -> Potion? {
   }
 
   potions.min_by(potion => risk(harm_of(game, potion)))
+}
+
+// With hearts to spare she isn't warned, however sure it is to hurt.
+fn warning_for(game: Game, potion: Potion) -> Warning? {
+  if game.apprentice.hearts != 1 { return none }
+  match harm_of(game, potion) {
+    :ruled_out => none
+    :possible => :may_faint
+    :certain => :will_faint
+  }
 }
 
 fn harm_of(game: Game, potion: Potion) -> Verdict {

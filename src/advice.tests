@@ -36,7 +36,7 @@ test "the advice follows her from an empty satchel to the stairs, and to running
   game.act(:sip(key.potion))
   expect advise(game) == :go
   game.act(:sip(spare.potion))
-  expect advise(game) == :sip(key.potion, :ruled_out)
+  expect advise(game) == :sip(key.potion, none)
 
   for potion in [key.potion, key.potion, spare.potion] { game.act(:sip(potion)) }
   expect advise(game) == :strongbox
@@ -147,11 +147,11 @@ test "the way isn't open with one turn too few" {
 
 // She can't tell growth from frost, so each of those only might hurt.
 test "the advice names the bottle that the notebook finds safest, and the older of two that tie" {
-  (partners, safest, faints) = each(
-    ([Effect.heat, :growth, :floating], Effect.floating, Verdict.ruled_out),
-    ([Effect.frost, :floating, :shrinking], Effect.floating, Verdict.ruled_out),
-    ([Effect.heat, :frost, :growth], Effect.frost, Verdict.possible),
-    ([Effect.growth, :heat, :frost], Effect.growth, Verdict.possible),
+  (partners, safest, warning) = each<([Effect; 3], Effect, Warning?)>(
+    ([:heat, :growth, :floating], :floating, none),
+    ([:frost, :floating, :shrinking], :floating, none),
+    ([:heat, :frost, :growth], :frost, :may_faint),
+    ([:growth, :heat, :frost], :growth, :may_faint),
   )
 
   var game = in_room([:darkness], needs: [:glowing])
@@ -164,7 +164,7 @@ test "the advice names the bottle that the notebook finds safest, and the older 
 
   for hearts in 1..=max_hearts {
     set_hearts(edit game, hearts)
-    expect advise(game) == :sip(named, if hearts == 1 { faints } else { :ruled_out })
+    expect advise(game) == :sip(named, if hearts == 1 { warning } else { none })
   }
 }
 
@@ -178,7 +178,7 @@ test "a sip will make her faint even if she can't tell whether it has heat or fr
   _ = give(edit game, :glowing, :heat)
   set_hearts(edit game, 1)
   expect game.lab.notebook.forecast(older, :possible) == [:heat, :frost]
-  expect advise(game) == :sip(older, :certain)
+  expect advise(game) == :sip(older, :will_faint)
 }
 
 test "the advice names a harmless bottle over one with frost, however many hearts she has" {
@@ -285,7 +285,7 @@ test "she isn't sent back while she can get more from the strongbox" {
   expect advise(game) == :strongbox
 
   game.act(:pour(opener))
-  expect advise(game) == :sip(key, :ruled_out)
+  expect advise(game) == :sip(key, none)
 
   // Now the strongbox is empty, so it doesn't matter that she has more growth.
   for _ in 0..2 { game.act(:pour(key)) }

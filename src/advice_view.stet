@@ -19,9 +19,9 @@ pub fn lines(game: Game) {
 fn wording(advice: Advice) -> (Text, Style) {
   match advice {
     :go => ("The way is open!", good)
-    :sip(potion, :ruled_out) => ("Sip {potion.recipe()} when you're close.", good)
-    :sip(potion, :possible) => ("Sipping {potion.recipe()} may make you faint.", bad)
-    :sip(potion, :certain) => ("Sipping {potion.recipe()} will make you faint.", bad)
+    :sip(potion, none) => ("Sip {potion.recipe()} when you're close.", good)
+    :sip(potion, some(:may_faint)) => ("Sipping {potion.recipe()} may make you faint.", bad)
+    :sip(potion, some(:will_faint)) => ("Sipping {potion.recipe()} will make you faint.", bad)
     :mix => ("You have the ingredients. Now mix them.", good)
     :experiment => ("Try your bottles to learn what's in them.", faint)
     :explore => ("Look for more bottles.", faint)
