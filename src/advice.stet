@@ -8,21 +8,26 @@ import ./potion { Pairing, Potion, mix }
 
 part advice_terms
 
+// In the order in which `advise` weighs them.
 pub type Advice =
-  | explore
-  | experiment
-  | mix_to_learn
-  | mix
-  | sip(Potion, Warning?)
   | go
+  | sip(Potion, Warning?)
+  | mix
+  | experiment
+  | search
+  | mix_to_learn
   | strongbox
-  // The cellar can't be finished. She has to go back, or give up if she's `stuck` with no sand.
+  // The cellar can't be finished. She has to give up if she's `stuck` with no sand, or else go
+  // back.
+  | stuck
   | out_of(Effect)
   | cannot_mix
-  | stuck
 
 // That the sip could take her last heart.
 pub type Warning = may_faint | will_faint
+
+// Whether she carries an ingredient with each effect that the stairs need, going by the notebook.
+type Supply = complete | in_doubt | lacks(Effect)
 
 pub fn advise(game: Game) -> Advice {
   // The way is open exactly when some walk takes her to the stairs without another sip.
@@ -74,7 +79,7 @@ pub fn advise(game: Game) -> Advice {
   // She's never told to do what the game would refuse, or to look for what isn't there.
   claim if game.ending is none {
     match result {
-      :explore => not game.cellar.bottles.is_empty()
+      :search => not game.cellar.bottles.is_empty()
       :experiment => not game.satchel.bottles().is_empty()
       :mix | :mix_to_learn => any a in game.satchel.bottles() {
         any b in game.satchel.bottles() {
@@ -88,93 +93,27 @@ pub fn advise(game: Game) -> Advice {
     }
   }
 
+  // First comes what's known to get her to the stairs, with the fewest things left to do.
   if is_way_open(game) { return :go }
 
-  (cellar, notebook) = (game.cellar, game.lab.notebook)
   potions = game.satchel.potions()
   ready = potions.filter(potion => is_sure_to_do(game, potion))
   if safest(game, ready) is some(potion) { return :sip(potion, warning_for(game, potion)) }
 
-  prove every a in game.satchel.bottles() {
-    every b in game.satchel.bottles() {
-      if game.ending is none and a.potion.can_mix_with(b.potion) {
-        game.refusal(:mix(a.potion, b.potion, :straight)) is none
-      }
-    }
-  }
+  // Known ingredients may take two mixes, and one mix may be sure before she knows its ingredients.
+  (supply, can_mix) = (supply_in(game, potions), can_mix_any(potions))
+  if (supply is :complete and can_mix) or is_one_mix_away(game, potions) { return :mix }
 
-  if is_one_mix_away(game, potions) { return :mix }
+  // Next come the ways to get further: the bottles that she has, and then those lying about. After
+  // that she may know what each bottle does, but not which ingredient does what, so she mixes.
+  if is_worth_experimenting(game, potions, supply) { return :experiment }
+  if not game.cellar.bottles.is_empty() { return :search }
+  if supply is :in_doubt and can_mix { return :mix_to_learn }
 
-  carried = potions.flat_map(potion => [potion.first, potion.second])
-  lacking = cellar.needs.first_where(effect => {
-    not carried.any(ingredient => notebook.candidates(ingredient).has(effect))
-  })
-
-  if lacking is some(effect) {
-    if not cellar.bottles.is_empty() { return :explore }
-    return last_resort(game, potions, :out_of(effect))
-  }
-
-  has_all = cellar.needs.all(
-    effect => carried.any(ingredient => notebook.known_effect(ingredient) == effect)
-  )
-  can_mix = potions.any(a => potions.any(b => a.can_mix_with(b)))
-  if has_all and can_mix { return :mix }
-
-  // She may know what each bottle does, and still not which of its ingredients does what.
-  has_mystery = potions.any(potion => not notebook.forecast(potion, :possible).is_empty())
-  if has_mystery and not has_all { return :experiment }
-  if not cellar.bottles.is_empty() { return :explore }
-  if can_mix { return :mix_to_learn }
-  if has_mystery { :experiment } else { last_resort(game, potions, :cannot_mix) }
-}
-
-fn is_sure_to_do(game: Game, potion: Potion) -> Bool {
-  claim result == surely_does(game, potion)
-
-  game.cellar.needs.all(effect => game.lab.notebook.forecast(potion, :certain).has(effect))
-}
-
-fn is_one_mix_away(game: Game, potions: [Potion]) -> Bool {
-  claim result == any a in potions {
-    any b in potions { is_sure_mix(game, a, b) }
-  }
-
-  can_make(potions, made => is_sure_to_do(game, made))
-}
-
-// A tie goes to the first.
-fn safest(game: Game, potions: [Potion]) -> Potion? {
-  claim if result is some(potion) {
-    potions.has(potion) and every other in potions { is_as_safe(game, potion, other) }
-  } else {
-    potions.is_empty()
-  }
-
-  potions.min_by(potion => risk(harm_of(game, potion)))
-}
-
-// With hearts to spare she isn't warned, however sure it is to hurt.
-fn warning_for(game: Game, potion: Potion) -> Warning? {
-  if game.apprentice.hearts != 1 { return none }
-  match harm_of(game, potion) {
-    :ruled_out => none
-    :possible => :may_faint
-    :certain => :will_faint
-  }
-}
-
-fn harm_of(game: Game, potion: Potion) -> Verdict {
-  claim (result == :ruled_out) == is_surely_harmless(game, potion)
-  claim (result == :certain) == surely_hurts(game, potion)
-
-  game.lab.notebook.verdict(:potion_hurts(potion))
-}
-
-table risk(hurts: Verdict) -> Int {
-  :ruled_out => 0
-  :possible  => 1
-  :certain   => 2
+  // Her potions won't do, and there are no more lying about. Going back costs sand, so it's last.
+  if may_open_strongbox(game, potions) { return :strongbox }
+  if game.hourglass_left == 0 { return :stuck }
+  if supply is :lacks(effect) { :out_of(effect) } else { :cannot_mix }
 }
 
 fn is_way_open(game: Game) -> Bool {
@@ -202,6 +141,70 @@ fn cellar_allows_step(game: Game, from: Point, to: Point, step: Int) -> Bool {
     and not cellar.fixtures.has(to)
 }
 
+fn is_sure_to_do(game: Game, potion: Potion) -> Bool {
+  claim result == surely_does(game, potion)
+
+  game.cellar.needs.all(effect => game.lab.notebook.forecast(potion, :certain).has(effect))
+}
+
+// A tie goes to the first.
+fn safest(game: Game, potions: [Potion]) -> Potion? {
+  claim if result is some(potion) {
+    potions.has(potion) and every other in potions { is_as_safe(game, potion, other) }
+  } else {
+    potions.is_empty()
+  }
+
+  potions.min_by(potion => risk(harm_of(game, potion)))
+}
+
+table risk(hurts: Verdict) -> Int {
+  :ruled_out => 0
+  :possible  => 1
+  :certain   => 2
+}
+
+// With hearts to spare she isn't warned, however sure it is to hurt.
+fn warning_for(game: Game, potion: Potion) -> Warning? {
+  if game.apprentice.hearts != 1 { return none }
+  match harm_of(game, potion) {
+    :ruled_out => none
+    :possible => :may_faint
+    :certain => :will_faint
+  }
+}
+
+fn harm_of(game: Game, potion: Potion) -> Verdict {
+  claim (result == :ruled_out) == is_surely_harmless(game, potion)
+  claim (result == :certain) == surely_hurts(game, potion)
+
+  game.lab.notebook.verdict(:potion_hurts(potion))
+}
+
+fn supply_in(game: Game, potions: [Potion]) -> Supply {
+  (needs, notebook) = (game.cellar.needs, game.lab.notebook)
+  carried = potions.flat_map(potion => [potion.first, potion.second])
+  lacking = needs.first_where(effect => {
+    not carried.any(ingredient => notebook.candidates(ingredient).has(effect))
+  })
+
+  if lacking is some(effect) { return :lacks(effect) }
+
+  has_all =
+    needs.all(effect => carried.any(ingredient => notebook.known_effect(ingredient) == effect))
+  if has_all { :complete } else { :in_doubt }
+}
+
+fn can_mix_any(potions: [Potion]) -> Bool { potions.any(a => potions.any(b => a.can_mix_with(b))) }
+
+fn is_one_mix_away(game: Game, potions: [Potion]) -> Bool {
+  claim result == any a in potions {
+    any b in potions { is_sure_mix(game, a, b) }
+  }
+
+  can_make(potions, made => is_sure_to_do(game, made))
+}
+
 // Returns true if one mix of two of these potions makes one that's wanted.
 fn can_make(potions: [Potion], is_wanted: fn(Potion) -> Bool) -> Bool {
   potions.any(a => potions.any(b => {
@@ -212,10 +215,16 @@ fn can_make(potions: [Potion], is_wanted: fn(Potion) -> Bool) -> Bool {
   }))
 }
 
-// What's left when her potions won't do, and no bottle is lying about.
-fn last_resort(game: Game, potions: [Potion], going_back: Advice) -> Advice {
-  if may_open_strongbox(game, potions) { return :strongbox }
-  if game.hourglass_left > 0 { going_back } else { :stuck }
+fn is_worth_experimenting(game: Game, potions: [Potion], supply: Supply) -> Bool {
+  would_help = match supply {
+    :in_doubt => true
+    // All that she's missing is a bottle to mix with, so she looks for one first.
+    :complete => game.cellar.bottles.is_empty()
+    // No trial can turn up an effect that the notebook has ruled out.
+    :lacks(_) => false
+  }
+
+  would_help and potions.any(potion => not game.lab.notebook.forecast(potion, :possible).is_empty())
 }
 
 // Returns true if a strongbox is still full, and the notebook doesn't rule out opening it with one

@@ -4,8 +4,8 @@ import extra/tui { Color }
 import ./app { App }
 import ./apprentice { max_hearts, sip_turns }
 import ./game {
-  act_unrefused, at, edit_cellar, give, in_any_cellar, in_room, put_fixture, put_her, put_under,
-  set_hearts, study,
+  act_unrefused, at, edit_cellar, give, in_any_cellar, in_room, put_bottle, put_fixture, put_her,
+  put_under, set_hearts, study,
 }
 import ./openings { to_the_cheese, to_the_darkness }
 import ./plan { Tile, all_points, distances }
@@ -22,7 +22,7 @@ fn advice_shown(app: App) -> (Text, Color) {
 
 test "the advice follows her from an empty satchel to the stairs, and to running out" {
   var app = App.new(1)
-  expect advise(app.game) == :explore
+  expect advise(app.game) == :search
   player.collect_bottles(edit app)
   expect advise(app.game) == :experiment
   brink = player.brink(app.game)
@@ -267,6 +267,30 @@ test "she's told to try her bottles with no warning, even on her last heart" {
 test "a last dose that's drunk too early sends her to look for more" {
   var app = App.new(48)
   expect screen_after(edit app, "hjs1khhhkhhhs1s1s1").contains("Look for more bottles.")
+}
+
+test "if all that she lacks is a bottle to mix with, she searches before she experiments" {
+  var game = in_room([:darkness, :chasm], needs: [:glowing, :floating])
+  for needed in [Effect.glowing, :floating] { study(edit game, needed, :growth) }
+  for partner in [Effect.glowing, :floating, :heat] { _ = give(edit game, partner, :growth) }
+  expect advise(game) == :experiment
+
+  put_bottle(edit game, at(1))
+  expect advise(game) == :search
+}
+
+// Both are duds, and she can't tell which of them holds the glowing.
+test "when her bottles have nothing more to show, she searches before she mixes to learn" {
+  var game = in_room([:darkness], needs: [:glowing])
+  for (a, b) in [(Effect.glowing, Effect.gloom), (Effect.heat, Effect.frost)] {
+    study(edit game, a, b)
+    _ = give(edit game, a, b)
+  }
+
+  expect advise(game) == :mix_to_learn
+
+  put_bottle(edit game, at(1))
+  expect advise(game) == :search
 }
 
 // The strongbox, and dead ends.

@@ -24,11 +24,11 @@ fn wording(advice: Advice) -> (Text, Style) {
     :sip(potion, some(:will_faint)) => ("Sipping {potion.recipe()} will make you faint.", bad)
     :mix => ("You have the ingredients. Now mix them.", good)
     :experiment => ("Try your bottles to learn what's in them.", faint)
-    :explore => ("Look for more bottles.", faint)
+    :search => ("Look for more bottles.", faint)
     :mix_to_learn => ("Mix something new, and try that.", faint)
     :strongbox => ("The strongbox may have what you need.", bad)
+    :stuck => ("You're stuck, with no sand. q gives up.", bad)
     :out_of(effect) => ("You're out of {effect.name}. Press r to go back.", bad)
     :cannot_mix => ("Nothing will mix. Press r to go back.", bad)
-    :stuck => ("You're stuck, with no sand. q gives up.", bad)
   }
 }
