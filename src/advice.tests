@@ -4,7 +4,7 @@ import extra/tui { Color }
 import ./app { App }
 import ./apprentice { max_hearts, sip_turns }
 import ./game {
-  act_unrefused, at, edit_cellar, give, in_any_cellar, in_room, put_bottle, put_fixture, put_her,
+  at, edit_cellar, gets_to, give, in_any_cellar, in_room, put_bottle, put_fixture, put_her,
   put_under, set_hearts, study,
 }
 import ./openings { to_the_cheese, to_the_darkness }
@@ -79,18 +79,6 @@ fn Game.nearest_barrier(self) -> (Point, Int)? {
   (nearest, steps[nearest])
 }
 
-// Really walks to the goal, and returns false if a barrier turns her back.
-fn Game.gets_to(edit self, goal: Point) -> Bool {
-  depth = @depth
-  while @apprentice.at != goal and @depth == depth {
-    if not @cellar.plan.tile(goal).admits(@apprentice.effects) { return false }
-    if not player.distances_to(self, goal).has(@apprentice.at) { return false }
-    act_unrefused(edit self, :walk(player.direction_to(self, goal)))
-  }
-
-  true
-}
-
 // She starts anywhere, but often beside an object, and her sip has a turn too few or just enough.
 test "in any cellar, the way is open just when she can really walk it" (seed: u64) {
   var rng = random.new(seed)
@@ -112,9 +100,9 @@ test "in any cellar, the way is open just when she can really walk it" (seed: u6
 
   edit_cellar(edit game, (edit emptied) => emptied.creatures.clear())
   is_across = distances(cellar.stairs, point => cellar.is_walkable(point)).has(game.apprentice.at)
-  arrives = (is_across or game.gets_to(barrier))
-    and game.gets_to(cellar.wine else game.apprentice.at)
-    and game.gets_to(cellar.stairs)
+  arrives = (is_across or gets_to(edit game, barrier))
+    and gets_to(edit game, cellar.wine else game.apprentice.at)
+    and gets_to(edit game, cellar.stairs)
   expect is_open == arrives
 }
 

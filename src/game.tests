@@ -1,8 +1,10 @@
-// Stages games for the tests of other files, which can't write a Game's fields themselves.
+// Stages games and plays them, for the tests of other files. Only this module's tests can write a
+// Game's fields.
 import ./apprentice { Hearts }
 import ./creature { Creature, Species }
 import ./fixture { Fixture, FixtureKind }
 import ./plan { Plan, Tile, all_points, points_in }
+import ./player
 
 pub const prize = Bottle { potion: Potion.of(:mint, :clove), doses: 2 }
 
@@ -115,4 +117,16 @@ pub fn repeat(edit game: Game, times: Int, action: Action) {
 pub fn act_unrefused(edit game: Game, action: Action) {
   expect game.refusal(action) is none
   game.act(action)
+}
+
+// Really walks to the goal, and returns false if a barrier turns her back.
+pub fn gets_to(edit game: Game, goal: Point) -> Bool {
+  depth = game.depth
+  while game.apprentice.at != goal and game.depth == depth {
+    if not game.cellar.plan.tile(goal).admits(game.apprentice.effects) { return false }
+    if not player.distances_to(game, goal).has(game.apprentice.at) { return false }
+    act_unrefused(edit game, :walk(player.direction_to(game, goal)))
+  }
+
+  true
 }

@@ -1,10 +1,10 @@
-// The words of each line of the panel beside the map, below its title.
+import ./app { App }
 import ./openings { nine_bottles }
 import ./screens {
   advice_row, app_after, lines_after, satchel_listed, screen_after, words_beside_map,
 }
-import ./app { App }
 
+// The words of each line of the panel beside the map, below its title.
 fn panel(app: App) -> List<List<Text>> {
   lines_after(app, "")[11..=advice_row].map(line => words_beside_map(line))
 }

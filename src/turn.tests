@@ -219,25 +219,18 @@ test "fainting turns the hourglass, and ends the expedition if it can't" {
 
 // Whole cellars.
 
-fn Game.go_to(edit self, goal: Point) {
-  depth = @depth
-  while @apprentice.at != goal and @depth == depth {
-    act_unrefused(edit self, :walk(player.direction_to(self, goal)))
-  }
-}
-
 // She knows the law, and the creatures sleep where they were put, so that luck plays no part.
 fn Game.finish_cellar(edit self) {
   cellar = @cellar
   for edit creature in @cellar.creatures { creature.stunned_turns = 10_000 }
-  for at in cellar.bottles.keys() { @go_to(at) }
+  for at in cellar.bottles.keys() { expect gets_to(edit self, at) }
 
-  @go_to(player.brink(self))
+  expect gets_to(edit self, player.brink(self))
   actions = solver.way_through(@satchel, @lab.law, cellar.needs, 2) else panic("it can't be solved")
   for action in actions { act_unrefused(edit self, action) }
 
-  if cellar.wine is some(wine) { @go_to(wine) }
-  @go_to(cellar.stairs)
+  if cellar.wine is some(wine) { expect gets_to(edit self, wine) }
+  expect gets_to(edit self, cellar.stairs)
 }
 
 test "each cellar can be played to its end with nothing but its own bottles" (seed: u64) {
