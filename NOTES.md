@@ -37,7 +37,7 @@ README.md says how the game is played. These are the details that it leaves out.
 
 **Advice**
 - An open way is the shortest around walls and objects, explored or not. With N turns showing she has N steps, counting the step into the barrier.
-- The rest of the advice goes by the notebook, and doesn't know what a strongbox holds. A bottle surely hurts if it must have heat or frost, even if the notebook can't say which. Of sure bottles that are equally safe, it names the one that's listed last.
+- The rest of the advice goes by the notebook, whatever effects she's under, and doesn't know what a strongbox holds. A bottle surely hurts if it must have heat or frost, even if the notebook can't say which. Of sure bottles that are equally safe, it names the one that's listed last.
 - The warning is "Sipping … will make you faint." if the bottle surely hurts, and "Sipping … may make you faint." if it only might, both in the color of bad news. "Try your bottles to learn what's in them." gives no warning, even on her last heart.
 - Besides rule 17, she's told to mix when she carries an ingredient that's known to have each effect that's needed, and any two of her bottles will mix.
 - When her potions won't do, she's sent to the bottles that are still lying about, then to a full strongbox that she might be able to open, and only then to the hourglass. With no sand she's told that she's stuck, and the expedition goes on until she gives up or faints.
